@@ -1,0 +1,268 @@
+// What a schema means for a message's bytes: the size of each value, and what each slot of a table
+// holds.
+import graph
+import ./schema { Declaration, Name, Schema }
+
+// FlatBuffers' signed 32-bit offsets allow no more than this in a message.
+pub const max_message_size = (1 << 31) - 1
+
+pub type TypeId = Size   // An index into Layout.types.
+pub type FieldId = Size  // An index into Layout.fields.
+
+pub data Layout {
+  types: List<Type>,
+  fields: List<Field>,
+  root: TypeId,
+  identifier: Text?,
+  widest_alignment: Int,
+  // For each type, a number that it shares with just the types that it both holds and is held by.
+  recursion_groups: List<Int>,
+}
+
+pub data Type { name: Text, kind: Kind }
+
+pub type Kind =
+  | inline(Inline)
+  | string
+  | vector(element: TypeId, alignment: Int)
+  | table(slots: List<Slot>)  // In the order of a vtable's entries.
+  | union(members: Map<u8, TypeId>)
+
+// A scalar, an enum, a struct or a struct's array. Its size includes its padding.
+pub data Inline { size: Int, alignment: Int, padding: Int = 0 }
+
+// A field of a table. Its name is like "Hit.title".
+pub data Field { name: Text, table: TypeId, type_id: TypeId }
+
+// A union's field has two slots: its tag, and then the offset to its member.
+pub data Slot { field: FieldId, content: Content }
+pub type Content = inline(Inline) | offset(TypeId) | tag | member(union: TypeId)
+
+pub data NoRoot {}
+
+NoRoot is Shown {
+  fn text(self) -> Text { "the layout has no root_type" }
+}
+
+pub fn Layout.new(source: Schema) -> Layout {
+  var builder = Builder {}
+  for (names, size) in scalars {
+    for name in names.words() {
+      builder.ids[name] = builder.add_type(name, :inline(Inline { size, alignment: size }))
+    }
+  }
+
+  builder.ids["string"] = builder.add_type("string", :string)
+  builder.define_all(source.declarations)
+
+  root_name = source.root else fail NoRoot {}
+  root = builder.find(root_name)
+  if builder.types[root].kind is not :table(_) {
+    fail root_name.mistake("the root, {root_name.text}, isn't a table")
+  }
+
+  recursion_groups = find_recursion_groups(builder.types, builder.fields)
+  Layout {
+    types: builder.types,
+    fields: builder.fields,
+    root,
+    identifier: source.identifier,
+    widest_alignment: builder.widest_alignment,
+    recursion_groups,
+  }
+}
+
+const scalars: List<(Text, Int)> = [
+  ("bool byte ubyte int8 uint8", 1),
+  ("short ushort int16 uint16", 2),
+  ("int uint float int32 uint32 float32", 4),
+  ("long ulong double int64 uint64 float64", 8),
+]
+
+fn find_recursion_groups(types: [Type], fields: [Field]) -> List<Int> {
+  holds = graph.Graph.of(types, (edit edges, holder) => match holder.kind {
+    :inline(_) | :string => {}
+    :vector(element, _) => edges.add(element)
+    :table(slots) => for slot in slots { edges.add(fields[slot.field].type_id) }
+    :union(members) => for _, member in members { edges.add(member) }
+  })
+
+  holds.strongly_connected_components().labels.map(label => Int(label))
+}
+
+type Builder {
+  types: List<Type> = [],
+  fields: List<Field> = [],
+  ids: Map<Text, TypeId> = Map(),                  // By full name, with its namespace.
+  vector_ids: Map<(TypeId, Int), TypeId> = Map(),  // By element and alignment.
+  widest_alignment: Int = 8,
+}
+
+fn Builder.add_type(edit self, name: Str, take kind: Kind) -> TypeId {
+  @types.push(Type { name, kind })
+  @types.size - 1
+}
+
+fn qualified(namespace: Str, name: Str) -> Text {
+  if namespace.is_empty() { name } else { "{namespace}.{name}" }
+}
+
+// Looks in the name's namespace, and then in each one around that.
+fn Builder.find(self, name: Name) -> TypeId {
+  var namespace = name.namespace[..]
+  loop {
+    if @ids.get(qualified(namespace, name.text)) is some(id) { return id }
+    if namespace.is_empty() { fail name.mistake("no type is named {name.text}") }
+    namespace = namespace[..namespace.find_last('.') else 0]
+  }
+}
+
+fn Builder.define_all(edit self, declarations: [Declaration]) {
+  var uses = Map<Text, Int>()
+  for declaration in declarations { uses.increment(declaration.name.text) }
+
+  // Every type gets its id first, as an empty table, so that any other can refer to it.
+  first = @types.size
+  for Declaration { name, .. } in declarations {
+    full_name = qualified(name.namespace, name.text)
+    if @ids.has(full_name) { fail name.mistake("{full_name} is already a type") }
+    shown_name = if uses.get(name.text) == 1 { name.text } else { full_name }
+    @ids[full_name] = @add_type(shown_name, :table([]))
+  }
+
+  // Each pass needs the kinds that the ones before it have filled in.
+  for at, declaration in declarations {
+    if declaration.body is :enum(base) { @types[first + at].kind = :inline(@inline_type(base)) }
+  }
+
+  for at, declaration in declarations {
+    if declaration.body is :struct(fields, force_align) {
+      @types[first + at].kind = :inline(@struct_type(declaration.name, fields, force_align))
+    }
+  }
+
+  for at, declaration in declarations {
+    if declaration.body is :union(members) { @types[first + at].kind = :union(@tags(members)) }
+  }
+
+  for at, declaration in declarations {
+    match declaration.body {
+      :table(fields) => @types[first + at].kind = :table(@slots(first + at, fields))
+      :union(members) => for member in members {
+        if @types[@find(member.type_name)].kind is :union(_) {
+          fail member.type_name.mistake("a union can't hold a union")
+        }
+      }
+      :enum(_) | :struct(_, _) => {}
+    }
+  }
+}
+
+fn Builder.inline_type(self, name: Name) -> Inline {
+  :inline(found) = @types[@find(name)].kind
+    else fail name.mistake("{name.text} isn't a scalar, an enum or an earlier struct")
+  found
+}
+
+// Returns the alignment of a struct or a vector, given the one that it has by nature.
+fn Builder.alignment(edit self, name: Name, natural: Int, force_align: Int?) -> Int {
+  forced = force_align else return natural
+  if not forced.is_power_of_two() or forced > max_message_size {
+    fail name.mistake("force_align has to be a power of two that fits in a message")
+  }
+
+  @widest_alignment = max(@widest_alignment, forced)
+  max(natural, forced)
+}
+
+fn Builder.struct_type(edit self, name: Name, fields: [schema.Field], force_align: Int?) -> Inline {
+  if fields.is_empty() { fail name.mistake("a struct needs a field") }
+  var size = 0, payload = 0, alignment = @alignment(name, 1, force_align)
+  for field in fields {
+    item = @inline_type(field.type_name)
+    count = match field.repeat {
+      :once => 1
+      :array(length) if length > 0 => length
+      :array(_) | :vector => fail field.name.mistake("a struct's array needs a length of 1 or more")
+    }
+
+    size = size.round_up(item.alignment)
+    if count > (max_message_size - size) / item.size {
+      fail name.mistake("{name.text} is too large for a message")
+    }
+
+    size += count * item.size
+    payload += count * (item.size - item.padding)
+    alignment = max(alignment, item.alignment)
+  }
+
+  size = size.round_up(alignment)
+  Inline { size, alignment, padding: size - payload }
+}
+
+fn Builder.tags(self, members: [schema.Member]) -> Map<u8, TypeId> {
+  var by_tag = Map<u8, TypeId>(), previous = 0
+  for member in members {
+    tag = member.tag else (previous + 1)
+    if not 1 <= tag <= 255 or by_tag.has(u8(tag)) {
+      fail member.type_name.mistake("each member of a union needs its own tag, from 1 to 255")
+    }
+
+    by_tag[u8(tag)] = @find(member.type_name)
+    previous = tag
+  }
+
+  by_tag
+}
+
+fn Builder.slots(edit self, table_id: TypeId, fields: [schema.Field]) -> List<Slot> {
+  var slots = List<Slot>(), names = Set<Text>()
+  has_ids = fields.any(field => field.attributes.id is not none)
+  for field in fields.sorted_by(each_field => each_field.attributes.id else 0) {
+    name = "{@types[table_id].name}.{field.name.text}"
+    if names.has(name) { fail field.name.mistake("{name} is already a field") }
+    names.add(name)
+
+    type_id = @field_type(field)
+    id = @fields.size
+    @fields.push(Field { name, table: table_id, type_id })
+    match @types[type_id].kind {
+      :inline(value) => slots.push(Slot { field: id, content: :inline(value) })
+      :string | :vector(_, _) | :table(_) =>
+        slots.push(Slot { field: id, content: :offset(type_id) })
+      :union(_) => {
+        slots.push(Slot { field: id, content: :tag })
+        slots.push(Slot { field: id, content: :member(type_id) })
+      }
+    }
+
+    if has_ids and field.attributes.id != slots.size - 1 {
+      fail field.name.mistake(
+        "ids count up from 0, and a union takes two, so expected id {slots.size - 1}"
+      )
+    }
+  }
+
+  slots
+}
+
+fn Builder.field_type(edit self, field: schema.Field) -> TypeId {
+  element = @find(field.type_name)
+  match field.repeat {
+    :once => return element
+    :array(_) => fail field.name.mistake("only a struct can hold an array")
+    :vector => {}
+  }
+
+  natural = match @types[element].kind {
+    :inline(value) => max(value.alignment, 4)
+    :string | :vector(_, _) | :table(_) => 4
+    :union(_) => fail field.name.mistake("vectors of unions aren't supported")
+  }
+
+  alignment = @alignment(field.name, natural, field.attributes.force_align)
+  if @vector_ids.get((element, alignment)) is some(id) { return id }
+  id = @add_type("[{@types[element].name}]", :vector(element, alignment))
+  @vector_ids[(element, alignment)] = id
+  id
+}

@@ -1,0 +1,69 @@
+import ./helpers { layout_of }
+
+fn kind_of(name: Str, declarations: Str) -> Kind {
+  types = layout_of("table Root \{} root_type Root; {declarations}").types
+  (types.first_where(found => found.name == name) else panic("no such type")).kind
+}
+
+fn mistake_in(text: Str) -> Text {
+  _ = layout_of(text) catch e { return "{e}".trim_prefix("a.fbs:1: ") }
+  "no mistake"
+}
+
+test "a struct's padding includes that of the structs in it" {
+  structs =
+    `struct A { x: byte; y: E; z: short; } struct B (force_align: 16) { a: [A:3]; b: byte; }`
+  text = "{structs} enum E: int \{ X }"
+  expect kind_of("A", text) == :inline(Inline { size: 12, alignment: 4, padding: 5 })
+  expect kind_of("B", text) == :inline(Inline { size: 48, alignment: 16, padding: 26 })
+}
+
+test "slots follow the ids, and a union takes two" {
+  made = layout_of(
+    `table T { u: U (id: 2); n: long (id: 0); } union U { T, s: string = 5, T } root_type T;`
+  )
+  expect made.fields.map(field => field.name) == ["T.n", "T.u"]
+  union = made.fields[1].type_id
+  expect made.types[made.root].kind == :table([
+    Slot { field: 0, content: :inline(Inline { size: 8, alignment: 8 }) },
+    Slot { field: 1, content: :tag },
+    Slot { field: 1, content: :member(union) },
+  ])
+  expect made.types[union].kind is :union(members) and members.keys() == [1, 5, 6]
+}
+
+test "a name is found in the nearest namespace, and keeps its own only if it has to" {
+  made = layout_of(
+    `table X { a: int; } namespace A; table X { b: int; } namespace A.B; table R { x: [X]; } root_type R;`
+  )
+  expect made.fields.map(field => field.name) == ["X.a", "A.X.b", "R.x"]
+  expect made.types[made.fields[2].type_id].name == "[A.X]"
+}
+
+test "tables that hold each other are in one recursion group" {
+  made =
+    layout_of(`table R { a: A; } table A { b: [B]; } table B { u: U; } union U { A } root_type R;`)
+  groups = made.fields.map(field => made.recursion_groups[field.table])
+  expect groups[0] != groups[1] and groups[1] == groups[2]
+}
+
+test "a layout that makes no sense is refused" {
+  expect mistake_in(`table T {}`) == "the layout has no root_type"
+  expect mistake_in(`root_type int;`) == "the root, int, isn't a table"
+  expect mistake_in(`table T { x: Y; }`) == "no type is named Y"
+  expect mistake_in(`table T {} table T {}`) == "T is already a type"
+  expect mistake_in(`table T { x: int; x: int; }`) == "T.x is already a field"
+  expect mistake_in(`table T { x: [int:2]; }`) == "only a struct can hold an array"
+  expect mistake_in(`table T { x: [U]; } union U { T }`) == "vectors of unions aren't supported"
+  expect mistake_in(each(`table T { x: int (id: 1); }`, `table T { x: int (id: 1); y: int; }`))
+    == "ids count up from 0, and a union takes two, so expected id 0"
+  expect mistake_in(`struct S {}`) == "a struct needs a field"
+  expect mistake_in(`struct S { s: S; }`) == "S isn't a scalar, an enum or an earlier struct"
+  expect mistake_in(`struct S { x: [int]; }`) == "a struct's array needs a length of 1 or more"
+  expect mistake_in(`struct S { x: [long:0x7fffffffffffffff]; }`) == "S is too large for a message"
+  expect mistake_in(`struct S (force_align: 3) { x: int; }`)
+    == "force_align has to be a power of two that fits in a message"
+  expect mistake_in(`union U { V } union V {}`) == "a union can't hold a union"
+  expect mistake_in(`union U { a: string = 255, b: string }`)
+    == "each member of a union needs its own tag, from 1 to 255"
+}
