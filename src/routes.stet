@@ -1,0 +1,88 @@
+// Which parts of a message lead to which. Part 0 is the header, where every route starts.
+//
+// Parts are numbered so that each link leads to a later one. So one pass over the links meets all
+// the ways into a part before any way out of it.
+
+pub type PartId = u32
+
+pub data Link { from: PartId, to: PartId }
+
+pub type Routes { pub readonly last_part: PartId = 0, pub readonly links: List<Link> = [] }
+  claim every link in @links { link.from < link.to <= @last_part }
+  claim every j in 0..@links.size {
+    every i in 0..j { @links[i].to <= @links[j].to }
+  }
+
+pub fn Routes.new() -> Routes { Routes {} }
+
+pub fn Routes.part_count(self) -> Size { Int(@last_part) + 1 }
+
+// Adds a part, with its first link.
+pub fn Routes.add_part(edit self, from: PartId) -> PartId {
+  require from <= @last_part
+
+  @last_part += 1
+  @links.push(Link { from, to: @last_part })
+  @last_part
+}
+
+// Adds one more link to the part that was added last.
+pub fn Routes.add_link(edit self, from: PartId) {
+  require from < @last_part
+
+  @links.push(Link { from, to: @last_part })
+}
+
+// Returns each part's immediate dominator: the nearest part that every route to it passes through.
+// The header's is itself.
+pub fn Routes.dominators(self) -> List<PartId> {
+  var tree = List.filled(@part_count(), Node {}), previous: PartId = 0
+  for link in @links {
+    parent = if link.to == previous {
+      common_ancestor(tree, tree[link.to].parent, link.from)
+    } else {
+      link.from
+    }
+
+    tree[link.to] = child_of(tree, parent)
+    previous = link.to
+  }
+
+  tree.map(node => node.parent)
+}
+
+// A node of the dominator tree. `jump` is a further ancestor, chosen as in Myers's skew-binary
+// lists, so that a climb takes a logarithmic number of steps. Without it, a long chain of tables
+// that share a vtable would take quadratic time.
+data Node { parent: PartId = 0, jump: PartId = 0, depth: u32 = 0 }
+
+fn child_of(tree: [Node], parent: PartId) -> Node {
+  above = tree[parent]
+  further = tree[above.jump]
+  are_equal_jumps = above.depth - further.depth == further.depth - tree[further.jump].depth
+  Node { parent, jump: if are_equal_jumps { further.jump } else { parent }, depth: above.depth + 1 }
+}
+
+fn common_ancestor(tree: [Node], first: PartId, second: PartId) -> PartId {
+  depth = min(tree[first].depth, tree[second].depth)
+  var a = ancestor_at(tree, first, depth), b = ancestor_at(tree, second, depth)
+  while a != b {
+    (a, b) = if tree[a].jump == tree[b].jump {
+      (tree[a].parent, tree[b].parent)
+    } else {
+      (tree[a].jump, tree[b].jump)
+    }
+  }
+
+  a
+}
+
+fn ancestor_at(tree: [Node], part: PartId, depth: u32) -> PartId {
+  var at = part
+  while tree[at].depth > depth {
+    node = tree[at]
+    at = if tree[node.jump].depth >= depth { node.jump } else { node.parent }
+  }
+
+  at
+}
