@@ -1,3 +1,4 @@
+import codec
 import ./layout { Layout }
 import ./schema { Schema }
 
@@ -5,4 +6,26 @@ pub fn layout_of(text: Str) -> Layout {
   var source = Schema {}
   source.add_file("a.fbs", text)
   Layout(source)
+}
+
+pub fn hex(lines: [Str]) -> List<u8> {
+  codec.from_hex(lines.join("").replace(" ", "")) else panic("bad hex in a test")
+}
+
+pub const results_layout: Str = embed "../test/layouts/results.fbs"
+
+// Two hits with their own titles, which share a vtable, and share "en" with the root.
+pub fn results_message() -> List<u8> {
+  hex([
+    "70000000 10000000 52534c54",            // 0: the size, the root's offset and "RSLT"
+    "0800 0c00 0400 0800",                   // 12: the vtable of Results
+    "08000000 08000000 50000000",            // 20: Results, with hits and language
+    "02000000 14000000 20000000",            // 32: [Hit]
+    "0000 0a00 1000 0400 0800 0c00",         // 44: padding, and at 46 the vtable of Hit
+    "0a000000 1c000000 2c000000 07 000000",  // 56: Hit, with title, language and rank
+    "1a000000 18000000 1c000000 09 000000",  // 72: Hit
+    "05000000 6669727374 00 0000",           // 88: "first"
+    "03000000 74776f 00",                    // 100: "two"
+    "02000000 656e 00 00",                   // 108: "en"
+  ])
 }

@@ -72,6 +72,11 @@ pub fn Layout.new(source: Schema) -> Layout {
   }
 }
 
+pub fn Layout.member(self, union: TypeId, tag: u8) -> TypeId? {
+  :union(members) = @types[union].kind else panic("only a union has members")
+  members.get(tag)
+}
+
 const scalars: List<(Text, Int)> = [
   ("bool byte ubyte int8 uint8", 1),
   ("short ushort int16 uint16", 2),

@@ -1,0 +1,263 @@
+// Splits one FlatBuffers message into its parts, and records which leads to which.
+//
+//   header  the size prefix if there is one, the offset to the root, and the file identifier
+//   table   a signed offset back to its vtable. Each of its slots is a part of its own
+//   vtable  its own size, the table's size, and each slot's offset in the table, or 0 if it's absent
+//   slot    a scalar, a struct, a union's tag, or an offset forward to a value
+//   string  a length, the bytes and a zero
+//   vector  a length and the elements, which are inline values or offsets
+import ./layout { Inline, Layout, Slot, TypeId, max_message_size }
+import ./routes { PartId, Routes }
+
+// Parts may overlap, but a small message whose vectors all overlap could take quadratic time.
+const max_overlap_factor = 8
+
+pub table Framing | prefix_size: Int {
+  size_prefixed   | 4
+  bare            | 0
+}
+
+pub type Role = header | vtable | slot(field: u32) | value(type_id: u32) | overlap
+
+// A run of bytes. Those that are neither overhead nor padding are payload.
+pub data Part { role: Role, start: u32, end: u32, overhead: u32, padding: u32, alignment: u32 }
+
+pub data Message { parts: List<Part>, routes: Routes }
+
+// `at` counts from the start of the message, including its size prefix.
+pub data Damage { at: Int, problem: Text }
+
+pub fn Message.read(layout: Layout, bytes: [u8], framing: Framing) -> Message {
+  require bytes.size <= max_message_size + framing.prefix_size
+
+  var reader = Reader { bytes, budget: max_overlap_factor * bytes.size }
+  reader.read_header(layout, framing)
+  reader.read_values(layout)
+  reader.read_vtables(layout)
+  Message { parts: reader.parts, routes: reader.routes }
+}
+
+// An offset that has been read but not yet followed. The key is its target and then its type.
+data Pending { key: u64, from: PartId }
+
+fn Pending.new(target: Int, type_id: TypeId, from: PartId) -> Pending {
+  Pending { key: (u64(target) << 32) | u64(type_id), from }
+}
+
+fn Pending.target(self) -> Int { Int(@key >> 32) }
+fn Pending.type_id(self) -> u32 { u32.wrap(@key) }
+fn is_earlier(a: Pending, b: Pending) -> Bool { a.key < b.key }
+
+data VtableUse { start: Int, table: PartId, type_id: TypeId }
+
+type Reader {
+  bytes: [u8],
+  budget: Int,  // How many more bytes the parts may add up to.
+  parts: List<Part> = [],
+  routes: Routes = Routes(),
+  pending: Heap<Pending> = Heap(),
+  vtable_uses: List<VtableUse> = [],
+}
+
+fn Reader.check_room(self, start: Int, size: Int, what: Str) {
+  if size > @bytes.size - start { fail past_the_end(start, what) }
+}
+
+fn past_the_end(at: Int, what: Str) -> Damage {
+  Damage { at, problem: "{what} runs past the end of the message" }
+}
+
+// The caller has checked that there's room for it.
+fn Reader.add_part(
+  edit self,
+  from: PartId,
+  role: Role,
+  start: Int,
+  shape: Inline,
+  overhead: Int,
+) -> ignorable PartId {
+  @budget -= shape.size
+  if @budget < 0 {
+    fail Damage {
+      at: start,
+      problem: "parts overlap to over {max_overlap_factor} times the message's size",
+    }
+  }
+
+  @parts.push(Part {
+    role,
+    start: u32(start),
+    end: u32(start + shape.size),
+    overhead: u32(overhead),
+    padding: u32(shape.padding),
+    alignment: u32(shape.alignment),
+  })
+
+  @routes.add_part(from)
+}
+
+fn Reader.add_offset(edit self, from: PartId, at: Int, type_id: TypeId) {
+  offset = Int(@bytes.load_le32(at))
+  if offset == 0 { fail Damage { at, problem: "an offset points to itself" } }
+  if offset >= @bytes.size - at {
+    fail Damage { at, problem: "an offset points outside the message" }
+  }
+
+  @pending.push(Pending(at + offset, type_id, from), is_earlier)
+}
+
+fn Reader.read_header(edit self, layout: Layout, framing: Framing) {
+  var size = framing.prefix_size + 4
+  @check_room(0, size, "the header")
+  if layout.identifier is some(identifier) and @bytes[size..].starts_with(identifier) {
+    size += identifier.size
+  }
+
+  @parts.push(Part {
+    role: :header,
+    start: 0,
+    end: u32(size),
+    overhead: u32(size),
+    padding: 0,
+    alignment: u32(layout.widest_alignment),
+  })
+
+  @add_offset(0, framing.prefix_size, layout.root)
+}
+
+// Offsets only point forward, so taking their targets in order brings together all the offsets to
+// one value, and comes to it after everything that leads to it.
+fn Reader.read_values(edit self, layout: Layout) {
+  while @pending.pop(is_earlier) is some(first) {
+    (start, type_id) = (first.target(), first.type_id())
+    value_type = layout.types[type_id]
+    (shape, overhead) = @measure(layout, start, value_type)
+    id = @add_part(first.from, :value(type_id), start, shape, overhead)
+    while @pending.peek() is some(next) and next.key == first.key {
+      @routes.add_link(next.from)
+      @pending.pop(is_earlier)
+    }
+
+    match value_type.kind {
+      :table(slots) => @read_table(layout, id, start, type_id, slots)
+      :vector(element, _) if layout.types[element].kind is not :inline(_) => {
+        for at in start + 4..start + shape.size by 4 { @add_offset(id, at, element) }
+      }
+      else => {}
+    }
+  }
+}
+
+// Returns the shape of the value that an offset leads to, and how much of it is overhead.
+fn Reader.measure(self, layout: Layout, start: Int, value_type: layout.Type) -> (Inline, Int) {
+  if value_type.kind is :inline(shape) {
+    @check_room(start, shape.size, value_type.name)
+    return (shape, 0)
+  }
+
+  @check_room(start, 4, value_type.name)
+  length = Int(@bytes.load_le32(start))
+  match value_type.kind {
+    :table(_) => (word, 4)
+    :string => {
+      @check_room(start, length + 5, value_type.name)
+      if @bytes[start + 4 + length] != 0 {
+        fail Damage { at: start, problem: "a string doesn't end with a zero" }
+      }
+
+      (Inline { size: length + 5, alignment: 4 }, 5)
+    }
+    :vector(element, alignment) => {
+      (item, item_overhead) = if layout.types[element].kind is :inline(shape) {
+        (shape, 0)
+      } else {
+        (word, 4)
+      }
+
+      if length > (@bytes.size - start - 4) / item.size {
+        fail past_the_end(start, value_type.name)
+      }
+
+      size = 4 + length * item.size
+      (Inline { size, alignment, padding: length * item.padding }, 4 + length * item_overhead)
+    }
+    :inline(_) | :union(_) => panic("an offset leads to a union's member, and not to the union")
+  }
+}
+
+const word = Inline { size: 4, alignment: 4 }
+const tag_byte = Inline { size: 1, alignment: 1 }
+
+// The table's size in the vtable is ignored, as some writers share a vtable between tables whose
+// sizes differ.
+fn Reader.read_table(
+  edit self,
+  layout: Layout,
+  id: PartId,
+  start: Int,
+  type_id: TypeId,
+  slots: [Slot],
+) {
+  vtable = start - Int(i32.wrap(@bytes.load_le32(start)))
+  vtable_size = Int(@bytes.le16(vtable)
+    else fail Damage { at: start, problem: "a table's vtable is outside the message" })
+  if vtable_size < 4 or vtable_size % 2 != 0 {
+    fail Damage { at: vtable, problem: "a vtable can't be {vtable_size} bytes long" }
+  }
+
+  @check_room(vtable, vtable_size, "a vtable")
+  @vtable_uses.push(VtableUse { start: vtable, table: id, type_id })
+
+  var tag: u8 = 0  // What the latest union holds, where 0 is nothing.
+  for index, slot in slots.first_items(vtable_size / 2 - 2) {
+    if slot.content is :tag { tag = 0 }
+    entry = @bytes.load_le16(vtable + 4 + 2 * index)
+    if entry == 0 { continue }
+
+    at = start + entry
+    (shape, overhead) = match slot.content {
+      :inline(value) => (value, 0)
+      :tag => (tag_byte, 1)
+      :offset(_) | :member(_) => (word, 4)
+    }
+
+    if shape.size > @bytes.size - at { fail past_the_end(at, layout.fields[slot.field].name) }
+    part = @add_part(id, :slot(u32(slot.field)), at, shape, overhead)
+    match slot.content {
+      :inline(_) => {}
+      :tag => tag = @bytes[at]
+      :offset(target) => @add_offset(part, at, target)
+      :member(union) => if tag != 0 {
+        member = layout.member(union, tag) else fail Damage {
+          at,
+          problem: "{layout.fields[slot.field].name} has the tag {tag}, which the layout lacks",
+        }
+
+        @add_offset(part, at, member)
+      }
+    }
+  }
+}
+
+// A vtable may be on either side of its tables, so vtables are numbered after all of them.
+fn Reader.read_vtables(edit self, layout: Layout) {
+  var uses = replace(edit @vtable_uses, [])
+  uses.sort_by(use => use.start)
+  for sharers in uses.chunks_by(use => use.start) {
+    start = sharers[0].start
+    size = Int(@bytes.load_le16(start))
+    @add_part(sharers[0].table, :vtable, start, Inline { size, alignment: 2 }, size)
+    for use in sharers[1..] { @routes.add_link(use.table) }
+
+    last_used = @bytes[start + 4..start + size].find_last_where(byte => byte != 0) else continue
+    for use in sharers {
+      holder = layout.types[use.type_id]
+      if holder.kind is :table(slots) and last_used / 2 >= slots.size {
+        fail Damage {
+          at: @parts[use.table].start,
+          problem: "{holder.name} has a field with id {last_used / 2}, which the layout lacks",
+        }
+      }
+    }
+  }
+}

@@ -1,0 +1,95 @@
+import ./helpers { hex, layout_of, results_layout, results_message }
+
+// Each part is like "string 88..98 from 9".
+fn parts_of(layout_text: Str, bytes: [u8], framing: Framing) -> List<Text> {
+  layout = layout_of(layout_text)
+  message = Message.read(layout, bytes, framing)
+  List.filled_by(message.parts.size, id => {
+    part = message.parts[id]
+    name: Text = match part.role {
+      :slot(field) => layout.fields[field].name
+      :value(type_id) => layout.types[type_id].name
+      else => "{part.role}"
+    }
+
+    sources = message.routes.links.filter(link => link.to == id).map(link => link.from).sorted()
+    "{name} {part.start}..{part.end} from {sources}"
+  })
+}
+
+fn damage_in(layout_text: Str, bytes: [u8], framing: Framing) -> Text {
+  _ = parts_of(layout_text, bytes, framing) catch e {
+    return if e is Damage(damage) { "{damage.at}: {damage.problem}" } else { "{e}" }
+  }
+
+  "no damage"
+}
+
+fn damage_after(at: Int, patch: Str) -> Text {
+  var bytes = results_message()
+  for i, byte in hex([patch]) { bytes[at + i] = byte }
+  damage_in(results_layout, bytes, :size_prefixed)
+}
+
+test "a shared string or vtable is one part" {
+  expect parts_of(results_layout, results_message(), :size_prefixed) == [
+    "header 0..12 from []",
+    "Results 20..24 from [0]",
+    "Results.hits 24..28 from [1]",
+    "Results.language 28..32 from [1]",
+    "[Hit] 32..44 from [2]",
+    "Hit 56..60 from [4]",
+    "Hit.title 60..64 from [5]",
+    "Hit.language 64..68 from [5]",
+    "Hit.rank 68..69 from [5]",
+    "Hit 72..76 from [4]",
+    "Hit.title 76..80 from [9]",
+    "Hit.language 80..84 from [9]",
+    "Hit.rank 84..85 from [9]",
+    "string 88..98 from [6]",
+    "string 100..108 from [10]",
+    "string 108..115 from [3, 7, 11]",
+    "vtable 12..20 from [1]",
+    "vtable 46..56 from [5, 9]",
+  ]
+}
+
+const union_layout = `table T { u: U; } union U { string, S } struct S { x: short; } root_type T;`
+
+// The vtable comes after its table.
+fn union_message(tag: Str) -> List<u8> {
+  hex(["04000000 f4ffffff 10000000 {tag}000000 0800 0c00 0800 0400 01000000 6100"])
+}
+
+test "a union's tag says what its offset leads to" {
+  expect parts_of(union_layout, union_message("01"), :bare)[4] == "string 24..30 from [3]"
+  expect parts_of(union_layout, union_message("02"), :bare)[4] == "S 24..26 from [3]"
+  expect parts_of(union_layout, union_message("00"), :bare)[4] == "vtable 16..24 from [1]"
+  expect damage_in(union_layout, union_message("03"), :bare)
+    == "8: T.u has the tag 3, which the layout lacks"
+}
+
+test "damage is reported where it is" {
+  expect damage_in(results_layout, [1, 0, 0], :bare)
+    == "0: the header runs past the end of the message"
+  expect damage_after(24, "00") == "24: an offset points to itself"
+  expect damage_after(24, each("5c", "ffffffff")) == "24: an offset points outside the message"
+  expect damage_after(24, "5a") == "114: [Hit] runs past the end of the message"
+  expect damage_after(32, each("15", "ffffffff")) == "32: [Hit] runs past the end of the message"
+  expect damage_after(108, "04") == "108: string runs past the end of the message"
+  expect damage_after(108, "01") == "108: a string doesn't end with a zero"
+  expect damage_after(20, each("15", "00000080")) == "20: a table's vtable is outside the message"
+  expect damage_after(12, "02") == "12: a vtable can't be 2 bytes long"
+  expect damage_after(12, "07") == "12: a vtable can't be 7 bytes long"
+  expect damage_after(12, "6a") == "12: a vtable runs past the end of the message"
+  expect damage_after(54, "2c") == "116: Hit.rank runs past the end of the message"
+}
+
+test "a field that the layout lacks is refused, unless it's absent" {
+  older = results_layout.replace("rank: ubyte;", "")
+  var bytes = results_message()
+  expect damage_in(older, bytes, :size_prefixed)
+    == "56: Hit has a field with id 2, which the layout lacks"
+  bytes[54] = 0
+  expect damage_in(older, bytes, :size_prefixed) == "no damage"
+}

@@ -1,0 +1,4 @@
+table Results { hits: [Hit]; language: string; }
+table Hit { title: string; language: string; rank: ubyte; }
+file_identifier "RSLT";
+root_type Results;
