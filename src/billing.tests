@@ -1,0 +1,66 @@
+import ./helpers { hex, layout_of, results_layout, results_message }
+
+// Returns what's charged to the part at `start`, and how many bytes are unreachable.
+fn billed(layout_text: Str, bytes: [u8], start: Int) -> (Cost, Int) {
+  var message = Message.read(layout_of(layout_text), bytes, :size_prefixed)
+  bill = Bill(edit message, bytes)
+  var cost = Cost {}
+  for charge in bill.charges {
+    if message.parts[charge.part].start == start { cost.add(charge.cost) }
+  }
+
+  (cost, bill.unreachable)
+}
+
+test "padding goes to the part that it aligns" {
+  bytes = results_message()
+  expect billed(results_layout, bytes, 32) == (Cost { table: 12, padding: 2 }, 0)
+
+  // The rank at 68 needs no alignment, so the gap after it is for the table at 72.
+  expect billed(results_layout, bytes, 68) == (Cost { payload: 1 }, 0)
+  expect billed(results_layout, bytes, 72) == (Cost { table: 4, padding: 3 }, 0)
+}
+
+test "a string's length and terminator are overhead" {
+  expect billed(results_layout, results_message(), 108)
+    == (Cost { payload: 2, table: 5, padding: 1 }, 0)
+}
+
+test "a gap that isn't zeros, or is too long, is unreachable" {
+  var bytes = results_message()
+  bytes[115] = 1
+  expect billed(results_layout, bytes, 108) == (Cost { payload: 2, table: 5 }, 1)
+  expect billed(results_layout, results_message() + List.filled(6, u8(0)), 0)
+    == (Cost { table: 12, padding: 7 }, 0)
+  expect billed(results_layout, results_message() + List.filled(7, u8(0)), 0)
+    == (Cost { table: 12 }, 8)
+}
+
+// Both fields lead to the value at 32.
+fn twice(value: Str) -> List<u8> {
+  hex(["00000000 10000000 00000000 0800 0c00 0400 0800 08000000 08000000 04000000", value])
+}
+
+test "a vector of structs has their padding" {
+  text = `struct S { a: byte; b: short; } table T { x: [S]; y: [S]; } root_type T;`
+  expect billed(text, twice("02000000 01ff0200 03ff0400"), 32)
+    == (Cost { payload: 6, table: 4, padding: 2 }, 0)
+}
+
+test "bytes that are read as two types are charged once" {
+  text = `table T { x: [ubyte]; y: string; } root_type T;`
+  expect billed(text, twice("02000000 68690000"), 32)
+    == (Cost { payload: 2, table: 5, padding: 1 }, 0)
+}
+
+test "a message whose parts overlap too much is refused" {
+  // The vector's 50 strings start 4 bytes apart, and each is 256 bytes long.
+  var bytes = twice("32000000")
+  for _ in 0..50 { bytes.put_le32(200) }
+  for _ in 0..120 { bytes.put_le32(256) }
+  text = `table T { x: [string]; y: [string]; } root_type T;`
+  expect billed(text, bytes, 0) fails message.Damage {
+    problem: "parts overlap to over 8 times the message's size",
+    ..,
+  }
+}
