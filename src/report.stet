@@ -1,0 +1,70 @@
+// Writes a survey's totals for a person to read.
+import unicode
+import ./layout { Layout }
+import ./survey { Survey }
+import ./tree { Row, RowId, Step, Tree }
+
+pub fn text(survey: Survey) -> Text {
+  tree = survey.tree
+  heading =
+    "{tree.message_count.with_noun("message", "messages")}, {tree.input_size.with_commas()} bytes"
+  "{heading}\n\n{tree_table(survey.layout, tree)}"
+}
+
+// Returns the rows with the costs of everything under them added in.
+fn roll_up(own: [Row]) -> List<Row> {
+  var rows = copy own
+  for id in reverse 1..rows.size {
+    row = rows[id]
+    rows[row.parent].cost.add(row.cost)
+    rows[row.parent].shared += row.shared
+  }
+
+  rows
+}
+
+data Line { row: RowId, indent: Text, branch: Text }
+
+fn tree_table(layout: Layout, tree: Tree) -> Text {
+  rows = roll_up(tree.rows)
+  labels = rows.map(row => label(layout, row.step))
+  var children = List.filled(rows.size, List<RowId>())
+  for id in 1..rows.size { children[rows[id].parent].push(u32(id)) }
+
+  var cells: List<List<Text>> = [["bytes", "%", "payload", "table", "padding", "shared", ""]]
+  var waiting: List<Line> = [Line { row: 0, indent: "", branch: "" }]
+  while waiting.pop() is some(line) {
+    Row { cost, shared, .. } = rows[line.row]
+    amounts = [cost.payload, cost.table, cost.padding, shared].map(n => n.with_commas())
+    cells.push(size_cells(cost.total(), tree) + amounts + ["{line.branch}{labels[line.row]}"])
+
+    // The largest is printed first, so it's pushed last.
+    below = children[line.row].sorted_by(id => (-rows[id].cost.total(), labels[id][..]))
+    for at, row in reverse below {
+      (branch, indent) = if at + 1 == below.size { ("└─ ", "   ") } else { ("├─ ", "│  ") }
+      waiting.push(Line { row, indent: line.indent + indent, branch: line.indent + branch })
+    }
+  }
+
+  cells.push(size_cells(tree.unreachable, tree) + ["", "", "", "", "(unreachable)"])
+  unicode.format_table(cells, [:right; 6])
+}
+
+// Returns a number of bytes, and its share of the input.
+fn size_cells(bytes: Int, tree: Tree) -> List<Text> {
+  percent = if bytes == 0 { 0.0 } else { 100.0 * F64(bytes) / F64(tree.input_size) }
+  [bytes.with_commas(), percent.to_fixed(1)]
+}
+
+fn label(layout: Layout, step: Step) -> Text {
+  match step {
+    :message => layout.types[layout.root].name
+    :field(field) => layout.fields[field].name
+    :shared(:value(type_id), some(field)) =>
+      "(shared {layout.types[type_id].name}, via {layout.fields[field].name})"
+    :shared(:value(type_id), none) => "(shared {layout.types[type_id].name})"
+    :shared(:vtable, _) => "(shared vtables)"
+    :shared(:overlap, _) => "(overlapping parts)"
+    :shared(:header | :slot(_), _) => panic("a header or a slot never has two links")
+  }
+}

@@ -1,0 +1,62 @@
+import ./helpers { hex, layout_of, results_layout, results_message }
+
+fn report_on(layout_text: Str, messages: [List<u8>]) -> Text {
+  var survey = Survey(layout_of(layout_text))
+  for bytes in messages { survey.add(bytes, :size_prefixed) }
+  text(survey)
+}
+
+test "the report on two messages, worked by hand" {
+  expect report_on(results_layout, [results_message(), results_message() + [0, 0, 0, 1]]) == """
+    2 messages, 236 bytes
+
+    bytes     %  payload  table  padding  shared
+      231  97.9       24    186       21      35  Results
+      160  67.8       20    120       20      20  ├─ Results.hits
+       62  26.3       16     36       10       0  │  ├─ Hit.title
+       20   8.5        0     20        0      20  │  ├─ (shared vtables)
+       16   6.8        0     16        0       0  │  ├─ Hit.language
+        4   1.7        4      0        0       0  │  └─ Hit.rank
+       15   6.4        4     10        1      15  ├─ (shared string)
+        8   3.4        0      8        0       0  └─ Results.language
+        5   2.1                                   (unreachable)
+
+    """
+}
+
+test "a part that's shared through one field is named for it" {
+  var bytes = results_message()
+  bytes[18] = 0  // The root has no language, so only the hits lead to "en".
+  expect report_on(results_layout, [bytes]).contains("8     ├─ (shared string, via Hit.language)\n")
+}
+
+test "the fields of a recursive table are listed once" {
+  chain = hex([
+    "34000000 0c000000 0800 0c00 0400 0800",
+    "08000000 08000000 01000000",
+    "14000000 08000000 02000000",
+    "f8ffffff 03000000 0800 0800 0000 0400",
+  ])
+
+  expect report_on(`table Node { next: Node; n: int; } root_type Node;`, [chain]) == """
+    1 message, 56 bytes
+
+    bytes      %  payload  table  padding  shared
+       56  100.0       12     44        0       8  Node
+       24   42.9        0     24        0       0  ├─ Node.next
+       12   21.4       12      0        0       0  ├─ Node.n
+        8   14.3        0      8        0       8  └─ (shared vtables)
+        0    0.0                                   (unreachable)
+
+    """
+}
+
+test "an empty stream has an empty report" {
+  expect report_on(results_layout, []).lines() == [
+    "0 messages, 0 bytes",
+    "",
+    "bytes    %  payload  table  padding  shared",
+    "    0  0.0        0      0        0       0  Results",
+    "    0  0.0                                   (unreachable)",
+  ]
+}
