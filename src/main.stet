@@ -7,6 +7,7 @@ import io
 import system
 import ./layout { Layout, max_message_size }
 import ./message { Damage, Framing }
+import ./removal
 import ./report
 import ./schema { Schema }
 import ./survey { Survey }
@@ -16,12 +17,16 @@ data Options {
   layout: cli.File,  // the messages' schema (.fbs)
   // the messages, each after its 32-bit size (default: standard input)
   files: List<cli.FileOrDash>,
+  drops: List<Text>,         // estimate what removing this field would save
   includes: List<cli.File>,  // a schema that the layout includes
   bare: Bool,                // each FILE is one message, with no size before it
 }
 
 Options is cli.Cli {
-  layout as "LAYOUT", files as "FILE", includes as "-i --include SCHEMA"
+  layout as "LAYOUT",
+  files as "FILE",
+  drops as "-d --drop TABLE.FIELD",
+  includes as "-i --include SCHEMA"
 }
 
 // `start` is where the message begins in its file, and `number` counts from 1.
@@ -82,7 +87,7 @@ fn read_messages(edit survey: Survey, file: cli.FileOrDash?, framing: Framing) {
 }
 
 fn run(options: Options) -> Text {
-  var survey = Survey(read_layout(options))
+  var survey = Survey(read_layout(options), options.drops)
   framing: Framing = if options.bare { :bare } else { :size_prefixed }
   if options.files.is_empty() { read_messages(edit survey, none, framing) }
   for file in options.files { read_messages(edit survey, file, framing) }
@@ -100,6 +105,7 @@ fn main() -> u8 {
       BadMessage(bad) => stop(1, bad.text())
       io.Error(error) => stop(2, "{error.unquoted()}")
       schema.Mistake(mistake) => stop(2, mistake.text())
+      removal.UnknownField(unknown) => stop(2, unknown.text())
       layout.NoRoot(missing) => stop(2, missing.text())
     }
   }

@@ -45,6 +45,30 @@ test "a layout can be in several files" with scenarios {
   })
 }
 
+test "a shared string is freed only when all its fields are dropped" with scenarios {
+  with_tool(() => {
+    report = run_command("r.fbs two -d Hit.language --drop Results.language -d Hit.language").stdout
+    expect report.lines().last_items(5) == [
+      "",
+      "freed     %  payload  table  padding  by dropping",
+      "   16   6.9        0     16        0  Hit.language",
+      "    8   3.4        0      8        0  Results.language",
+      "   40  17.2        4     34        2  (all of these)",
+    ]
+  })
+}
+
+test "dropping a field frees all that only it leads to" with scenarios {
+  with_tool(() => {
+    expect run_command("r.fbs two -d Results.hits").stdout.lines().last_items(2) == [
+      "freed     %  payload  table  padding  by dropping",
+      "  160  69.0       20    120       20  Results.hits",
+    ]
+    expect run_command("r.fbs two -d hits")
+      == refusal(2, "the layout has no field named hits (name one as TABLE.FIELD)")
+  })
+}
+
 test "a damaged stream gets no report" with scenarios {
   with_tool(() => {
     var damaged = results_message()

@@ -1,6 +1,7 @@
 // Writes a survey's totals for a person to read.
 import unicode
 import ./layout { Layout }
+import ./removal { Removal }
 import ./survey { Survey }
 import ./tree { Row, RowId, Step, Tree }
 
@@ -8,7 +9,9 @@ pub fn text(survey: Survey) -> Text {
   tree = survey.tree
   heading =
     "{tree.message_count.with_noun("message", "messages")}, {tree.input_size.with_commas()} bytes"
-  "{heading}\n\n{tree_table(survey.layout, tree)}"
+  var output = "{heading}\n\n{tree_table(survey.layout, tree)}"
+  if not survey.removals.is_empty() { output.add("\n{removals_table(survey.removals, tree)}") }
+  output
 }
 
 // Returns the rows with the costs of everything under them added in.
@@ -48,6 +51,16 @@ fn tree_table(layout: Layout, tree: Tree) -> Text {
 
   cells.push(size_cells(tree.unreachable, tree) + ["", "", "", "", "(unreachable)"])
   unicode.format_table(cells, [:right; 6])
+}
+
+fn removals_table(removals: [Removal], tree: Tree) -> Text {
+  var cells: List<List<Text>> = [["freed", "%", "payload", "table", "padding", "by dropping"]]
+  for Removal { name, freed, .. } in removals {
+    amounts = [freed.payload, freed.table, freed.padding].map(n => n.with_commas())
+    cells.push(size_cells(freed.total(), tree) + amounts + [name])
+  }
+
+  unicode.format_table(cells, [:right; 5])
 }
 
 // Returns a number of bytes, and its share of the input.

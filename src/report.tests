@@ -1,7 +1,7 @@
 import ./helpers { hex, layout_of, results_layout, results_message }
 
 fn report_on(layout_text: Str, messages: [List<u8>]) -> Text {
-  var survey = Survey(layout_of(layout_text))
+  var survey = Survey(layout_of(layout_text), [])
   for bytes in messages { survey.add(bytes, :size_prefixed) }
   text(survey)
 }

@@ -33,6 +33,31 @@ pub fn Routes.add_link(edit self, from: PartId) {
   @links.push(Link { from, to: @last_part })
 }
 
+// Says which parts can still be reached once some are removed. The header always can.
+pub fn Routes.reachable(self, is_removed: [Bool]) -> List<Bool> {
+  require is_removed.size == @part_count()
+  claim result.size == is_removed.size and result[0]
+
+  // Whatever a reachable part leads to is reachable, unless it's removed, and nothing else is.
+  claim every link in @links {
+    if result[link.from] and not is_removed[link.to] { result[link.to] }
+  }
+
+  claim every part in 1..result.size {
+    if result[part] {
+      not is_removed[part] and any link in @links { link.to == part and result[link.from] }
+    }
+  }
+
+  var is_reached = List.filled(is_removed.size, false)
+  is_reached[0] = true
+  for link in @links {
+    if is_reached[link.from] and not is_removed[link.to] { is_reached[link.to] = true }
+  }
+
+  is_reached
+}
+
 // Returns each part's immediate dominator: the nearest part that every route to it passes through.
 // The header's is itself.
 pub fn Routes.dominators(self) -> List<PartId> {

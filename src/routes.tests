@@ -65,3 +65,14 @@ test "dominators match their definition in deep graphs" {
   routes = routes_of(sources)
   expect routes.dominators() == plain_dominators(routes)
 }
+
+test "what's reachable matches a search, for every removal from every small graph" {
+  each_small_graph(routes => {
+    for mask in 0..16 {
+      removed = [1, 2, 3, 4].filter(part => (mask >> (part - 1)) & 1 == 1)
+      found = plain_reach(routes, removed)
+      expect routes.reachable(List.filled_by(5, part => removed.has(part)))
+        == List.filled_by(5, part => found.has(part))
+    }
+  })
+}

@@ -2,11 +2,20 @@
 import ./billing { Bill }
 import ./layout { Layout }
 import ./message { Framing, Message }
+import ./removal { Removal }
 import ./tree { Tree }
 
-pub type Survey { pub readonly layout: Layout, pub readonly tree: Tree = Tree() }
+pub type Survey {
+  pub readonly layout: Layout,
+  pub readonly tree: Tree = Tree(),
+  pub readonly removals: List<Removal>,
+}
 
-pub fn Survey.new(take layout: Layout) -> Survey { Survey { layout } }
+// `dropped` has the names of the fields whose removal is to be estimated.
+pub fn Survey.new(take layout: Layout, dropped: [Text]) -> Survey {
+  removals = removal.plan(layout, dropped)
+  Survey { layout, removals }
+}
 
 // A damaged message adds nothing.
 pub fn Survey.add(edit self, bytes: [u8], framing: Framing) {
@@ -15,4 +24,5 @@ pub fn Survey.add(edit self, bytes: [u8], framing: Framing) {
   var message = Message.read(@layout, bytes, framing)
   bill = Bill(edit message, bytes)
   @tree.add(@layout, message, bill, bytes.size)
+  for edit each_removal in @removals { each_removal.add(message, bill) }
 }
