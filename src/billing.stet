@@ -33,6 +33,7 @@ fn separate(edit message: Message) -> List<PartId> {
   keys.sort()
 
   var order = List<PartId>(), next = 0
+  order.reserve(keys.size)
   while next < keys.size {
     var id = u32.wrap(keys[next]), end = message.parts[id].end
     first = next
@@ -60,6 +61,7 @@ fn charge_in_order(parts: [Part], order: [PartId], bytes: [u8]) -> Bill {
   claim result.charges.sum(charge => charge.cost.total()) + result.unreachable == bytes.size
 
   var charges = List<Charge>(), unreachable = 0, done = 0
+  charges.reserve(order.size + 1)
   for at, id in order {
     part = parts[id]
     var cost = Cost {

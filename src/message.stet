@@ -12,6 +12,9 @@ import ./routes { PartId, Routes }
 // Parts may overlap, but a small message whose vectors all overlap could take quadratic time.
 const max_overlap_factor = 8
 
+// Starting with room for this many saves a small message from regrowing its lists.
+const usual_part_count = 128
+
 pub table Framing | prefix_size: Int {
   size_prefixed   | 4
   bare            | 0
@@ -31,6 +34,8 @@ pub fn Message.read(layout: Layout, bytes: [u8], framing: Framing) -> Message {
   require bytes.size <= max_message_size + framing.prefix_size
 
   var reader = Reader { bytes, budget: max_overlap_factor * bytes.size }
+  reader.parts.reserve(usual_part_count)
+  reader.routes.reserve(usual_part_count)
   reader.read_header(layout, framing)
   reader.read_values(layout)
   reader.read_vtables(layout)

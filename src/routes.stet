@@ -17,6 +17,8 @@ pub fn Routes.new() -> Routes { Routes {} }
 
 pub fn Routes.part_count(self) -> Size { Int(@last_part) + 1 }
 
+pub fn Routes.reserve(edit self, link_count: Size) { @links.reserve(link_count) }
+
 // Adds a part, with its first link.
 pub fn Routes.add_part(edit self, from: PartId) -> PartId {
   require from <= @last_part

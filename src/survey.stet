@@ -7,14 +7,15 @@ import ./tree { Tree }
 
 pub type Survey {
   pub readonly layout: Layout,
-  pub readonly tree: Tree = Tree(),
+  pub readonly tree: Tree,
   pub readonly removals: List<Removal>,
 }
 
 // `dropped` has the names of the fields whose removal is to be estimated.
 pub fn Survey.new(take layout: Layout, dropped: [Text]) -> Survey {
   removals = removal.plan(layout, dropped)
-  Survey { layout, removals }
+  tree = Tree(layout)
+  Survey { layout, tree, removals }
 }
 
 // A damaged message adds nothing.

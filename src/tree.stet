@@ -19,10 +19,17 @@ pub type Tree {
   pub readonly input_size: Int = 0,
   pub readonly message_count: Int = 0,
   children: Map<(RowId, Step), RowId> = Map(),
+  // For each field, its latest lookup in `children`. Most fields have one path, and so skip the
+  // Map.
+  latest_lookups: List<Lookup?>,
 }
   claim @rows.sum(row => row.cost.total()) + @unreachable == @input_size
 
-pub fn Tree.new() -> Tree { Tree {} }
+data Lookup { from: RowId, row: RowId }
+
+pub fn Tree.new(layout: Layout) -> Tree {
+  Tree { latest_lookups: List.filled(layout.fields.size, none) }
+}
 
 pub fn Tree.add(edit self, layout: Layout, message: Message, bill: Bill, size: Size) {
   proved require bill.charges.sum(charge => charge.cost.total()) + bill.unreachable == size
@@ -65,7 +72,7 @@ fn Tree.place_parts(edit self, layout: Layout, message: Message) -> List<Place> 
       place.row = @child(layout, places[dominators[id]].row, :shared(role, via))
       place.is_shared = true
     } else if role is :slot(field) {
-      place.row = @child(layout, place.row, :field(field))
+      place.row = @field_row(layout, place.row, field)
       place.via = field
     }
 
@@ -73,6 +80,15 @@ fn Tree.place_parts(edit self, layout: Layout, message: Message) -> List<Place> 
   }
 
   places
+}
+
+fn Tree.field_row(edit self, layout: Layout, from: RowId, field: u32) -> RowId {
+  claim @input_size == old @input_size
+
+  if @latest_lookups[field] is some(lookup) and lookup.from == from { return lookup.row }
+  row = @child(layout, from, :field(field))
+  @latest_lookups[field] = Lookup { from, row }
+  row
 }
 
 fn Tree.child(edit self, layout: Layout, from: RowId, step: Step) -> RowId {
