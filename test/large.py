@@ -1,0 +1,85 @@
+#!/usr/bin/env python3
+"""Runs the built program on long streams, on the largest message, and on the deepest routes."""
+import os
+import random
+import struct
+import subprocess
+import sys
+
+EXAMPLES = os.path.join(os.path.dirname(os.path.abspath(__file__)), "..", "examples")
+sys.path.insert(0, EXAMPLES)
+sys.dont_write_bytecode = True
+import samples
+
+SEARCH = os.path.join(EXAMPLES, "search.fbs")
+
+
+def run(layout, pieces, *options):
+    """Returns the first number of each line by its label, and the peak memory in KB."""
+    command = [os.environ["PROGRAM"], layout, *options]
+    child = subprocess.Popen(command, stdin=subprocess.PIPE, stdout=subprocess.PIPE)
+    for piece in pieces:
+        child.stdin.write(piece)
+    child.stdin.close()
+    lines = child.stdout.read().decode().splitlines()[2:]
+    _, status, usage = os.wait4(child.pid, 0)
+    assert status == 0, status
+    rows = [(line.split("  ")[-1].strip(), line.split()[0].replace(",", "")) for line in lines if line]
+    return {label: int(size) for label, size in rows if size.isdigit()}, usage.ru_maxrss
+
+
+def stream(left_out):
+    rng = random.Random(1)
+    return b"".join(samples.results(rng, left_out) for _ in range(200))
+
+
+def layout_file(name, text):
+    with open(name, "w") as file:
+        file.write(text)
+    return name
+
+
+def a_longer_stream_needs_no_more_memory():
+    some = stream([])
+    _, short_peak = run(SEARCH, [some])
+    rows, long_peak = run(SEARCH, [some] * 500)
+    assert rows["Results"] == 500 * len(some) and rows["(unreachable)"] == 0, rows
+    assert long_peak < short_peak + 2000, (short_peak, long_peak)
+
+
+def estimates_are_near_what_writing_again_saves():
+    whole = stream([])
+    for fields in [["Hit.snippet"], ["Site.icon"], ["Hit.site"], ["Hit.site", "Results.top_site"]]:
+        rows, _ = run(SEARCH, [whole], *[f"--drop={field}" for field in fields])
+        estimate = rows["(all of these)" if len(fields) > 1 else fields[0]]
+        saved = len(whole) - len(stream(fields))
+        assert abs(estimate - saved) < 0.02 * saved, (fields, estimate, saved)
+
+
+def the_largest_message():
+    layout = layout_file("blob.fbs", "table Blob { data: [ubyte]; } root_type Blob;")
+    size = 2**31 - 1
+    length = size - 24
+    head = struct.pack("<II4HiII", size, 12, 6, 8, 4, 0, 8, 4, length)
+    megabyte = bytes(1 << 20)
+    rows, _ = run(layout, [head] + [megabyte] * (length >> 20) + [bytes(length % (1 << 20))])
+    assert rows == {"Blob": size + 4, "└─ Blob.data": length + 8, "(unreachable)": 0}, rows
+
+
+def a_chain_of_a_million_tables():
+    """Each leads to the next twice, and to a string and a vtable that they all share."""
+    text = "table Node { left: Node; right: Node; name: string; } root_type Node;"
+    count = 1_000_000
+    end = 28 + 16 * count
+    nodes = [struct.pack("<i3I", at - 8, 12, 8, end + 4 - (at + 12)) for at in range(28, end, 16)]
+    head = struct.pack("<II5H2x2H4x", end + 8, 24, 10, 16, 4, 8, 12, 4, 4)
+    tail = struct.pack("<iI4s", end - 20, 1, b"x")
+    rows, _ = run(layout_file("chain.fbs", text), [head, *nodes, tail], "--drop", "Node.left")
+    assert rows["Node"] + rows["(unreachable)"] == end + 12, rows
+    assert rows["Node.left"] == 4 * count and len(rows) < 12, rows
+
+
+a_longer_stream_needs_no_more_memory()
+estimates_are_near_what_writing_again_saves()
+the_largest_message()
+a_chain_of_a_million_tables()
