@@ -5,7 +5,13 @@ import ./routes { PartId }
 // `table` is the format's own bookkeeping: vtables, offsets, lengths, tags and terminators.
 pub data Cost { payload: Int = 0, table: Int = 0, padding: Int = 0 }
 
-pub fn Cost.total(self) -> Int { @payload + @table + @padding }
+pub fn Cost.total(self) -> Int {
+  claim result == bytes_in(self)
+
+  @payload + @table + @padding
+}
+
+pub spec fn bytes_in(cost: Cost) -> Int { cost.payload + cost.table + cost.padding }
 
 pub fn Cost.add(edit self, other: Cost) {
   @payload += other.payload
@@ -19,7 +25,7 @@ pub data Bill { charges: List<Charge>, unreachable: Int }
 // Parts that overlap get no charge of their own. A new part is added to the message for their
 // bytes.
 pub fn Bill.new(edit message: Message, bytes: [u8]) -> Bill {
-  claim result.charges.sum(charge => charge.cost.total()) + result.unreachable == bytes.size
+  claim result.charges.sum(charge => bytes_in(charge.cost)) + result.unreachable == bytes.size
 
   order = separate(edit message)
   charge_in_order(message.parts, order, bytes)
@@ -58,7 +64,7 @@ fn separate(edit message: Message) -> List<PartId> {
 // FlatBuffers are usually written back to front, which puts the padding that aligns a part after
 // it. So a gap goes to the part before it if that could explain it, and else to the part after it.
 fn charge_in_order(parts: [Part], order: [PartId], bytes: [u8]) -> Bill {
-  claim result.charges.sum(charge => charge.cost.total()) + result.unreachable == bytes.size
+  claim result.charges.sum(charge => bytes_in(charge.cost)) + result.unreachable == bytes.size
 
   var charges = List<Charge>(), unreachable = 0, done = 0
   charges.reserve(order.size + 1)

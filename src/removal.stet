@@ -1,7 +1,8 @@
 // Estimates what dropping some fields from the layout would save.
-import ./billing { Bill, Cost }
+import ./billing { Bill, Charge, Cost, bytes_in }
 import ./layout { Layout }
 import ./message { Message }
+import ./routes { Link }
 
 pub type Removal {
   pub readonly name: Text,
@@ -36,9 +37,72 @@ pub fn plan(layout: Layout, names: [Text]) -> List<Removal> {
 }
 
 pub fn Removal.add(edit self, message: Message, bill: Bill) {
-  is_removed = message.parts.map(part => part.role is :slot(field) and @is_dropped[field])
-  is_reachable = message.routes.reachable(is_removed)
-  for charge in bill.charges {
+  // What's freed is the charges of just those parts that are no longer reachable.
+  claim bytes_in(@freed)
+    == bytes_in(old @freed) + bytes_outside(remaining_parts(message, @is_dropped), bill.charges)
+
+  is_reachable = remaining_parts(message, @is_dropped)
+  for at, charge in bill.charges {
+    invariant bytes_in(@freed)
+      == bytes_in(old @freed) + bytes_outside(is_reachable, bill.charges[..at])
+
     if not is_reachable[charge.part] { @freed.add(charge.cost) }
+  }
+}
+
+spec fn bytes_outside(is_reachable: [Bool], charges: [Charge]) -> Int {
+  charges.sum(charge => if is_reachable.get(charge.part) == true {
+    0
+  } else {
+    bytes_in(charge.cost)
+  })
+}
+
+fn remaining_parts(message: Message, is_dropped: [Bool]) -> List<Bool> {
+  claim result.size == message.routes.part_count()
+
+  // A part is never freed while a route to it avoids the dropped fields.
+  claim every route: [Link] {
+    if is_open(route, message, is_dropped) { result[route[route.size - 1].to] }
+  } by {
+    follow_route(route, message, is_dropped, result)
+  }
+
+  // A part only remains if it isn't dropped, and an earlier part that remains leads to it.
+  claim every part in 1..result.size {
+    if result[part] {
+      not is_dropped_slot(message, part, is_dropped)
+        and any link in message.routes.links { link.to == part and result[link.from] }
+    }
+  }
+
+  is_removed = message.parts.map(part => part.role is :slot(field) and is_dropped[field])
+  message.routes.reachable(is_removed)
+}
+
+spec fn is_dropped_slot(message: Message, part: Int, is_dropped: [Bool]) -> Bool {
+  message.parts.get(part)?.role is some(:slot(field)) and is_dropped.get(field) == true
+}
+
+// Whether these links lead on from the header, one after another, without passing a dropped field.
+spec fn is_open(route: [Link], message: Message, is_dropped: [Bool]) -> Bool {
+  route.size > 0
+    and route[0].from == 0
+    and (every at in 1..route.size { route[at].from == route[at - 1].to })
+    and every link in route {
+      message.routes.links.has(link) and not is_dropped_slot(message, link.to, is_dropped)
+    }
+}
+
+proof fn follow_route(route: [Link], message: Message, is_dropped: [Bool], remains: [Bool]) {
+  require remains.size == message.routes.part_count() and remains[0]
+  require every link in message.routes.links {
+    if remains[link.from] and not is_dropped_slot(message, link.to, is_dropped) { remains[link.to] }
+  }
+
+  claim if is_open(route, message, is_dropped) { remains[route[route.size - 1].to] }
+
+  if route.size > 1 {
+    follow_route(route[..route.size - 1], message, is_dropped, remains)
   }
 }

@@ -1,5 +1,6 @@
 // Writes a survey's totals for a person to read.
 import unicode
+import ./billing { bytes_in }
 import ./layout { Layout }
 import ./removal { Removal }
 import ./survey { Survey }
@@ -15,9 +16,17 @@ pub fn text(survey: Survey) -> Text {
 }
 
 // Returns the rows with the costs of everything under them added in.
-fn roll_up(own: [Row]) -> List<Row> {
-  var rows = copy own
+fn roll_up(tree: Tree) -> List<Row> {
+  require tree.rows.size > 0, every id in 1..tree.rows.size { tree.rows[id].parent < id }
+
+  // The report's first row and its unreachable bytes add up to the input.
+  claim result.size > 0 and bytes_in(result[0].cost) + tree.unreachable == tree.input_size
+
+  var rows = copy tree.rows
   for id in reverse 1..rows.size {
+    invariant rows.size == tree.rows.size and every at in 1..rows.size { rows[at].parent < at }
+    invariant rows[..id].sum(row => bytes_in(row.cost)) + tree.unreachable == tree.input_size
+
     row = rows[id]
     rows[row.parent].cost.add(row.cost)
     rows[row.parent].shared += row.shared
@@ -29,7 +38,7 @@ fn roll_up(own: [Row]) -> List<Row> {
 data Line { row: RowId, indent: Text, branch: Text }
 
 fn tree_table(layout: Layout, tree: Tree) -> Text {
-  rows = roll_up(tree.rows)
+  rows = roll_up(tree)
   labels = rows.map(row => label(layout, row.step))
   var children = List.filled(rows.size, List<RowId>())
   for id in 1..rows.size { children[rows[id].parent].push(u32(id)) }

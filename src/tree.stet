@@ -1,5 +1,5 @@
 // The running totals for a stream of messages, as a tree with a row for each path of fields.
-import ./billing { Bill, Cost }
+import ./billing { Bill, Cost, bytes_in }
 import ./layout { Layout }
 import ./message { Message, Role }
 
@@ -23,7 +23,7 @@ pub type Tree {
   // Map.
   latest_lookups: List<Lookup?>,
 }
-  claim @rows.sum(row => row.cost.total()) + @unreachable == @input_size
+  claim @rows.sum(row => bytes_in(row.cost)) + @unreachable == @input_size
 
 data Lookup { from: RowId, row: RowId }
 
@@ -32,11 +32,14 @@ pub fn Tree.new(layout: Layout) -> Tree {
 }
 
 pub fn Tree.add(edit self, layout: Layout, message: Message, bill: Bill, size: Size) {
-  proved require bill.charges.sum(charge => charge.cost.total()) + bill.unreachable == size
+  proved require bill.charges.sum(charge => bytes_in(charge.cost)) + bill.unreachable == size
   claim @input_size == old @input_size + size
 
   places = @place_parts(layout, message)
-  for charge in bill.charges {
+  for at, charge in bill.charges {
+    invariant @rows.sum(row => bytes_in(row.cost)) + @unreachable
+      == @input_size + bill.charges[..at].sum(done => bytes_in(done.cost))
+
     place = places[charge.part]
     @rows[place.row].cost.add(charge.cost)
     if place.is_shared { @rows[place.row].shared += charge.cost.total() }
