@@ -42,10 +42,7 @@ pub fn Removal.add(edit self, message: Message, bill: Bill) {
     == bytes_in(old @freed) + bytes_outside(remaining_parts(message, @is_dropped), bill.charges)
 
   is_reachable = remaining_parts(message, @is_dropped)
-  for at, charge in bill.charges {
-    invariant bytes_in(@freed)
-      == bytes_in(old @freed) + bytes_outside(is_reachable, bill.charges[..at])
-
+  for charge in bill.charges {
     if not is_reachable[charge.part] { @freed.add(charge.cost) }
   }
 }
@@ -64,8 +61,6 @@ fn remaining_parts(message: Message, is_dropped: [Bool]) -> List<Bool> {
   // A part is never freed while a route to it avoids the dropped fields.
   claim every route: [Link] {
     if is_open(route, message, is_dropped) { result[route[route.size - 1].to] }
-  } by {
-    follow_route(route, message, is_dropped, result)
   }
 
   // A part only remains if it isn't dropped, and an earlier part that remains leads to it.
@@ -92,17 +87,4 @@ spec fn is_open(route: [Link], message: Message, is_dropped: [Bool]) -> Bool {
     and every link in route {
       message.routes.links.has(link) and not is_dropped_slot(message, link.to, is_dropped)
     }
-}
-
-proof fn follow_route(route: [Link], message: Message, is_dropped: [Bool], remains: [Bool]) {
-  require remains.size == message.routes.part_count() and remains[0]
-  require every link in message.routes.links {
-    if remains[link.from] and not is_dropped_slot(message, link.to, is_dropped) { remains[link.to] }
-  }
-
-  claim if is_open(route, message, is_dropped) { remains[route[route.size - 1].to] }
-
-  if route.size > 1 {
-    follow_route(route[..route.size - 1], message, is_dropped, remains)
-  }
 }

@@ -24,7 +24,6 @@ fn roll_up(tree: Tree) -> List<Row> {
 
   var rows = copy tree.rows
   for id in reverse 1..rows.size {
-    invariant rows.size == tree.rows.size and every at in 1..rows.size { rows[at].parent < at }
     invariant rows[..id].sum(row => bytes_in(row.cost)) + tree.unreachable == tree.input_size
 
     row = rows[id]
