@@ -60,3 +60,41 @@ test "an empty stream has an empty report" {
     "    0  0.0                                   (unreachable)",
   ]
 }
+
+test "bytes that two fields read as different types are freed only with both" {
+  text_and_bytes = `table T { x: [ubyte]; y: string; } root_type T;`
+  var survey = Survey(layout_of(text_and_bytes), ["T.x", "T.y"])
+  survey.add(
+    hex(["20000000 0c000000 0800 0c00 0400 0800 08000000 08000000 04000000 02000000 68690000"]),
+    :size_prefixed,
+  )
+  expect text(survey) == """
+    1 message, 36 bytes
+
+    bytes      %  payload  table  padding  shared
+       36  100.0        2     33        1       8  T
+        8   22.2        2      5        1       8  ├─ (overlapping parts)
+        4   11.1        0      4        0       0  ├─ T.x
+        4   11.1        0      4        0       0  └─ T.y
+        0    0.0                                   (unreachable)
+
+    freed     %  payload  table  padding  by dropping
+        4  11.1        0      4        0  T.x
+        4  11.1        0      4        0  T.y
+       16  44.4        2     13        1  (all of these)
+
+    """
+}
+
+test "tables that hold each other are listed side by side, under the field that leads to them" {
+  // Four tables, each of which leads to the next, and an empty one.
+  chain = hex([
+    "38000000 0c000000 0600 0800 0400 0000",
+    "08000000 04000000 10000000 04000000 18000000 04000000 20000000 04000000",
+    "f8ffffff 00000001 0400 0400",
+  ])
+
+  layout_text = `table R { a: A; } table A { b: B; } table B { a: A; } root_type R;`
+  expect report_on(layout_text, [chain]).lines()[3..].map(line => copy line[46..])
+    == ["R", "├─ R.a", "│  ├─ A.b", "│  └─ B.a", "└─ (shared vtables)", "(unreachable)"]
+}
