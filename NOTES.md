@@ -18,3 +18,26 @@
    that none can reach is counted as freed.
 5. Only totals are kept between messages, so a longer stream needs no more memory.
 6. A damaged message or layout gets an error that says where, and never a crash or a hang.
+
+## Other rules
+- A gap is padding if it's all zeros and shorter than the alignment of the part before it, or else
+  of the part after it, and is charged to that part. At a message's end, the header stands for the
+  part after it. Any other gap is unreachable as a whole, with whatever padding is in it.
+- The header (size, root offset and file identifier) is charged to the root's row. A message needn't
+  have the layout's file identifier.
+- A struct is one value, so its members have no rows and can't be dropped. A union's tag and offset
+  are one field, and the offset isn't followed if the tag is 0.
+- A vtable's entries stay with the vtable, so dropping a field doesn't free its entry.
+- Parts that overlap, such as one string that's also read as `[ubyte]`, count as one shared part,
+  `(overlapping parts)`, which is freed only when none of them can be reached. It has the table
+  bytes and padding of the first of them, and the rest is payload.
+- A message is refused if its parts overlap so much that their sizes add up to over 8 times its own,
+  since it could take quadratic time. Alignment, UTF-8 and `required` aren't checked.
+- The fields of tables that hold each other are listed side by side, under the row that first leads
+  to one of them, and so are such tables when they're shared. So the layout limits how many rows
+  there can be: one for each path, made when a message first uses it.
+- A `deprecated` field that's still in a message is charged like any other.
+- A type is named with its namespace only if another has the same name. `--drop` takes that name.
+- A struct has to be declared before a struct that holds it, so give `--include` files in that
+  order. Only LAYOUT's own `root_type` and `file_identifier` count.
+- Rows are sorted by size, and then by name. A field that no message has gets no row.
