@@ -34,8 +34,9 @@
 - A message is refused if its parts overlap so much that their sizes add up to over 8 times its own,
   since it could take quadratic time. Alignment, UTF-8 and `required` aren't checked.
 - The fields of tables that hold each other are listed side by side, under the row that first leads
-  to one of them, and so are such tables when they're shared. So the layout limits how many rows
-  there can be: one for each path, made when a message first uses it.
+  to one of them. So are such tables when they're shared, and the shared vectors that they hold each
+  other by. Such a shared row has one more level, for all that's below it. So the layout limits how
+  many rows there can be: one for each path, made when a message first uses it.
 - A `deprecated` field that's still in a message is charged like any other.
 - A type is named with its namespace only if another has the same name. `--drop` takes that name.
 - A struct has to be declared before a struct that holds it, so give `--include` files in that

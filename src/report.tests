@@ -98,3 +98,30 @@ test "tables that hold each other are listed side by side, under the field that 
   expect report_on(layout_text, [chain]).lines()[3..].map(line => copy line[46..])
     == ["R", "├─ R.a", "│  ├─ A.b", "│  └─ B.a", "└─ (shared vtables)", "(unreachable)"]
 }
+
+// Each vector has two tables, which share the next vector.
+fn ladder(rung_count: Int) -> List<u8> {
+  var bytes = hex(["00000000 0c000000 0600 0800 0400 0000 08000000 04000000"])
+  for _ in 0..rung_count {
+    to_vtable = u32(bytes.size + 4)
+    for word in [2, 8, 12, to_vtable, 12, to_vtable + 8, 4] { bytes.put_le32(word) }
+  }
+
+  bytes.put_le32(0)
+  bytes.store_le32(0, u32(bytes.size - 4))
+  bytes
+}
+
+test "shared vectors that hold each other get the same rows, however deep they go" {
+  layout_text = `table Node { kids: [Node]; } root_type Node;`
+  lines = report_on(layout_text, [ladder(each(10, 30))]).lines()
+  expect lines[3..].map(line => copy line[47..]) == [
+    "Node",
+    "├─ (shared [Node], via Node.kids)",
+    "│  ├─ (shared [Node], via Node.kids)",
+    "│  └─ Node.kids",
+    "├─ Node.kids",
+    "└─ (shared vtables)",
+    "(unreachable)",
+  ]
+}

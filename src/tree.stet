@@ -106,7 +106,8 @@ fn Tree.child(edit self, layout: Layout, from: RowId, step: Step) -> RowId {
 }
 
 // Tables that hold each other have endless paths, and the tree would grow with the input. So all
-// their fields are listed side by side, under the row where the first of those tables was met.
+// their fields are listed side by side, under the row where the first of those tables was met. So
+// are those tables when they're shared, and the shared vectors that they hold each other by.
 fn fold_recursion(layout: Layout, rows: [Row], from: RowId, step: Step) -> RowId {
   group = recursion_group(layout, step) else return from
   var parent = from, at = from
@@ -122,12 +123,11 @@ fn fold_recursion(layout: Layout, rows: [Row], from: RowId, step: Step) -> RowId
   parent
 }
 
-// Returns the group of the table that has this field, or that is this shared part.
+// Returns the group of the table that has this field, or of this shared value.
 fn recursion_group(layout: Layout, step: Step) -> Int? {
   match step {
     :field(field) => layout.recursion_groups[layout.fields[field].table]
-    :shared(:value(type_id), _) if layout.types[type_id].kind is :table(_) =>
-      layout.recursion_groups[type_id]
+    :shared(:value(type_id), _) => layout.recursion_groups[type_id]
     :shared(_, _) | :message => none
   }
 }

@@ -15,17 +15,20 @@ SEARCH = os.path.join(EXAMPLES, "search.fbs")
 
 
 def run(layout, pieces, *options):
-    """Returns the first number of each line by its label, and the peak memory in KB."""
+    """Returns the first number of each line by its indented label, and the peak memory in KB."""
     command = [os.environ["PROGRAM"], layout, *options]
     child = subprocess.Popen(command, stdin=subprocess.PIPE, stdout=subprocess.PIPE)
     for piece in pieces:
         child.stdin.write(piece)
     child.stdin.close()
-    lines = child.stdout.read().decode().splitlines()[2:]
+    tables = child.stdout.read().decode().split("\n\n")[1:]
     _, status, usage = os.wait4(child.pid, 0)
     assert status == 0, status
-    rows = [(line.split("  ")[-1].strip(), line.split()[0].replace(",", "")) for line in lines if line]
-    return {label: int(size) for label, size in rows if size.isdigit()}, usage.ru_maxrss
+    rows = {}
+    for heading, *lines in map(str.splitlines, tables):
+        label_column = len(heading.removesuffix("  by dropping")) + 2
+        rows.update((line[label_column:], int(line.split()[0].replace(",", ""))) for line in lines)
+    return rows, usage.ru_maxrss
 
 
 def stream(left_out):
@@ -76,10 +79,29 @@ def a_chain_of_a_million_tables():
     tail = struct.pack("<iI4s", end - 20, 1, b"x")
     rows, _ = run(layout_file("chain.fbs", text), [head, *nodes, tail], "--drop", "Node.left")
     assert rows["Node"] + rows["(unreachable)"] == end + 12, rows
-    assert rows["Node.left"] == 4 * count and len(rows) < 12, rows
+    assert rows["Node.left"] == 4 * count and len(rows) == 13, rows
+
+
+def a_chain_of_shared_vectors():
+    """Each has two tables, which share the next vector."""
+    layout = layout_file("ladder.fbs", "table Node { kids: [Node]; } root_type Node;")
+    count = 500_000
+    end = 24 + 28 * count
+    rungs = [struct.pack("<7I", 2, 8, 12, at + 4, 12, at + 12, 4) for at in range(24, end, 28)]
+    rows, _ = run(layout, [struct.pack("<II4HiI", end, 12, 6, 8, 4, 0, 8, 4), *rungs, bytes(4)])
+    assert rows == {
+        "Node": end + 4,
+        "├─ (shared [Node], via Node.kids)": 28 * (count - 1) + 4,
+        "│  ├─ (shared [Node], via Node.kids)": 20 * (count - 2) + 4,
+        "│  └─ Node.kids": 8 * (count - 1),
+        "├─ Node.kids": 32,
+        "└─ (shared vtables)": 6,
+        "(unreachable)": 0,
+    }, rows
 
 
 a_longer_stream_needs_no_more_memory()
 estimates_are_near_what_writing_again_saves()
 the_largest_message()
 a_chain_of_a_million_tables()
+a_chain_of_shared_vectors()
