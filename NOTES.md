@@ -4,8 +4,8 @@
 - **Which format?** SPEC.md says only "offset-linked messages" and "a layout". This program reads
   FlatBuffers, with a `.fbs` schema as the layout, and each message behind its 32-bit size.
 - **Is a saving the bytes freed, or the size after writing the message again?** It's the bytes
-  freed. A writer may pad differently, and may shorten or merge vtables, so the real saving differs
-  a little.
+  freed. A writer may pad differently, and may shorten, merge or split vtables, so a small field's
+  real saving can be lower, or several times as high. README.md has the example's figures.
 - **What of a message that doesn't fit the layout?** It stops the run, with no report. That includes
   a field or a union member that the layout lacks, since it could hold an offset to any part.
 

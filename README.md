@@ -49,8 +49,30 @@ save.
   part that every route to it passes through. `via` names the field, if all the routes end in the
   same one. The **shared** column says how many of a row's bytes are in such parts.
 - **freed** counts the dropped fields, and the parts that no remaining field can reach. Above, the
-  top site is always some hit's site too, so it's only freed when both fields go. Writing the
-  messages again would also change their padding and vtables a little, which isn't predicted.
+  top site is always some hit's site too, so it's only freed when both fields go.
+
+## How close a saving is
+**freed** is about the messages as they are. Writing them again also moves their padding, and
+shortens, merges or splits their vtables. That isn't predicted, and it can be most of a small
+field's saving. This is every field of the example, on its 1,000 messages:
+
+| Dropped | Freed | Really saved | Freed is off by |
+|-|-:|-:|-:|
+| `Results.hits` | 4,250,896 | 4,248,752 | +0.1% |
+| `Site.icon` | 1,770,520 | 1,754,584 | +0.9% |
+| `Hit.snippet` | 1,702,656 | 1,699,320 | +0.2% |
+| `Hit.site` | 1,644,260 | 1,648,992 | -0.3% |
+| `Hit.title` | 549,600 | 546,176 | +0.6% |
+| `Site.host` | 141,960 | 141,960 | +0.0% |
+| `Hit.id` | 100,604 | 114,504 | -12.1% |
+| `Hit.score` | 80,000 | 80,000 | +0.0% |
+| `Hit.language` | 53,776 | 50,856 | +5.7% |
+| `Results.query` | 27,680 | 23,928 | +15.7% |
+| `Results.top_site` | 4,000 | 16,000 | -75.0% |
+
+The payload is exact for all of them. The rest is off by up to 16 bytes a message, in either
+direction, and other layouts and writers may be further off. So if a field's saving is mostly table
+bytes and padding, write some messages without it and measure.
 
 ## Running it
     wherebytes [options] LAYOUT [FILE...]
@@ -85,7 +107,8 @@ For every run that ends with a report:
   messages, and the dominators with their definition, on small graphs and deep ones.
 - That damaged input is refused without a crash. Indexes and sums are also checked at run time.
 - That memory doesn't grow with the stream, and that a 2 GiB message and a chain of a million tables
-  work. For four removals from the example, the estimate is within 2% of what's really saved.
+  work.
+- The table of savings above, by writing the example's messages again without each field.
 
 The tests' messages were written by hand or by this project's own two writers. None came from the
 FlatBuffers libraries.
