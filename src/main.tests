@@ -1,6 +1,8 @@
 // These tests run the real main on a simulated machine.
 import server/scenarios { CommandResult, run_command, start_command, write_file }
 import ./helpers { results_layout, results_message }
+import ./model { expected_lines, parse_report }
+import ./shops { random_shop, shop_layout }
 
 fn with_tool(scene: fn()) {
   scenarios.run(main, autostart: false, files: [("r.fbs", results_layout)], () => {
@@ -34,6 +36,20 @@ test "a bare message is a whole file" with scenarios {
       1,
       "empty: message 1, byte 0 of the file: the header runs past the end of the message",
     )
+  })
+}
+
+test "the command matches the slow model, with or without --bare" with scenarios {
+  is_bare = each(false, true)
+  shops = [1, 2, 3].map(seed => random_shop(u64(seed), is_bare))
+  dropped: List<Text> = ["Shop.first", "Shop.items", "Item.name"]
+  with_tool(() => {
+    write_file("a.fbs", shop_layout)
+    for at, shop in shops { write_file("{at}", shop.bytes) }
+    options = dropped.map(name => "-d {name}").join(" ") + if is_bare { " --bare" } else { "" }
+    result = run_command("a.fbs 0 1 2 {options}")
+    expect heading(result) == "3 messages, {shops.sum(shop => shop.bytes.size).with_commas()} bytes"
+    expect parse_report(result.stdout) == expected_lines(shops, dropped)
   })
 }
 

@@ -19,7 +19,7 @@ pub data Piece {
 // The last piece is the header.
 pub data Shop { bytes: List<u8>, pieces: List<Piece> }
 
-pub fn random_shop(seed: u64) -> Shop {
+pub fn random_shop(seed: u64, is_bare: Bool) -> Shop {
   var writer = Writer { rng: random.new(seed) }
   for _ in 0..1 + writer.rng.below(4) { writer.string() }
   for _ in 0..1 + writer.rng.below(2) { writer.points() }
@@ -35,8 +35,10 @@ pub fn random_shop(seed: u64) -> Shop {
   writer.table("Shop", [
     "first Item", "items [Item]", "name string", "extra tag", "extra member", "count 8",
   ])
-  writer.put(Piece { name: "header", table: 8, targets: [writer.pick("Shop")] }, [0, 0, 0, 0], 8)
-  writer.bytes.store_le32(0, u32(writer.bytes.size - 4))
+  prefix = List.filled(if is_bare { 0 } else { 4 }, u8(0))
+  header = Piece { name: "header", table: prefix.size + 4, targets: [writer.pick("Shop")] }
+  writer.put(header, prefix, 8)
+  if not is_bare { writer.bytes.store_le32(0, u32(writer.bytes.size - 4)) }
   Shop { bytes: writer.bytes, pieces: writer.pieces }
 }
 
