@@ -1,4 +1,6 @@
+import ./designs { random_design, shop_design }
 import ./helpers { hex, layout_of, results_layout, results_message }
+import ./samples { random_sample }
 
 // Returns what's charged to the part at `start`, and how many bytes are unreachable.
 fn billed(layout_text: Str, bytes: [u8], start: Int) -> (Cost, Int) {
@@ -19,6 +21,21 @@ test "padding goes to the part that it aligns" {
   // The rank at 68 needs no alignment, so the gap after it is for the table at 72.
   expect billed(results_layout, bytes, 68) == (Cost { payload: 1 }, 0)
   expect billed(results_layout, bytes, 72) == (Cost { table: 4, padding: 3 }, 0)
+}
+
+test "the zeros that a writer adds go to the piece that it was aligning" (seed: u16) {
+  for design in [shop_design(), random_design(seed)] {
+    sample = random_sample(design, seed, is_bare: false, is_tidy: true)
+    var message = Message.read(layout_of(design.schema()), sample.bytes, :size_prefixed)
+    bill = Bill(edit message, sample.bytes)
+    var padding = Map<Int, Int>()
+    for Charge { part, cost } in bill.charges {
+      padding.get_or_insert(sample.bytes.size - message.parts[part].start, 0) += cost.padding
+    }
+
+    expect padding == Map.of(sample.pieces, piece => (piece.position, piece.padding + piece.gap))
+    expect bill.unreachable == 0
+  }
 }
 
 test "a string's length and terminator are overhead" {

@@ -1,8 +1,9 @@
 // These tests run the real main on a simulated machine.
 import server/scenarios { CommandResult, run_command, start_command, write_file }
+import ./designs { shop_design }
 import ./helpers { results_layout, results_message }
 import ./model { expected_lines, parse_report }
-import ./shops { random_shop, shop_layout }
+import ./samples { random_sample }
 
 fn with_tool(scene: fn()) {
   scenarios.run(main, autostart: false, files: [("r.fbs", results_layout)], () => {
@@ -41,15 +42,15 @@ test "a bare message is a whole file" with scenarios {
 
 test "the command matches the slow model, with or without --bare" with scenarios {
   is_bare = each(false, true)
-  shops = [1, 2, 3].map(seed => random_shop(u64(seed), is_bare))
+  shops = [1, 2, 3].map(seed => random_sample(shop_design(), u64(seed), is_bare))
   dropped: List<Text> = ["Shop.first", "Shop.items", "Item.name"]
   with_tool(() => {
-    write_file("a.fbs", shop_layout)
+    write_file("a.fbs", shop_design().schema())
     for at, shop in shops { write_file("{at}", shop.bytes) }
     options = dropped.map(name => "-d {name}").join(" ") + if is_bare { " --bare" } else { "" }
     result = run_command("a.fbs 0 1 2 {options}")
     expect heading(result) == "3 messages, {shops.sum(shop => shop.bytes.size).with_commas()} bytes"
-    expect parse_report(result.stdout) == expected_lines(shops, dropped)
+    expect parse_report(result.stdout) == expected_lines(shop_design(), shops, dropped)
   })
 }
 

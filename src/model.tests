@@ -1,6 +1,7 @@
 // A slow model of the report. It works from the pieces that were written, and calls none of the
 // program's code.
-import ./shops { Piece, Shop }
+import ./designs { Design }
+import ./samples { Piece, Sample }
 
 // The numbers in a line of the report, but for the percentage. The path has the labels that lead
 // to it in the tree, or just its own.
@@ -46,14 +47,66 @@ fn Graph.last_fields(self, id: Int) -> List<Text> {
   @sources_of(id).flat_map(from => @last_fields(from))
 }
 
-fn Graph.path_of(self, id: Int) -> List<Text> {
-  above = @path_of(@dominators.get(id) else return ["Shop"])
-  piece = @pieces[id]
-  if piece.is_slot { return above + [piece.name] }
+// A row's label, with the shared value's type or else the table that has the field.
+data Step { label: Text, type_name: Text, is_shared: Bool = false }
+
+fn Graph.path_of(self, design: Design, id: Int) -> List<Step> {
+  root = design.tables[0].name
+  above = @path_of(design, @dominators.get(id) else return [Step { label: root, type_name: "" }])
+  Piece { name, is_slot, .. } = @pieces[id]
+  if is_slot {
+    return followed_by(design, above, Step { label: name, type_name: name.cut('.').0 })
+  }
+
   if @sources_of(id).size == 1 { return above }
   fields = Set.of(@last_fields(id)).keys()
-  via = if fields.size == 1 and piece.name != "vtables" { ", via {fields[0]}" } else { "" }
-  above + ["(shared {piece.name}{via})"]
+  via = if fields.size == 1 and name != "vtables" { ", via {fields[0]}" } else { "" }
+  followed_by(design, above, Step {
+    label: "(shared {name}{via})",
+    type_name: name,
+    is_shared: true,
+  })
+}
+
+// If the path already has a type that this one both holds and is held by, the step goes beside the
+// first such field, or under the first such shared value.
+fn followed_by(design: Design, path: [Step], step: Step) -> List<Step> {
+  held = design.held_by(step.type_name)
+  first = path.find_where(earlier => {
+    held.has(earlier.type_name) and design.held_by(earlier.type_name).has(step.type_name)
+  }) else return path + [step]
+
+  path[..if path[first].is_shared { first + 1 } else { first }] + [step]
+}
+
+// Whether a piece is shared, or belongs to one that is.
+fn Graph.is_shared(self, id: Int) -> Bool {
+  @sources_of(id).size > 1 or @sources_of(id).any(from => @is_shared(from))
+}
+
+// Says which piece each byte is charged to, if any. A gap is padding if it's all zeros, and shorter
+// than the alignment of the piece before it, or else of the one after it, or of the header.
+fn owners(bytes: [u8], pieces: [Piece], charged: [Int]) -> List<Int?> {
+  var owned = List<Int?>.filled(bytes.size, none)
+  for id in charged {
+    start = bytes.size - pieces[id].position
+    for at in start..start + pieces[id].size() { owned[at] = id }
+  }
+
+  var start = 0, padded = List<Int?>()
+  for run in owned.chunks_by(owner => owner else -1) {
+    end = start + run.size
+    var owner = run[0]
+    if owner is none and bytes[start..end].all(byte => byte == 0) {
+      neighbors = [owned[start - 1], owned[end % bytes.size]].filter_map(id => id)
+      owner = neighbors.first_where(id => run.size < pieces[id].alignment)
+    }
+
+    padded.grow_by(run.size, owner)
+    start = end
+  }
+
+  padded
 }
 
 type Totals {
@@ -67,32 +120,27 @@ fn add_to(edit sums: List<Int>, amounts: [Int]) {
   for at, amount in amounts { sums[at] += amount }
 }
 
-fn Totals.add(edit self, pieces: [Piece], dropped: [Text]) {
+fn Totals.add(edit self, design: Design, sample: Sample, dropped: [Text]) {
+  pieces = sample.pieces
   graph = Graph(pieces)
-  reachable = reach(pieces, _ => false)
+  reachable = reach(pieces, _ => false).keys()
   var kept = Map.of(dropped, name => (name, reach(pieces, id => pieces[id].name == name)))
   if kept.size > 1 {
     kept["(all of these)"] = reach(pieces, id => dropped.has(pieces[id].name))
   }
 
-  for id, piece in pieces {
-    if not reachable.has(id) {
-      @unreachable += piece.payload + piece.table + piece.padding + piece.gap
-      continue
-    }
-
-    // Padding that runs on into unreachable bytes can't be told from them.
-    lost = if id > 0 and not reachable.has(id - 1) { piece.gap } else { 0 }
-    @unreachable += lost
-    padding = piece.padding + piece.gap - lost
-    total = piece.payload + piece.table + padding
-    amounts: List<Int> = [total, piece.payload, piece.table, padding]
+  byte_owners = owners(sample.bytes, pieces, reachable)
+  @unreachable += byte_owners.count(owner => owner is none)
+  for id in reachable {
+    Piece { payload, table, .. } = pieces[id]
+    total = byte_owners.count(owner => owner == id)
+    amounts: List<Int> = [total, payload, table, total - payload - table]
     for name, left in kept {
       add_to(edit @freed.get_or_insert(name, []), if left.has(id) { [0, 0, 0, 0] } else { amounts })
     }
 
-    path = graph.path_of(id)
-    shared = if path.any(step => step.starts_with("(shared")) { total } else { 0 }
+    path = graph.path_of(design, id).map(step => step.label)
+    shared = if graph.is_shared(id) { total } else { 0 }
     for depth in 1..=path.size {
       add_to(edit @rows.get_or_insert(copy path[..depth], []), amounts + [shared])
     }
@@ -108,9 +156,9 @@ fn Totals.lines_under(self, path: [Text]) -> List<Line> {
     .flat_map(line => [line] + @lines_under(line.path))
 }
 
-pub fn expected_lines(shops: [Shop], dropped: [Text]) -> List<Line> {
+pub fn expected_lines(design: Design, samples: [Sample], dropped: [Text]) -> List<Line> {
   var totals = Totals {}
-  for shop in shops { totals.add(shop.pieces, dropped) }
+  for sample in samples { totals.add(design, sample, dropped) }
   totals.lines_under([])
     + [Line { path: ["(unreachable)"], numbers: [totals.unreachable] }]
     + totals.freed.map((name, numbers) => Line { path: [name], numbers })

@@ -1,16 +1,30 @@
 // Compares the printed report with a slow model, which works from the pieces that were written.
+import ./designs { Design, random_design, shop_design }
 import ./helpers { layout_of }
 import ./model { expected_lines, parse_report }
 import ./report
-import ./shops { random_shop, shop_layout }
+import ./samples { random_sample }
+
+fn check_report(design: Design, seeds: [u16], choices: [u8], framing: Framing) {
+  names = design.field_names()
+  dropped = choices.first_items(4).map(at => names[Int(at) % names.size])
+  samples = seeds.map(seed => random_sample(design, seed, is_bare: framing is :bare))
+  var survey = Survey(layout_of(design.schema()), dropped)
+  for sample in samples { survey.add(sample.bytes, framing) }
+  expect parse_report(report.text(survey)) == expected_lines(design, samples, dropped)
+}
 
 test "the report matches a slow model" (seeds: [u16; 2], choices: List<u8>, framing: Framing) {
-  layout = layout_of(shop_layout)
-  dropped = choices.first_items(4).map(at => layout.fields[Int(at) % layout.fields.size].name)
-  shops = seeds.map(seed => random_shop(seed, is_bare: framing is :bare))
-  var survey = Survey(layout, dropped)
-  for shop in shops { survey.add(shop.bytes, framing) }
-  expect parse_report(report.text(survey)) == expected_lines(shops, dropped)
+  check_report(shop_design(), seeds, choices, framing)
+}
+
+test "the report matches a slow model on any layout" (
+  design_seed: u16,
+  seeds: [u16; 3],
+  choices: List<u8>,
+  framing: Framing,
+) {
+  check_report(random_design(design_seed), seeds, choices, framing)
 }
 
 test "a message with any bytes changed is refused, or still adds up" (
@@ -18,17 +32,17 @@ test "a message with any bytes changed is refused, or still adds up" (
   changes: List<(u16, u8)>,
   framing: Framing,
 ) {
-  var bytes = random_shop(seed, is_bare: framing is :bare).bytes
-  for (at, byte) in changes.first_items(3) { bytes[Int(at) % bytes.size] = byte }
-  var survey = Survey(layout_of(shop_layout), ["Shop.items"])
-  survey.add(bytes, framing) catch _ {
-    expect survey.tree.input_size == 0
-    return
+  for design in [shop_design(), random_design(seed)] {
+    var bytes = random_sample(design, seed, is_bare: framing is :bare).bytes
+    for (at, byte) in changes.first_items(3) { bytes[Int(at) % bytes.size] = byte }
+    var survey = Survey(layout_of(design.schema()), [design.field_names()[1]])
+    survey.add(bytes, framing) catch _ {
+      expect survey.tree.input_size == 0
+      continue
+    }
+
+    lines = parse_report(report.text(survey))
+    expect lines.all(line => line.numbers.all(number => number >= 0))
+    expect lines.filter(line => line.path.size == 1)[..2].sum(line => line.numbers[0]) == bytes.size
   }
-
-  totals = parse_report(report.text(survey)).filter_map(line => {
-    if line.path is ["Shop" | "(unreachable)"] { line.numbers[0] } else { none }
-  })
-
-  expect totals.sum() == bytes.size
 }

@@ -1,0 +1,86 @@
+// Layouts for the tests, as plain data. Their types are named as in a schema.
+import random
+
+pub data Field { name: Text, type_name: Text }
+pub data Table { name: Text, fields: List<Field> }
+
+// The first table is the root. Each design also has the struct Point, and the union Extra.
+pub data Design { tables: List<Table>, members: List<Text> }
+
+// Has every kind of field, and several ways to reach each kind of part.
+pub fn shop_design() -> Design {
+  tables: List<Table> = [
+    table_of("Shop", "first:Item items:[Item] name:string extra:Extra count:long"),
+    table_of("Item", "flag:bool name:string tags:[string] points:[Point] maker:Maker at:Point"),
+    table_of("Maker", "name:string year:short"),
+  ]
+
+  Design { tables, members: ["Item", "Maker", "string"] }
+}
+
+fn table_of(name: Str, fields: Str) -> Table {
+  Table {
+    name,
+    fields: fields.words().map(field => {
+      (field_name, some(type_name)) = field.cut(':') else panic("a field needs a type")
+      Field { name: field_name, type_name }
+    }),
+  }
+}
+
+// Any table may hold any other, or itself: directly, in a vector or in the union.
+pub fn random_design(seed: u64) -> Design {
+  var rng = random.new(seed)
+  names: List<Text> = List.filled_by(1 + rng.below(4), at => "T{at}")
+  leaves: List<Text> = [
+    "bool", "short", "long", "Point", "string", "[ubyte]", "[Point]", "[string]",
+  ]
+  holders = names + names.map(name => "[{name}]") + ["Extra"]
+  tables = names.map(name => Table {
+    name,
+    fields: List.filled_by(2 + rng.below(3), at => {
+      types = if rng.below(2) == 0 { leaves } else { holders }
+      Field { name: "f{at}", type_name: types[rng.below(types.size)] }
+    }),
+  })
+
+  Design { tables, members: rng.sample(names + ["string", "Point"], 2) }
+}
+
+pub fn Design.schema(self) -> Text {
+  var text = `struct Point { x: byte; y: double; } file_identifier "TEST";`
+  text.add("union Extra \{ {@members.join(", ")} } root_type {@tables[0].name};")
+  for Table { name, fields } in @tables {
+    text.add(
+      "table {name} \{ {fields.map(field => "{field.name}: {field.type_name};").join(" ")} }"
+    )
+  }
+
+  text
+}
+
+pub fn Design.field_names(self) -> List<Text> {
+  @tables.flat_map(holder => holder.fields.map(field => "{holder.name}.{field.name}"))
+}
+
+pub fn Design.table_named(self, name: Str) -> Table? {
+  @tables.first_where(found => found.name == name)
+}
+
+pub fn element_of(type_name: Str) -> Str? { type_name.strip_prefix("[")?.strip_suffix("]") }
+
+// Returns a type, and all that it may hold, however deep.
+pub fn Design.held_by(self, type_name: Str) -> Set<Text> {
+  var found = Set<Text>(), waiting: List<Text> = [type_name]
+  while waiting.pop() is some(name) {
+    if found.has(name) { continue }
+    found.add(name)
+    if name == "Extra" { waiting.extend(@members) }
+    if element_of(name) is some(element) { waiting.push(element) }
+    if @table_named(name) is some(holder) {
+      waiting.extend(holder.fields.map(field => field.type_name))
+    }
+  }
+
+  found
+}
