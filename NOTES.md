@@ -30,7 +30,8 @@
 - A vtable's entries stay with the vtable, so dropping a field doesn't free its entry.
 - Parts that overlap, such as one string that's also read as `[ubyte]`, count as one shared part,
   `(overlapping parts)`, which is freed only when none of them can be reached. It has the table
-  bytes and padding of the first of them, and the rest is payload.
+  bytes and padding of the first of them, and the rest is payload. A string comes before a vector
+  that starts at the same byte.
 - A message is refused if its parts overlap so much that their sizes add up to over 8 times its own,
   since it could take quadratic time. Alignment, UTF-8 and `required` aren't checked.
 - The fields of tables that hold each other are listed side by side, under the row that first leads

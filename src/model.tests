@@ -7,8 +7,11 @@ import ./samples { Piece, Sample }
 // to it in the tree, or just its own.
 pub data Line { path: List<Text>, numbers: List<Int> }
 
+const overlap = "(overlapping parts)"
+
 fn reach(pieces: [Piece], is_avoided: fn(Int) -> Bool) -> Set<Int> {
-  var found = Set<Int>(), waiting: List<Int> = [pieces.size - 1]
+  var found = Set<Int>(), waiting = List<Int>()
+  waiting.push(pieces.find_where(piece => piece.name == "header") else panic("no header"))
   while waiting.pop() is some(id) {
     if found.has(id) or is_avoided(id) { continue }
     found.add(id)
@@ -16,6 +19,33 @@ fn reach(pieces: [Piece], is_avoided: fn(Int) -> Bool) -> Set<Int> {
   }
 
   found
+}
+
+// Finds the pieces that share bytes, even by way of others, and has them lead to a new piece that
+// takes over those bytes. Returns the pieces that have bytes to be charged for.
+fn merge_overlaps(edit pieces: List<Piece>) -> List<Int> {
+  var groups = List<List<Int>>()
+  for id in reach(pieces, _ => false) {
+    touching = groups.filter(group => group.any(other => pieces[id].overlaps(pieces[other])))
+    groups.retain(group => not touching.has(group))
+    groups.push(touching.flat_map(group => group) + [id])
+  }
+
+  var charged = List<Int>()
+  for group in groups {
+    if group.size > 1 {
+      members = group.sorted().map(id => pieces[id]).sorted_by(piece => -piece.position)
+      first = members[0]
+      size = members.map(piece => first.position - piece.position + piece.size()).max() else 0
+      payload = size - first.table - first.padding
+      for id in group { pieces[id].targets.push(pieces.size) }
+      pieces.push(Piece { ..first, name: overlap, is_slot: false, payload, targets: [] })
+    }
+
+    charged.push(if group.size > 1 { pieces.size - 1 } else { group[0] })
+  }
+
+  charged
 }
 
 // For each piece that can be reached, those that lead to it, and the nearest that cuts it off.
@@ -59,6 +89,7 @@ fn Graph.path_of(self, design: Design, id: Int) -> List<Step> {
   }
 
   if @sources_of(id).size == 1 { return above }
+  if name == overlap { return above + [Step { label: name, type_name: name }] }
   fields = Set.of(@last_fields(id)).keys()
   via = if fields.size == 1 and name != "vtables" { ", via {fields[0]}" } else { "" }
   followed_by(design, above, Step {
@@ -121,7 +152,8 @@ fn add_to(edit sums: List<Int>, amounts: [Int]) {
 }
 
 fn Totals.add(edit self, design: Design, sample: Sample, dropped: [Text]) {
-  pieces = sample.pieces
+  var pieces = copy sample.pieces
+  charged = merge_overlaps(edit pieces)
   graph = Graph(pieces)
   reachable = reach(pieces, _ => false).keys()
   var kept = Map.of(dropped, name => (name, reach(pieces, id => pieces[id].name == name)))
@@ -129,10 +161,10 @@ fn Totals.add(edit self, design: Design, sample: Sample, dropped: [Text]) {
     kept["(all of these)"] = reach(pieces, id => dropped.has(pieces[id].name))
   }
 
-  byte_owners = owners(sample.bytes, pieces, reachable)
+  byte_owners = owners(sample.bytes, pieces, charged)
   @unreachable += byte_owners.count(owner => owner is none)
   for id in reachable {
-    Piece { payload, table, .. } = pieces[id]
+    (payload, table) = if charged.has(id) { (pieces[id].payload, pieces[id].table) } else { (0, 0) }
     total = byte_owners.count(owner => owner == id)
     amounts: List<Int> = [total, payload, table, total - payload - table]
     for name, left in kept {

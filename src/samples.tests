@@ -18,10 +18,13 @@ pub data Piece {
 
 pub fn Piece.size(self) -> Int { @payload + @table + @padding }
 
-// The last piece is the header.
+pub fn Piece.overlaps(self, other: Piece) -> Bool {
+  @position > other.position - other.size() and other.position > @position - @size()
+}
+
 pub data Sample { bytes: List<u8>, pieces: List<Piece> }
 
-// A tidy message has nothing in it but what the root leads to, and the zeros that align that.
+// A tidy message has only what the root leads to and the zeros that align it, and no overlaps.
 pub fn random_sample(design: Design, seed: u64, is_bare: Bool, is_tidy: Bool = false) -> Sample {
   var writer = Writer { design, is_tidy, rng: random.new(seed) }
   if writer.is_untidy(1) { writer.bytes.grow_by(writer.rng.below(10), 0) }
@@ -91,7 +94,22 @@ fn Writer.value(edit self, type_name: Str, depth: Int) -> Int {
   if @is_untidy(12) { _ = @new_value(type_name, max_depth) }
   written = List.filled_by(@pieces.size, id => id).filter(id => @pieces[id].name == type_name)
   if @rng.below(5) < 2 and @rng.choice(written.last_items(3)) is some(id) { return id }
+  if type_name == "[ubyte]" and @is_untidy(2) and @overlapping_bytes() is some(id) { return id }
   @new_value(type_name, depth)
+}
+
+// Returns a [ubyte] that's also a string, or that runs on into whatever was written last.
+fn Writer.overlapping_bytes(edit self) -> Int? {
+  if @rng.below(2) == 0 {
+    count = min(@rng.below(40), @bytes.size)
+    return @put(Piece { name: "[ubyte]", payload: count, table: 4 }, counted(count, 0))
+  }
+
+  string = try @pieces.last_where(piece => piece.name == "string")
+  is_taken = @pieces.any(piece => piece.name == "[ubyte]" and piece.position == string.position)
+  if is_taken { return none }
+  @pieces.push(Piece { ..string, name: "[ubyte]", table: 4 })
+  @pieces.size - 1
 }
 
 fn Writer.new_value(edit self, name: Str, depth: Int) -> Int {
@@ -145,13 +163,24 @@ fn Writer.table(edit self, holder: Table, depth: Int) -> Int {
 
   var slots = List<Int?>()
   for plan in planned {
-    slots.push(if plan is some((piece, bytes)) { @put(piece, bytes) } else { none })
+    slots.push(if plan is some((piece, bytes)) { @slot(piece, bytes, slots) } else { none })
   }
 
   head = @put(Piece { name: holder.name, table: 4 }, [0, 0, 0, 0])
   vtable = @vtable(@pieces[head].position, slots)
   @pieces[head].targets = slots.filter_map(slot => slot) + [vtable]
   head
+}
+
+// Writes a slot, or sometimes gives it the bytes of an earlier one that holds the same.
+fn Writer.slot(edit self, take piece: Piece, take bytes: List<u8>, earlier: [Int?]) -> Int {
+  twin = earlier.filter_map(id => id).map(id => @pieces[id]).first_where(other => {
+    other.payload == piece.payload and other.targets == piece.targets and other.table != 1
+  })
+
+  if piece.table == 1 or not @is_untidy(3) { return @put(piece, bytes) }
+  @pieces.push(Piece { ..twin else return @put(piece, bytes), name: piece.name })
+  @pieces.size - 1
 }
 
 // Finds or writes the vtable for the table at `start`, and points the table to it.

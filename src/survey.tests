@@ -1,7 +1,7 @@
 // Compares the printed report with a slow model, which works from the pieces that were written.
 import ./designs { Design, random_design, shop_design }
 import ./helpers { layout_of }
-import ./model { expected_lines, parse_report }
+import ./model { Line, expected_lines, parse_report }
 import ./report
 import ./samples { random_sample }
 
@@ -25,6 +25,19 @@ test "the report matches a slow model on any layout" (
   framing: Framing,
 ) {
   check_report(random_design(design_seed), seeds, choices, framing)
+}
+
+test "the random samples have the rows that are hardest to get right" {
+  var labels = Set<Text>()
+  for seed in 0..40 {
+    design = random_design(u64(seed))
+    sample = random_sample(design, u64(seed), is_bare: false)
+    for Line { path, .. } in expected_lines(design, [sample], []) { labels.add(path.join("/")) }
+  }
+
+  expect labels.any(path => path.contains("/(overlapping parts)"))
+  expect labels.any(path => path.count("(shared T") == 2)
+  expect labels.any(path => path.count("(shared [T") == 2)
 }
 
 test "a message with any bytes changed is refused, or still adds up" (
