@@ -29,7 +29,7 @@ pub type Kind =
   | union(members: Map<u8, TypeId>)
 
 // A scalar, an enum, a struct or a struct's array. Its size includes its padding.
-pub data Inline { size: Int, alignment: Int, padding: Int = 0 }
+pub data Inline { size: Int, alignment: Int, padding: Int = 0 } where 0 <= padding <= size
 
 // A field of a table. Its name is like "Hit.title".
 pub data Field { name: Text, table: TypeId, type_id: TypeId }

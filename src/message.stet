@@ -27,16 +27,23 @@ pub data Part { role: Role, start: u32, end: u32, overhead: u32, padding: u32, a
 
 pub data Message { parts: List<Part>, routes: Routes }
 
+// Whether the routes are for just these parts, and each part lies within `size` bytes and has room
+// for its own overhead and padding.
+pub spec fn are_sound(parts: [Part], routes: Routes, size: Int) -> Bool {
+  parts.size == routes.last_part + 1 and every part in parts {
+    part.start + part.overhead + part.padding <= part.end <= size
+  }
+}
+
 // `at` counts from the start of the message, including its size prefix.
 pub data Damage { at: Int, problem: Text }
 
 pub fn Message.read(layout: Layout, bytes: [u8], framing: Framing) -> Message {
   require bytes.size <= max_message_size + framing.prefix_size
+  claim if succeeds { are_sound(result.parts, result.routes, bytes.size) }
 
-  var reader = Reader { bytes, budget: max_overlap_factor * bytes.size }
-  reader.parts.reserve(usual_part_count)
-  reader.routes.reserve(usual_part_count)
-  reader.read_header(layout, framing)
+  var reader = Reader(bytes, read_header(layout, bytes, framing))
+  reader.add_offset(0, framing.prefix_size, layout.root)
   reader.read_values(layout)
   reader.read_vtables(layout)
   Message { parts: reader.parts, routes: reader.routes }
@@ -53,15 +60,27 @@ fn Pending.target(self) -> Int { Int(@key >> 32) }
 fn Pending.type_id(self) -> u32 { u32.wrap(@key) }
 fn is_earlier(a: Pending, b: Pending) -> Bool { a.key < b.key }
 
-data VtableUse { start: Int, table: PartId, type_id: TypeId }
+data VtableUse { start: Int, size: Int, table: PartId, type_id: TypeId }
 
 type Reader {
   bytes: [u8],
   budget: Int,  // How many more bytes the parts may add up to.
-  parts: List<Part> = [],
-  routes: Routes = Routes(),
+  parts: List<Part>,
+  routes: Routes,
   pending: Heap<Pending> = Heap(),
   vtable_uses: List<VtableUse> = [],
+}
+  claim are_sound(@parts, @routes, @bytes.size)
+  claim every use in @vtable_uses { use.start + use.size <= @bytes.size }
+
+fn Reader.new(bytes: [u8], header: Part) -> Reader {
+  proved require header.start + header.overhead + header.padding <= header.end <= bytes.size
+
+  var parts = List<Part>(), routes = Routes()
+  parts.reserve(usual_part_count)
+  routes.reserve(usual_part_count)
+  parts.push(header)
+  Reader { bytes, budget: max_overlap_factor * bytes.size, parts, routes }
 }
 
 fn Reader.check_room(self, start: Int, size: Int, what: Str) {
@@ -72,7 +91,6 @@ fn past_the_end(at: Int, what: Str) -> Damage {
   Damage { at, problem: "{what} runs past the end of the message" }
 }
 
-// The caller has checked that there's room for it.
 fn Reader.add_part(
   edit self,
   from: PartId,
@@ -81,6 +99,8 @@ fn Reader.add_part(
   shape: Inline,
   overhead: Int,
 ) -> ignorable PartId {
+  proved require overhead + shape.padding <= shape.size <= @bytes.size - start
+
   @budget -= shape.size
   if @budget < 0 {
     fail Damage {
@@ -111,23 +131,21 @@ fn Reader.add_offset(edit self, from: PartId, at: Int, type_id: TypeId) {
   @pending.push(Pending(at + offset, type_id, from), is_earlier)
 }
 
-fn Reader.read_header(edit self, layout: Layout, framing: Framing) {
+fn read_header(layout: Layout, bytes: [u8], framing: Framing) -> Part {
   var size = framing.prefix_size + 4
-  @check_room(0, size, "the header")
-  if layout.identifier is some(identifier) and @bytes[size..].starts_with(identifier) {
+  if size > bytes.size { fail past_the_end(0, "the header") }
+  if layout.identifier is some(identifier) and bytes[size..].starts_with(identifier) {
     size += identifier.size
   }
 
-  @parts.push(Part {
+  Part {
     role: :header,
     start: 0,
     end: u32(size),
     overhead: u32(size),
     padding: 0,
     alignment: u32(layout.widest_alignment),
-  })
-
-  @add_offset(0, framing.prefix_size, layout.root)
+  }
 }
 
 // Offsets only point forward, so taking their targets in order brings together all the offsets to
@@ -155,6 +173,10 @@ fn Reader.read_values(edit self, layout: Layout) {
 
 // Returns the shape of the value that an offset leads to, and how much of it is overhead.
 fn Reader.measure(self, layout: Layout, start: Int, value_type: layout.Type) -> (Inline, Int) {
+  claim if succeeds {
+    result.1 + result.0.padding <= result.0.size <= @bytes.size - start
+  }
+
   if value_type.kind is :inline(shape) {
     @check_room(start, shape.size, value_type.name)
     return (shape, 0)
@@ -211,7 +233,7 @@ fn Reader.read_table(
   }
 
   @check_room(vtable, vtable_size, "a vtable")
-  @vtable_uses.push(VtableUse { start: vtable, table: id, type_id })
+  @vtable_uses.push(VtableUse { start: vtable, size: vtable_size, table: id, type_id })
 
   var tag: u8 = 0  // What the latest union holds, where 0 is nothing.
   for index, slot in slots.first_items(vtable_size / 2 - 2) {
@@ -249,8 +271,7 @@ fn Reader.read_vtables(edit self, layout: Layout) {
   var uses = replace(edit @vtable_uses, [])
   uses.sort_by(use => use.start)
   for sharers in uses.chunks_by(use => use.start) {
-    start = sharers[0].start
-    size = Int(@bytes.load_le16(start))
+    VtableUse { start, size, .. } = sharers[0]
     @add_part(sharers[0].table, :vtable, start, Inline { size, alignment: 2 }, size)
     for use in sharers[1..] { @routes.add_link(use.table) }
 
