@@ -1,5 +1,10 @@
 // Charges each byte of a message to one part, or else lists it as unreachable.
-import ./message { Message, Part }
+part proofs/gaps
+
+import ./message { Message, Part, are_sound, fits }
+import ./overlaps {
+  are_apart, holds, is_used, only_adds_overlaps, separate, stands_for, uses_no_more,
+}
 import ./routes { PartId }
 
 // `table` is the format's own bookkeeping: vtables, offsets, lengths, tags and terminators.
@@ -22,53 +27,91 @@ pub fn Cost.add(edit self, other: Cost) {
 pub data Charge { part: PartId, cost: Cost }
 pub data Bill { charges: List<Charge>, unreachable: Int }
 
+pub spec fn has_no_negative(cost: Cost) -> Bool {
+  min(cost.payload, min(cost.table, cost.padding)) >= 0
+}
+
 // Parts that overlap get no charge of their own. A new part is added to the message for their
 // bytes.
 pub fn Bill.new(edit message: Message, bytes: [u8]) -> Bill {
+  proved require are_sound(message.parts, message.routes, bytes.size)
   claim result.charges.sum(charge => bytes_in(charge.cost)) + result.unreachable == bytes.size
+  claim every charge in result.charges { has_no_negative(charge.cost) }
 
-  order = separate(edit message)
-  charge_in_order(message.parts, order, bytes)
-}
+  // No byte of a part is called unreachable, and any other byte is, unless it's a zero.
+  claim stray_count((old message).parts, bytes, bytes.size)
+    <= result.unreachable
+    <= unused_count((old message).parts, bytes.size)
 
-// Returns parts that don't overlap, by position. Each run of parts that do is replaced by a new one
-// that they all lead to, which makes it shared, and keeps it as long as any of them is reachable.
-fn separate(edit message: Message) -> List<PartId> {
-  var keys =
-    List.filled_by(message.parts.size, id => (u64(message.parts[id].start) << 32) | u64(id))
-  keys.sort()
+  // A part is charged for its own bytes, and for no more zeros than could be there to align it.
+  claim every at, charge in result.charges { is_fair(message.parts, charge, is_first: at == 0) }
 
-  var order = List<PartId>(), next = 0
-  order.reserve(keys.size)
-  while next < keys.size {
-    var id = u32.wrap(keys[next]), end = message.parts[id].end
-    first = next
-    next += 1
-    while next < keys.size and keys[next] >> 32 < end {
-      end = max(end, message.parts[u32.wrap(keys[next])].end)
-      next += 1
-    }
+  // No byte is in two parts that are charged.
+  claim are_apart(message.parts, result.charges.map(charge => charge.part))
 
-    if next - first > 1 {
-      message.parts.push(Part { ..message.parts[id], role: :overlap, end })
-      id = message.routes.add_part(id)
-      for key in keys[first + 1..next] { message.routes.add_link(u32.wrap(key)) }
-    }
-
-    order.push(id)
+  // Each part is charged, or else leads to a part that holds its bytes and is.
+  claim every id in 0..(old message).parts.size {
+    any charge in result.charges { stands_for(message, charge.part, id) }
   }
 
-  order
+  claim only_adds_overlaps(old message, message)
+
+  order = separate(edit message, proof_only(bytes.size))
+  proof counts_agree((old message).parts, message.parts, bytes, bytes.size)
+  bill = charge_in_order(message.parts, order, bytes)
+  prove bill.charges.map(charge => charge.part) == order
+  bill
+}
+
+// How many of the bytes before `end` are in no part.
+pub spec fn unused_count(parts: [Part], end: Int) -> Int {
+  range_list(0, end).count(at => not is_used(parts, at))
+}
+
+// How many of those aren't zeros.
+pub spec fn stray_count(parts: [Part], bytes: [u8], end: Int) -> Int {
+  range_list(0, end).count(at => not is_used(parts, at) and bytes.get(at) != 0)
+}
+
+// A part may get a gap on each side, and the first may also get the one at the message's end.
+pub spec fn is_fair(parts: [Part], charge: Charge, is_first: Bool) -> Bool {
+  part = parts.get(charge.part) else return false
+  gaps = charge.cost.padding - part.padding
+  charge.cost.table == part.overhead
+    and bytes_in(charge.cost) == part.end - part.start + gaps
+    and 0 <= gaps <= 2 * part.alignment + if is_first { parts[0].alignment } else { 0 }
 }
 
 // FlatBuffers are usually written back to front, which puts the padding that aligns a part after
 // it. So a gap goes to the part before it if that could explain it, and else to the part after it.
 fn charge_in_order(parts: [Part], order: [PartId], bytes: [u8]) -> Bill {
+  proved require are_apart(parts, order) and every part in parts { fits(part, bytes.size) }
+  proved require every id in 0..parts.size {
+    any outer in order { holds(parts, outer, id) }
+  }
+
   claim result.charges.sum(charge => bytes_in(charge.cost)) + result.unreachable == bytes.size
+  claim result.charges.size == order.size
+  claim every at, charge in result.charges {
+    charge.part == order[at] and has_no_negative(charge.cost) and is_fair(parts, charge, at == 0)
+  }
+
+  claim stray_count(parts, bytes, bytes.size)
+    <= result.unreachable
+    <= unused_count(parts, bytes.size)
 
   var charges = List<Charge>(), unreachable = 0, done = 0
-  charges.reserve(order.size + 1)
+  charges.reserve(order.size)
   for at, id in order {
+    invariant charges.size == at and 0 <= done <= bytes.size
+    invariant charges.sum(charge => bytes_in(charge.cost)) + unreachable == done
+    invariant every i, charge in charges {
+      charge.part == order[i] and has_no_negative(charge.cost) and is_fair(parts, charge, false)
+    }
+
+    invariant at == 0 or parts[order[at - 1]].end <= done
+    invariant stray_count(parts, bytes, done) <= unreachable <= unused_count(parts, done)
+
     part = parts[id]
     var cost = Cost {
       payload: part.end - part.start - part.overhead - part.padding,
@@ -77,16 +120,19 @@ fn charge_in_order(parts: [Part], order: [PartId], bytes: [u8]) -> Bill {
     }
 
     before = bytes[done..part.start]
+    proof counts_gap(parts, order, bytes, at, done, part.start)
     if is_padding(before, part.alignment) {
       cost.padding += before.size
     } else {
       unreachable += before.size
     }
 
+    proof counts_part(parts, bytes, id, part.end)
     after = bytes[
       part.end..if order.get(at + 1) is some(next) { Int(parts[next].start) } else { bytes.size }
     ]
     done = part.end
+    proof counts_gap(parts, order, bytes, at + 1, done, done + after.size)
     if is_padding(after, part.alignment) {
       cost.padding += after.size
       done += after.size
@@ -97,8 +143,9 @@ fn charge_in_order(parts: [Part], order: [PartId], bytes: [u8]) -> Bill {
 
   // Some writers round the whole message up to the header's alignment.
   rest = bytes[done..]
+  proof counts_gap(parts, order, bytes, order.size, done, bytes.size)
   if is_padding(rest, parts[0].alignment) {
-    charges.push(Charge { part: order[0], cost: Cost { padding: rest.size } })
+    charges[0].cost.padding += rest.size
   } else {
     unreachable += rest.size
   }

@@ -27,12 +27,13 @@ pub data Part { role: Role, start: u32, end: u32, overhead: u32, padding: u32, a
 
 pub data Message { parts: List<Part>, routes: Routes }
 
-// Whether the routes are for just these parts, and each part lies within `size` bytes and has room
-// for its own overhead and padding.
+// Whether a part lies within `size` bytes, and has room for its own overhead and padding.
+pub spec fn fits(part: Part, size: Int) -> Bool {
+  part.start + part.overhead + part.padding <= part.end <= size
+}
+
 pub spec fn are_sound(parts: [Part], routes: Routes, size: Int) -> Bool {
-  parts.size == routes.last_part + 1 and every part in parts {
-    part.start + part.overhead + part.padding <= part.end <= size
-  }
+  parts.size == routes.last_part + 1 and every part in parts { fits(part, size) }
 }
 
 // `at` counts from the start of the message, including its size prefix.
@@ -74,7 +75,7 @@ type Reader {
   claim every use in @vtable_uses { use.start + use.size <= @bytes.size }
 
 fn Reader.new(bytes: [u8], header: Part) -> Reader {
-  proved require header.start + header.overhead + header.padding <= header.end <= bytes.size
+  proved require fits(header, bytes.size)
 
   var parts = List<Part>(), routes = Routes()
   parts.reserve(usual_part_count)
