@@ -10,7 +10,7 @@ pub fn text(survey: Survey) -> Text {
   tree = survey.tree
   heading =
     "{tree.message_count.with_noun("message", "messages")}, {tree.input_size.with_commas()} bytes"
-  var output = "{heading}\n\n{tree_table(survey.layout, tree)}"
+  var output = "{heading}\n\n{tree_table(tree)}"
   if not survey.removals.is_empty() { output.add("\n{removals_table(survey.removals, tree)}") }
   output
 }
@@ -36,9 +36,9 @@ fn roll_up(tree: Tree) -> List<Row> {
 
 data Line { row: RowId, indent: Text, branch: Text }
 
-fn tree_table(layout: Layout, tree: Tree) -> Text {
+fn tree_table(tree: Tree) -> Text {
   rows = roll_up(tree)
-  labels = rows.map(row => label(layout, row.step))
+  labels = rows.map(row => label(tree.layout, row.step))
   var children = List.filled(rows.size, List<RowId>())
   for id in 1..rows.size { children[rows[id].parent].push(u32(id)) }
 

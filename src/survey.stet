@@ -5,25 +5,20 @@ import ./message { Framing, Message }
 import ./removal { Removal }
 import ./tree { Tree }
 
-pub type Survey {
-  pub readonly layout: Layout,
-  pub readonly tree: Tree,
-  pub readonly removals: List<Removal>,
-}
+pub type Survey { pub readonly tree: Tree, pub readonly removals: List<Removal> }
 
 // `dropped` has the names of the fields whose removal is to be estimated.
 pub fn Survey.new(take layout: Layout, dropped: [Text]) -> Survey {
   removals = removal.plan(layout, dropped)
-  tree = Tree(layout)
-  Survey { layout, tree, removals }
+  Survey { tree: Tree(layout), removals }
 }
 
 // A damaged message adds nothing.
 pub fn Survey.add(edit self, bytes: [u8], framing: Framing) {
   claim @tree.input_size == old @tree.input_size + if succeeds { bytes.size } else { 0 }
 
-  var message = Message.read(@layout, bytes, framing)
+  var message = Message.read(@tree.layout, bytes, framing)
   bill = Bill(edit message, bytes)
-  @tree.add(@layout, message, bill, bytes.size)
+  @tree.add(message, bill, bytes.size)
   for edit each_removal in @removals { each_removal.add(message, bill) }
 }

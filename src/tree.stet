@@ -1,4 +1,6 @@
 // The running totals for a stream of messages, as a tree with a row for each path of fields.
+part proofs/row_limit
+
 import ./billing { Bill, Cost, bytes_in }
 import ./layout { Layout }
 import ./message { Message, Role }
@@ -14,6 +16,7 @@ pub type Step = message | field(u32) | shared(Role, via: u32?)
 pub data Row { parent: RowId, step: Step, cost: Cost = Cost {}, shared: Int = 0 }
 
 pub type Tree {
+  pub readonly layout: Layout,
   pub readonly rows: List<Row> = [Row { parent: 0, step: :message }],
   pub readonly unreachable: Int = 0,
   pub readonly input_size: Int = 0,
@@ -22,20 +25,55 @@ pub type Tree {
   // For each field, its latest lookup in `children`. Most fields have one path, and so skip the
   // Map.
   latest_lookups: List<Lookup?>,
+  paths: ProofOnly<List<List<Step>>> = proof_only([[]]),  // The steps that lead to each row.
 }
   claim @rows.sum(row => bytes_in(row.cost)) + @unreachable == @input_size
+  claim are_paths(@rows, @paths)
+
+  // Each row has a path of its own, which doesn't go round and round. So the layout limits the
+  // rows.
+  claim every path in @paths { is_folded(@layout, path) }
+  claim every j in 0..@paths.size {
+    every i in 0..j { @paths[i] != @paths[j] }
+  }
+
+  // The lookups have every row, and are never wrong.
+  claim every id in 1..@rows.size { @children.has((@rows[id].parent, @rows[id].step)) }
+  claim every key, row in @children { leads_to(@layout, @paths, key.0, key.1, row) }
+  claim every field, lookup in @latest_lookups {
+    if lookup is some(found) {
+      field < 1 << 32 and leads_to(@layout, @paths, found.from, :field(u32(field)), found.row)
+    }
+  }
 
 data Lookup { from: RowId, row: RowId }
 
-pub fn Tree.new(layout: Layout) -> Tree {
-  Tree { latest_lookups: List.filled(layout.fields.size, none) }
+// However many messages are added, the layout alone limits what's kept.
+claim every tree: Tree {
+  tree.rows.size <= row_limit(tree.layout)
+    and tree.children.size <= tree.rows.size * step_limit(tree.layout)
+} by {
+  is_limited(tree)
 }
 
-pub fn Tree.add(edit self, layout: Layout, message: Message, bill: Bill, size: Size) {
+spec fn step_limit(layout: Layout) -> Int {
+  (layout.fields.size + 1) * (layout.recursion_groups.size + 3)
+}
+
+spec fn row_limit(layout: Layout) -> Int {
+  step_limit(layout).power(2 * (layout.recursion_groups.size + 1))
+}
+
+pub fn Tree.new(take layout: Layout) -> Tree {
+  latest_lookups = List<Lookup?>.filled(layout.fields.size, none)
+  Tree { layout, latest_lookups }
+}
+
+pub fn Tree.add(edit self, message: Message, bill: Bill, size: Size) {
   proved require bill.charges.sum(charge => bytes_in(charge.cost)) + bill.unreachable == size
   claim @input_size == old @input_size + size
 
-  places = @place_parts(layout, message)
+  places = @place_parts(message)
   for at, charge in bill.charges {
     invariant @rows.sum(row => bytes_in(row.cost)) + @unreachable
       == @input_size + bill.charges[..at].sum(done => bytes_in(done.cost))
@@ -55,13 +93,15 @@ data Place { row: RowId = 0, via: u32? = none, is_shared: Bool = false }
 
 // A part with one link belongs to the part that leads to it. A part with more is shared, and goes
 // in a row of its own under its dominator.
-fn Tree.place_parts(edit self, layout: Layout, message: Message) -> List<Place> {
-  claim @input_size == old @input_size
+fn Tree.place_parts(edit self, message: Message) -> List<Place> {
+  claim only_adds_rows(old self, self)
 
   dominators = message.routes.dominators()
   links = message.routes.links
   var places = List.filled(message.parts.size, Place {}), next = 0
   for id in 1..places.size {
+    invariant only_adds_rows(old self, self) and every place in places { place.row < @rows.size }
+
     var place = places[links[next].from], link_count = 0
     while next < links.size and links[next].to == id {
       if places[links[next].from].via != place.via { place.via = none }
@@ -72,10 +112,10 @@ fn Tree.place_parts(edit self, layout: Layout, message: Message) -> List<Place> 
     role = message.parts[id].role
     if link_count > 1 {
       via = if role is :value(_) { place.via } else { none }
-      place.row = @child(layout, places[dominators[id]].row, :shared(role, via))
+      place.row = @child(places[dominators[id]].row, :shared(role, via))
       place.is_shared = true
     } else if role is :slot(field) {
-      place.row = @field_row(layout, place.row, field)
+      place.row = @field_row(place.row, field)
       place.via = field
     }
 
@@ -85,22 +125,33 @@ fn Tree.place_parts(edit self, layout: Layout, message: Message) -> List<Place> 
   places
 }
 
-fn Tree.field_row(edit self, layout: Layout, from: RowId, field: u32) -> RowId {
-  claim @input_size == old @input_size
+fn Tree.field_row(edit self, from: RowId, field: u32) -> RowId {
+  proved require from < @rows.size
+  claim only_adds_rows(old self, self) and leads_to(@layout, @paths, from, :field(field), result)
 
   if @latest_lookups[field] is some(lookup) and lookup.from == from { return lookup.row }
-  row = @child(layout, from, :field(field))
+  row = @child(from, :field(field))
   @latest_lookups[field] = Lookup { from, row }
   row
 }
 
-fn Tree.child(edit self, layout: Layout, from: RowId, step: Step) -> RowId {
-  claim @input_size == old @input_size
+fn Tree.child(edit self, from: RowId, step: Step) -> RowId {
+  proved require from < @rows.size
+  claim only_adds_rows(old self, self) and leads_to(@layout, @paths, from, step, result)
 
   if @children.get((from, step)) is some(row) { return row }
-  parent = fold_recursion(layout, @rows, from, step)
+  parent = @fold_recursion(from, step)
+  proof folds_once(@layout, @paths[from], step)
   row = @children.get_or_insert((parent, step), u32(@rows.size))
-  if row == @rows.size { @rows.push(Row { parent, step }) }
+  if row == @rows.size {
+    prove every id in 0..@paths.size { @paths[id] != @paths[parent] + [step] } by {
+      is_new_path(@rows, @paths, id, parent, step)
+    }
+
+    @rows.push(Row { parent, step })
+    @paths = proof_only(@paths + [@paths[parent] + [step]])
+  }
+
   @children[(from, step)] = row
   row
 }
@@ -108,12 +159,21 @@ fn Tree.child(edit self, layout: Layout, from: RowId, step: Step) -> RowId {
 // Tables that hold each other have endless paths, and the tree would grow with the input. So all
 // their fields are listed side by side, under the row where the first of those tables was met. So
 // are those tables when they're shared, and the shared vectors that they hold each other by.
-fn fold_recursion(layout: Layout, rows: [Row], from: RowId, step: Step) -> RowId {
-  group = recursion_group(layout, step) else return from
+fn Tree.fold_recursion(self, from: RowId, step: Step) -> RowId {
+  require is_known(@layout, step)
+  proved require from < @rows.size
+  claim result <= from
+  claim @paths[result] == @paths[from][..kept_steps(@layout, @paths[from], step, 0)]
+
+  group = recursion_group(@layout, step)
   var parent = from, at = from
   while at != 0 {
-    row = rows[at]
-    if recursion_group(layout, row.step) == group {
+    invariant at <= from and parent <= from and @paths[at].is_prefix_of(@paths[from])
+    invariant @paths[parent]
+      == @paths[from][..kept_steps(@layout, @paths[from], step, @paths[at].size)]
+
+    row = @rows[at]
+    if recursion_group(@layout, row.step) == group {
       parent = if row.step is :field(_) { row.parent } else { at }
     }
 
@@ -123,11 +183,26 @@ fn fold_recursion(layout: Layout, rows: [Row], from: RowId, step: Step) -> RowId
   parent
 }
 
-// Returns the group of the table that has this field, or of this shared value.
+// Returns the group of the table that has this field, or of this shared value. Vtables and overlaps
+// have none, and lead to no other row.
 fn recursion_group(layout: Layout, step: Step) -> Int? {
+  claim result == group_of(layout, step)
+
   match step {
     :field(field) => layout.recursion_groups[layout.fields[field].table]
     :shared(:value(type_id), _) => layout.recursion_groups[type_id]
     :shared(_, _) | :message => none
+  }
+}
+
+// Whether a step could be below the root's row, and names only what the layout has.
+fn is_known(layout: Layout, step: Step) -> Bool {
+  match step {
+    :field(field) =>
+      field < layout.fields.size and layout.fields[field].table < layout.recursion_groups.size
+    :shared(:value(type_id), via) => type_id < layout.recursion_groups.size
+      and (via is not some(field) or field < layout.fields.size)
+    :shared(:vtable | :overlap, via) => via is none
+    :shared(:header | :slot(_), _) | :message => false
   }
 }
