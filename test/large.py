@@ -14,21 +14,28 @@ import samples
 SEARCH = os.path.join(EXAMPLES, "search.fbs")
 
 
+def peak_memory(pid):
+    """In KB, so far. The figure from wait4 starts at this script's own size, which hides a leak."""
+    with open(f"/proc/{pid}/status") as status:
+        return next(int(line.split()[1]) for line in status if line.startswith("VmHWM:"))
+
+
 def run(layout, pieces, *options):
     """Returns the first number of each line by its indented label, and the peak memory in KB."""
     command = [os.environ["PROGRAM"], layout, *options]
     child = subprocess.Popen(command, stdin=subprocess.PIPE, stdout=subprocess.PIPE)
     for piece in pieces:
         child.stdin.write(piece)
+    child.stdin.flush()
+    peak = peak_memory(child.pid)
     child.stdin.close()
     tables = child.stdout.read().decode().split("\n\n")[1:]
-    _, status, usage = os.wait4(child.pid, 0)
-    assert status == 0, status
+    assert child.wait() == 0, child.returncode
     rows = {}
     for heading, *lines in map(str.splitlines, tables):
         label_column = len(heading.removesuffix("  by dropping")) + 2
         rows.update((line[label_column:], int(line.split()[0].replace(",", ""))) for line in lines)
-    return rows, usage.ru_maxrss
+    return rows, peak
 
 
 def stream(left_out):
@@ -82,21 +89,39 @@ def a_chain_of_a_million_tables():
     assert rows["Node.left"] == 4 * count and len(rows) == 13, rows
 
 
+LADDER = "table Node { kids: [Node]; others: [Node]; } root_type Node;"
+
+
+def ladder(fields):
+    """Each vector has two tables, which share the next vector by field 0 or field 1."""
+    end = 32 + 28 * len(fields)
+    head = struct.pack("<II8HiI", end, 20, 8, 8, 4, 0, 8, 8, 0, 4, 16, 4)
+    to_vtables = [at + 4 - 8 * field for at, field in zip(range(32, end, 28), fields)]
+    rungs = [struct.pack("<7I", 2, 8, 12, back, 12, back + 8, 4) for back in to_vtables]
+    return b"".join([head, *rungs, bytes(4)])
+
+
+def a_stream_of_ever_new_routes_needs_no_more_memory():
+    layout, rng = layout_file("ladder.fbs", LADDER), random.Random(1)
+    messages = [ladder(rng.choices([0, 1], k=30)) for _ in range(20_000)]
+    short_rows, short_peak = run(layout, messages[:1000])
+    long_rows, long_peak = run(layout, messages)
+    assert max(map(len, long_rows)) == max(map(len, short_rows)), "the tree got deeper"
+    assert long_peak < short_peak + 2000, (short_peak, long_peak)
+
+
 def a_chain_of_shared_vectors():
-    """Each has two tables, which share the next vector."""
-    layout = layout_file("ladder.fbs", "table Node { kids: [Node]; } root_type Node;")
     count = 500_000
-    end = 24 + 28 * count
-    rungs = [struct.pack("<7I", 2, 8, 12, at + 4, 12, at + 12, 4) for at in range(24, end, 28)]
-    rows, _ = run(layout, [struct.pack("<II4HiI", end, 12, 6, 8, 4, 0, 8, 4), *rungs, bytes(4)])
+    message = ladder([0] * count)
+    rows, _ = run(layout_file("ladder.fbs", LADDER), [message])
     assert rows == {
-        "Node": end + 4,
+        "Node": len(message) - 8,
         "├─ (shared [Node], via Node.kids)": 28 * (count - 1) + 4,
         "│  ├─ (shared [Node], via Node.kids)": 20 * (count - 2) + 4,
         "│  └─ Node.kids": 8 * (count - 1),
         "├─ Node.kids": 32,
-        "└─ (shared vtables)": 6,
-        "(unreachable)": 0,
+        "└─ (shared vtables)": 8,
+        "(unreachable)": 8,  # The vtable for the other field.
     }, rows
 
 
@@ -105,3 +130,4 @@ estimates_are_near_what_writing_again_saves()
 the_largest_message()
 a_chain_of_a_million_tables()
 a_chain_of_shared_vectors()
+a_stream_of_ever_new_routes_needs_no_more_memory()
