@@ -31,12 +31,18 @@ pub spec fn has_no_negative(cost: Cost) -> Bool {
   min(cost.payload, min(cost.table, cost.padding)) >= 0
 }
 
+// Whether a bill divides up exactly `size` bytes.
+pub spec fn Bill.adds_up_to(self, size: Int) -> Bool {
+  @charges.sum(charge => bytes_in(charge.cost)) + @unreachable == size
+    and @unreachable >= 0
+    and every charge in @charges { has_no_negative(charge.cost) }
+}
+
 // Parts that overlap get no charge of their own. A new part is added to the message for their
 // bytes.
 pub fn Bill.new(edit message: Message, bytes: [u8]) -> Bill {
   proved require are_sound(message.parts, message.routes, bytes.size)
-  claim result.charges.sum(charge => bytes_in(charge.cost)) + result.unreachable == bytes.size
-  claim every charge in result.charges { has_no_negative(charge.cost) }
+  claim result.adds_up_to(bytes.size) and are_sound(message.parts, message.routes, bytes.size)
 
   // No byte of a part is called unreachable, and any other byte is, unless it's a zero.
   claim stray_count((old message).parts, bytes, bytes.size)

@@ -1,5 +1,5 @@
 // Everything that's learned from a stream of messages. Nothing but totals is kept between them.
-import ./billing { Bill }
+import ./billing { Bill, stray_count, unused_count }
 import ./layout { Layout }
 import ./message { Framing, Message }
 import ./removal { Removal }
@@ -16,6 +16,14 @@ pub fn Survey.new(take layout: Layout, dropped: [Text]) -> Survey {
 // A damaged message adds nothing.
 pub fn Survey.add(edit self, bytes: [u8], framing: Framing) {
   claim @tree.input_size == old @tree.input_size + if succeeds { bytes.size } else { 0 }
+
+  // No byte of a part is listed as unreachable, and any other byte is, unless it's a zero.
+  claim if Message.read(old @tree.layout, bytes, framing) returns read_message {
+    succeeds
+      and stray_count(read_message.parts, bytes, bytes.size)
+        <= @tree.unreachable - old @tree.unreachable
+        <= unused_count(read_message.parts, bytes.size)
+  }
 
   var message = Message.read(@tree.layout, bytes, framing)
   bill = Bill(edit message, bytes)

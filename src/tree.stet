@@ -1,9 +1,10 @@
 // The running totals for a stream of messages, as a tree with a row for each path of fields.
 part proofs/row_limit
 
-import ./billing { Bill, Cost, bytes_in }
+import ./billing { Bill, Charge, Cost, bytes_in, has_no_negative }
 import ./layout { Layout }
 import ./message { Message, Role }
+import ./routes { Link, latest_part }
 
 pub type RowId = u32  // An index into Tree.rows.
 
@@ -28,6 +29,9 @@ pub type Tree {
   paths: ProofOnly<List<List<Step>>> = proof_only([[]]),  // The steps that lead to each row.
 }
   claim @rows.sum(row => bytes_in(row.cost)) + @unreachable == @input_size
+  claim @unreachable >= 0 and every row in @rows {
+    has_no_negative(row.cost) and 0 <= row.shared <= bytes_in(row.cost)
+  }
   claim are_paths(@rows, @paths)
 
   // Each row has a path of its own, which doesn't go round and round. So the layout limits the
@@ -70,13 +74,31 @@ pub fn Tree.new(take layout: Layout) -> Tree {
 }
 
 pub fn Tree.add(edit self, message: Message, bill: Bill, size: Size) {
-  proved require bill.charges.sum(charge => bytes_in(charge.cost)) + bill.unreachable == size
+  proved require message.parts.size == message.routes.last_part + 1 and bill.adds_up_to(size)
   claim @input_size == old @input_size + size
+    and @unreachable == old @unreachable + bill.unreachable
 
   places = @place_parts(message)
+  @add_bill(bill, places, size)
+}
+
+fn Tree.add_bill(edit self, bill: Bill, places: [Place], size: Size) {
+  proved require bill.adds_up_to(size)
+  claim @input_size == old @input_size + size
+    and @unreachable == old @unreachable + bill.unreachable
+
+  // Each row gets the charges of just the parts that were placed in it.
+  claim @rows.size == old @rows.size and every id, row in @rows {
+    bytes_in(row.cost) == bytes_in((old @rows)[id].cost) + bytes_placed(bill.charges, places, id)
+  }
+
   for at, charge in bill.charges {
     invariant @rows.sum(row => bytes_in(row.cost)) + @unreachable
       == @input_size + bill.charges[..at].sum(done => bytes_in(done.cost))
+    invariant @rows.size == old @rows.size and every id, row in @rows {
+      bytes_in(row.cost)
+        == bytes_in((old @rows)[id].cost) + bytes_placed(bill.charges[..at], places, id)
+    }
 
     place = places[charge.part]
     @rows[place.row].cost.add(charge.cost)
@@ -88,27 +110,49 @@ pub fn Tree.add(edit self, message: Message, bill: Bill, size: Size) {
   @message_count += 1
 }
 
+spec fn bytes_placed(charges: [Charge], places: [Place], row: Int) -> Int {
+  charges.sum(charge => if places.get(charge.part)?.row == row { bytes_in(charge.cost) } else { 0 })
+}
+
 // Where a part is charged. `via` is the last field on the way to it, if all routes agree on that.
 data Place { row: RowId = 0, via: u32? = none, is_shared: Bool = false }
 
 // A part with one link belongs to the part that leads to it. A part with more is shared, and goes
 // in a row of its own under its dominator.
 fn Tree.place_parts(edit self, message: Message) -> List<Place> {
-  claim only_adds_rows(old self, self)
+  proved require message.parts.size == message.routes.last_part + 1
+  claim only_adds_rows(old self, self) and result.size == message.parts.size and result[0].row == 0
+  claim every id in 1..result.size {
+    is_placed(@layout, @paths, message, result, id, message.routes.dominators()[id])
+  }
 
   dominators = message.routes.dominators()
   links = message.routes.links
   var places = List.filled(message.parts.size, Place {}), next = 0
   for id in 1..places.size {
     invariant only_adds_rows(old self, self) and every place in places { place.row < @rows.size }
+    invariant places.size == message.parts.size and places[0].row == 0
+    invariant 0 <= next <= links.size and latest_part(links, next) == id - 1
+    invariant next == links.size or links[next].to == id
+    invariant every done in 1..id {
+      is_placed(@layout, @paths, message, places, done, dominators[done])
+    }
 
+    spec first = next
     var place = places[links[next].from], link_count = 0
     while next < links.size and links[next].to == id {
+      invariant first <= next <= links.size and link_count == next - first
+      invariant every at in first..next { links[at].to == id }
+      invariant place.row == places[links[first].from].row
+        and place.is_shared == places[links[first].from].is_shared
+
       if places[links[next].from].via != place.via { place.via = none }
       link_count += 1
       next += 1
     }
 
+    prove every at in 0..links.size { (links[at].to == id) == (first <= at < next) }
+    prove (link_count > 1) == has_several_links(links, id)
     role = message.parts[id].role
     if link_count > 1 {
       via = if role is :value(_) { place.via } else { none }
@@ -120,9 +164,44 @@ fn Tree.place_parts(edit self, message: Message) -> List<Place> {
     }
 
     places[id] = place
+    prove is_placed(@layout, @paths, message, places, id, dominators[id])
   }
 
   places
+}
+
+spec fn has_several_links(links: [Link], part: Int) -> Bool {
+  any j in 0..links.size {
+    links[j].to == part and any i in 0..j { links[i].to == part }
+  }
+}
+
+spec fn is_placed(
+  layout: Layout,
+  paths: [List<Step>],
+  message: Message,
+  places: [Place],
+  id: Int,
+  dominator: Int,
+) -> Bool {
+  if not 0 <= dominator < id < min(places.size, message.parts.size) { return false }
+  (place, role) = (places[id], message.parts[id].role)
+  if has_several_links(message.routes.links, id) {
+    step = Step.shared(role, if role is :value(_) { place.via } else { none })
+    return place.is_shared and leads_to(layout, paths, places[dominator].row, step, place.row)
+  }
+
+  every link in message.routes.links {
+    if link.to == id {
+      owner = places[link.from]
+      place.is_shared == owner.is_shared
+        and if role is :slot(field) {
+          leads_to(layout, paths, owner.row, :field(field), place.row)
+        } else {
+          place.row == owner.row
+        }
+    }
+  }
 }
 
 fn Tree.field_row(edit self, from: RowId, field: u32) -> RowId {
