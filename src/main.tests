@@ -111,6 +111,15 @@ test "a file that can't be read" with scenarios {
   })
 }
 
+test "a wrong option, or a layout with no root" with scenarios {
+  with_tool(() => {
+    result = run_command("r.fbs two --drop")
+    expect result.exit_code == 2 and result.stdout == "" and result.stderr.contains("--drop")
+    write_file("rootless.fbs", `table T {}`)
+    expect run_command("rootless.fbs two") == refusal(2, "the layout has no root_type")
+  })
+}
+
 test "a reader that goes away ends the tool with 141" with scenarios {
   with_tool(() => {
     process = start_command("r.fbs two")

@@ -40,6 +40,19 @@ test "the random samples have the rows that are hardest to get right" {
   expect labels.any(path => path.count("(shared [T") == 2)
 }
 
+fn check_refused_or_adds_up(take layout: Layout, bytes: [u8], framing: Framing) {
+  dropped = layout.fields.first_items(2).map(field => field.name)
+  var survey = Survey(layout, dropped)
+  survey.add(bytes, framing) catch _ {
+    expect survey.tree.input_size == 0
+    return
+  }
+
+  lines = parse_report(report.text(survey))
+  expect lines.all(line => line.numbers.all(number => number >= 0))
+  expect lines.filter(line => line.path.size == 1)[..2].sum(line => line.numbers[0]) == bytes.size
+}
+
 test "a message with any bytes changed is refused, or still adds up" (
   seed: u8,
   changes: List<(u16, u8)>,
@@ -48,14 +61,27 @@ test "a message with any bytes changed is refused, or still adds up" (
   for design in [shop_design(), random_design(seed)] {
     var bytes = random_sample(design, seed, is_bare: framing is :bare).bytes
     for (at, byte) in changes.first_items(3) { bytes[Int(at) % bytes.size] = byte }
-    var survey = Survey(layout_of(design.schema()), [design.field_names()[1]])
-    survey.add(bytes, framing) catch _ {
-      expect survey.tree.input_size == 0
-      continue
-    }
-
-    lines = parse_report(report.text(survey))
-    expect lines.all(line => line.numbers.all(number => number >= 0))
-    expect lines.filter(line => line.path.size == 1)[..2].sum(line => line.numbers[0]) == bytes.size
+    check_refused_or_adds_up(layout_of(design.schema()), bytes, framing)
   }
+}
+
+test "a message that's read with the wrong layout is refused, or still adds up" (seeds: [u16; 2]) {
+  bytes = random_sample(random_design(seeds[0]), seeds[0], is_bare: true).bytes
+  check_refused_or_adds_up(layout_of(random_design(seeds[1]).schema()), bytes, :bare)
+}
+
+test "a layout with any word changed is refused with a place, or can be used" (
+  seed: u8,
+  changed: u8,
+  source: u8,
+) {
+  design = random_design(seed)
+  var words = design.schema().replace(";", " ; ").words().map(word => copy word)
+  words[Int(changed) % words.size] = words[Int(source) % words.size]
+  changed_layout = layout_of(words.join(" ")) catch e {
+    expect "{e}".starts_with("a.fbs:1: ") or "{e}" == "the layout has no root_type"
+    return
+  }
+
+  check_refused_or_adds_up(changed_layout, random_sample(design, seed, is_bare: true).bytes, :bare)
 }

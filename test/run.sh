@@ -34,5 +34,8 @@ expect_text err 'cut.bin: message 100'
 expect_exit 2 "$PROGRAM" missing
 expect_text err 'no such file or folder'
 
+expect_exit 3 sh -c '"$PROGRAM" "$1" results.bin > /dev/full' sh "$examples/search.fbs"
+expect_text err 'output was lost'
+
 expect_exit 0 "$PROGRAM" --help
 expect_text out usage
