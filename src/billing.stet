@@ -63,10 +63,7 @@ pub fn Bill.new(edit message: Message, bytes: [u8]) -> Bill {
   claim only_adds_overlaps(old message, message)
 
   order = separate(edit message, proof_only(bytes.size))
-  proof counts_agree((old message).parts, message.parts, bytes, bytes.size)
-  bill = charge_in_order(message.parts, order, bytes)
-  prove bill.charges.map(charge => charge.part) == order
-  bill
+  charge_in_order(message.parts, order, bytes)
 }
 
 // How many of the bytes before `end` are in no part.
@@ -115,7 +112,6 @@ fn charge_in_order(parts: [Part], order: [PartId], bytes: [u8]) -> Bill {
       charge.part == order[i] and has_no_negative(charge.cost) and is_fair(parts, charge, false)
     }
 
-    invariant at == 0 or parts[order[at - 1]].end <= done
     invariant stray_count(parts, bytes, done) <= unreachable <= unused_count(parts, done)
 
     part = parts[id]

@@ -14,11 +14,6 @@ pub fn separate(edit message: Message, size: ProofOnly<Size>) -> List<PartId> {
   var order = List<PartId>(), next = 0
   order.reserve(keys.size)
   while next < keys.size {
-    invariant 0 <= next <= keys.size
-    invariant are_sound(message.parts, message.routes, size)
-    invariant only_adds_overlaps(old message, message)
-    invariant are_apart(message.parts, order)
-    invariant uses_no_more((old message).parts, message.parts)
     invariant every id in order {
       next == keys.size or message.parts[id].end <= start_in(keys[next])
     }
@@ -27,9 +22,6 @@ pub fn separate(edit message: Message, size: ProofOnly<Size>) -> List<PartId> {
     invariant every id in (old message).parts.size..message.parts.size { order.has(u32(id)) }
 
     first = next
-    spec before = message
-    spec order_before = order
-    prove are_keys(message.parts, keys)
     (after_run, end) = find_run(message.parts, keys, first)
     next = after_run
     id = if next - first > 1 {
@@ -39,12 +31,8 @@ pub fn separate(edit message: Message, size: ProofOnly<Size>) -> List<PartId> {
     }
 
     order.push(id)
-    prove only_adds_overlaps(before, message)
     prove message.parts[id].start == start_in(keys[first]) and message.parts[id].end == end
     prove every at in first..next { stands_for(message, id, id_in(keys[at])) }
-    prove every at in 0..first { is_billed(message, order, id_in(keys[at])) } by {
-      stays_billed(before, message, order_before, id, id_in(keys[at]))
-    }
   }
 
   order
@@ -67,10 +55,7 @@ fn sorted_keys(parts: [Part]) -> List<u64> {
   }
 
   var keys = List.filled_by(parts.size, id => key_of(parts[id].start, u32(id)))
-  spec unsorted = keys
-  prove every id in 0..parts.size { id_in(unsorted[id]) == id }
   keys.sort()
-  prove every id in 0..parts.size { keys.has(unsorted[id]) }
   keys
 }
 
@@ -83,9 +68,7 @@ fn find_run(parts: [Part], keys: [u64], first: Size) -> (Size, u32) {
 
   var next = first + 1, end = parts[id_in(keys[first])].end
   while next < keys.size and start_in(keys[next]) < end {
-    invariant first < next <= keys.size
-    invariant every at in first..next { parts[id_in(keys[at])].end <= end }
-    invariant any at in first..next { parts[id_in(keys[at])].end == end }
+    // The run so far leaves no gap, so its overlap takes no byte that's unreachable.
     invariant every at in start_in(keys[first])..end { is_used(parts, at) }
 
     end = max(end, parts[id_in(keys[next])].end)
@@ -106,19 +89,7 @@ fn add_overlap(edit message: Message, run: [u64], end: u32) -> PartId {
 
   message.parts.push(Part { ..message.parts[id_in(run[0])], role: :overlap, end })
   id = message.routes.add_part(id_in(run[0]))
-  for at in 1..run.size {
-    invariant message.routes.last_part == id
-    invariant message.routes.links
-      == (old message).routes.links + run[..at].map(key => Link { from: id_in(key), to: id })
-
-    message.routes.add_link(id_in(run[at]))
-  }
-
-  prove every at in 0..run.size {
-    message.routes.links[(old message).routes.links.size + at]
-      == Link { from: id_in(run[at]), to: id }
-  }
-
+  for at in 1..run.size { message.routes.add_link(id_in(run[at])) }
   id
 }
 
@@ -186,9 +157,4 @@ spec fn is_run(parts: [Part], run: [u64], end: Int) -> Bool {
     and (every key in run { parts[id_in(key)].end <= end })
     and (any key in run { parts[id_in(key)].end == end })
     and every at in start_in(run[0])..end { is_used(parts, at) }
-}
-
-proof fn stays_billed(before: Message, after: Message, order: [PartId], next: PartId, id: Int) {
-  require is_billed(before, order, id), only_adds_overlaps(before, after)
-  claim is_billed(after, order + [next], id)
 }

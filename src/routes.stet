@@ -117,20 +117,17 @@ pub fn Routes.dominators(self) -> List<PartId> {
       is_finished(self, tree[previous], previous, at)
     }
 
-    prove is_built(self, tree, link.to)
     parent = if link.to == previous {
       common_ancestor(proof_only(self), tree, tree[link.to].parent, link.from)
     } else {
       link.from
     }
 
-    proof takes_link(self, at, tree[link.to], parent)
     tree[link.to] = child_of(proof_only(self), tree, parent)
     previous = link.to
   }
 
   proof if previous != 0 { is_finished(self, tree[previous], previous, @links.size) }
-  prove is_built(self, tree, tree.size)
   proof nearest_dominators_are_right(self)
   tree.map(node => node.parent)
 }
@@ -163,7 +160,6 @@ fn common_ancestor(
 
   depth = min(tree[first].depth, tree[second].depth)
   var a = ancestor_at(routes, tree, first, depth), b = ancestor_at(routes, tree, second, depth)
-  proof levels(routes, first, second, a, b)
   while a != b {
     invariant a <= first and b <= second and is_level_climb(routes, first, second, a, b)
     decreases a

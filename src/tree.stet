@@ -34,8 +34,7 @@ pub type Tree {
   }
   claim are_paths(@rows, @paths)
 
-  // Each row has a path of its own, which doesn't go round and round. So the layout limits the
-  // rows.
+  // Each row has a path of its own, with at most two steps for types that hold each other.
   claim every path in @paths { is_folded(@layout, path) }
   claim every j in 0..@paths.size {
     every i in 0..j { @paths[i] != @paths[j] }
@@ -176,6 +175,9 @@ spec fn has_several_links(links: [Link], part: Int) -> Bool {
   }
 }
 
+// Whether a shared part is one step below its dominator's row, in a shared row. Any other part is
+// in the row of the part that leads to it, or if it's a slot, one step below that in its field's
+// row.
 spec fn is_placed(
   layout: Layout,
   paths: [List<Step>],

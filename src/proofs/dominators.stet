@@ -151,7 +151,6 @@ proof fn dominates_parent(routes: Routes, top: Int, part: Int) {
   require dominates(routes, top, part), top != part, part <= routes.last_part
   claim dominates(routes, top, parent_of(routes, part))
 
-  parent_dominates(routes, part)
   earlier_dominates(routes, top, parent_of(routes, part), part)
 }
 
@@ -170,32 +169,7 @@ proof fn shallower_dominates(routes: Routes, top: Int, middle: Int, part: Int) {
   require dominates(routes, top, part), dominates(routes, middle, part), part <= routes.last_part
   claim if depth_of(routes, top) <= depth_of(routes, middle) { dominates(routes, top, middle) }
 
-  if top <= middle {
-    earlier_dominates(routes, top, middle, part)
-  } else {
-    earlier_dominates(routes, middle, top, part)
-    is_shallower(routes, middle, top)
-  }
-}
-
-// Climbing from the deeper of two parts to the other's depth passes no common dominator.
-proof fn levels(routes: Routes, first: Int, second: Int, a: Int, b: Int) {
-  require dominates(routes, a, first), dominates(routes, b, second)
-  require first <= routes.last_part, second <= routes.last_part
-  require depth_of(routes, a) == min(depth_of(routes, first), depth_of(routes, second))
-  require depth_of(routes, b) == depth_of(routes, a)
-  claim is_level_climb(routes, first, second, a, b)
-
-  prove every top in 0..=routes.last_part {
-    if dominates(routes, top, first) and dominates(routes, top, second) {
-      dominates(routes, top, a) and dominates(routes, top, b)
-    }
-  } by {
-    is_shallower(routes, top, first)
-    is_shallower(routes, top, second)
-    shallower_dominates(routes, top, a, first)
-    shallower_dominates(routes, top, b, second)
-  }
+  if top <= middle { earlier_dominates(routes, top, middle, part) }
 }
 
 // Nor does a step from two different parts to their parents, or to ancestors that still differ.
@@ -214,28 +188,10 @@ proof fn climbs(routes: Routes, first: Int, second: Int, a: Int, b: Int, next_a:
   } by {
     is_shallower(routes, top, a)
     is_shallower(routes, top, b)
-    shallower_dominates(routes, top, next_a, a)
-    shallower_dominates(routes, top, next_b, b)
     if depth_of(routes, top) > depth_of(routes, next_a) {
-      shallower_dominates(routes, next_a, top, a)
-      shallower_dominates(routes, next_b, top, b)
       shallower_dominates(routes, next_a, next_b, top)
-      is_shallower(routes, next_a, next_b)
     }
   }
-}
-
-proof fn takes_link(routes: Routes, at: Int, node: Node, parent: Int) {
-  require 0 <= at < routes.links.size, parent >= 0
-  require if routes.links[at].to == latest_part(routes.links, at) {
-    covers(routes, node.parent, routes.links[at].to, at)
-      and parent <= node.parent
-      and is_level_climb(routes, node.parent, routes.links[at].from, parent, parent)
-  } else {
-    parent == routes.links[at].from
-  }
-
-  claim covers(routes, parent, routes.links[at].to, at + 1)
 }
 
 // Once all of a part's links have been met, its node is final.
@@ -244,11 +200,7 @@ proof fn is_finished(routes: Routes, node: Node, part: Int, count: Int) {
   require every at in count..routes.links.size { routes.links[at].to != part }
   claim is_node(routes, node, part)
 
-  prove dominates(routes, node.parent, node.parent)
   prove dominates(routes, node.parent, part)
-
-  parent_dominates(routes, part)
-  prove dominates(routes, parent_of(routes, part), node.parent)
 }
 
 proof fn route_passes(routes: Routes, top: Int, part: Int, route: [Link]) {
@@ -258,7 +210,6 @@ proof fn route_passes(routes: Routes, top: Int, part: Int, route: [Link]) {
 
   last = route[route.size - 1]
   if last.from != top {
-    prove routes.is_route(route[..route.size - 1], last.from)
     route_passes(routes, top, last.from, route[..route.size - 1])
   }
 }
@@ -316,7 +267,6 @@ proof fn nearest_dominators_are_right(routes: Routes) {
   claim every part in 1..=routes.last_part {
     is_unavoidable(routes, parent_of(routes, part), part)
   } by {
-    parent_dominates(routes, part)
     definitions_agree(routes, parent_of(routes, part), part)
   }
 

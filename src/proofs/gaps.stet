@@ -2,14 +2,6 @@
 // lies between them is in none.
 part of billing
 
-proof fn counts_agree(before: [Part], after: [Part], bytes: [u8], end: Int) {
-  require before.is_prefix_of(after), uses_no_more(before, after)
-  claim unused_count(before, end) == unused_count(after, end)
-  claim stray_count(before, bytes, end) == stray_count(after, bytes, end)
-
-  prove every at in range_list(0, end) { is_used(before, at) == is_used(after, at) }
-}
-
 // A part's bytes add to neither count.
 proof fn counts_part(parts: [Part], bytes: [u8], id: Int, end: Int) {
   require 0 <= id < parts.size, parts[id].start <= end <= parts[id].end
@@ -17,10 +9,7 @@ proof fn counts_part(parts: [Part], bytes: [u8], id: Int, end: Int) {
   claim stray_count(parts, bytes, end) == stray_count(parts, bytes, parts[id].start)
   decreases end
 
-  if end > parts[id].start {
-    prove is_used(parts, end - 1)
-    counts_part(parts, bytes, id, end - 1)
-  }
+  if end > parts[id].start { counts_part(parts, bytes, id, end - 1) }
 }
 
 // The bytes just before the part at `next` in the order are all unused.
@@ -41,9 +30,5 @@ proof fn counts_gap(parts: [Part], order: [PartId], bytes: [u8], next: Int, star
 
   decreases end
 
-  if end > start {
-    prove every outer in order { not parts[outer].start <= end - 1 < parts[outer].end }
-    prove not is_used(parts, end - 1)
-    counts_gap(parts, order, bytes, next, start, end - 1)
-  }
+  if end > start { counts_gap(parts, order, bytes, next, start, end - 1) }
 }

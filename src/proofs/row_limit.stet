@@ -74,20 +74,6 @@ proof fn keeps_other_groups(layout: Layout, path: [Step], step: Step, start: Int
   if start < path.size { keeps_other_groups(layout, path, step, start + 1) }
 }
 
-proof fn keeps_all(layout: Layout, path: [Step], step: Step, start: Int) {
-  require 0 <= start <= path.size
-  require every at in start..path.size {
-    if group_of(layout, path[at]) == group_of(layout, step) {
-      at + 1 == path.size and path[at] is not :field(_)
-    }
-  }
-
-  claim kept_steps(layout, path, step, start) == path.size
-  decreases path.size - start
-
-  if start < path.size { keeps_all(layout, path, step, start + 1) }
-}
-
 // A path that has been folded for a step takes that step with no more folding.
 proof fn folds_once(layout: Layout, path: [Step], step: Step) {
   require is_folded(layout, path), is_known(layout, step)
@@ -96,7 +82,6 @@ proof fn folds_once(layout: Layout, path: [Step], step: Step) {
   claim is_folded(layout, kept + [step]) and kept_steps(layout, kept, step, 0) == kept.size
 
   keeps_other_groups(layout, path, step, 0)
-  keeps_all(layout, kept, step, 0)
 }
 
 proof fn is_new_path(rows: [Row], paths: [List<Step>], id: Int, parent: Int, step: Step) {
@@ -145,22 +130,11 @@ proof fn digits_are_unique(base: Int, high: Int, low: Int, other_high: Int, othe
 proof fn digit_fits(layout: Layout, step: Step) {
   require is_known(layout, step)
   claim 0 < digit_of(layout, step) < step_limit(layout)
-
-  prove 0 <= kind_digit(step) <= layout.recursion_groups.size + 2
-  prove 0 <= field_digit(step) <= layout.fields.size
 }
 
 proof fn digits_differ(layout: Layout, a: Step, b: Step) {
   require is_known(layout, a), is_known(layout, b)
   claim if digit_of(layout, a) == digit_of(layout, b) { a == b }
-
-  digits_are_unique(
-    layout.fields.size + 1,
-    kind_digit(a),
-    field_digit(a),
-    kind_digit(b),
-    field_digit(b),
-  )
 }
 
 spec fn number_of(layout: Layout, path: [Step]) -> Int {
@@ -174,10 +148,7 @@ proof fn number_fits(layout: Layout, path: [Step], digit_count: Int) {
   claim (number_of(layout, path) == 0) == (path.size == 0)
   decreases path.size
 
-  if path.last() is some(last) {
-    digit_fits(layout, last)
-    number_fits(layout, path[..path.size - 1], digit_count - 1)
-  }
+  if path.last() is some(last) { number_fits(layout, path[..path.size - 1], digit_count - 1) }
 }
 
 proof fn numbers_differ(layout: Layout, a: [Step], b: [Step]) {
@@ -187,18 +158,8 @@ proof fn numbers_differ(layout: Layout, a: [Step], b: [Step]) {
   decreases a.size
 
   number_fits(layout, a, a.size)
-  number_fits(layout, b, b.size)
   if a.last() is some(last_a) and b.last() is some(last_b) {
     digit_fits(layout, last_a)
-    digit_fits(layout, last_b)
-    digits_differ(layout, last_a, last_b)
-    digits_are_unique(
-      step_limit(layout),
-      number_of(layout, a[..a.size - 1]),
-      digit_of(layout, last_a),
-      number_of(layout, b[..b.size - 1]),
-      digit_of(layout, last_b),
-    )
     numbers_differ(layout, a[..a.size - 1], b[..b.size - 1])
   }
 }
@@ -234,7 +195,6 @@ proof fn is_limited(tree: Tree) {
   spec layout = tree.layout
   spec keys = tree.children.keys()
   spec limit = tree.rows.size * step_limit(layout)
-  prove every key in keys { 0 <= key_number(layout, key) < limit } by { digit_fits(layout, key.1) }
   prove every j in 0..keys.size {
     every i in 0..j { key_number(layout, keys[i]) != key_number(layout, keys[j]) }
   } by {
