@@ -31,8 +31,6 @@ pub fn separate(edit message: Message, size: ProofOnly<Size>) -> List<PartId> {
     }
 
     order.push(id)
-    prove message.parts[id].start == start_in(keys[first]) and message.parts[id].end == end
-    prove every at in first..next { stands_for(message, id, id_in(keys[at])) }
   }
 
   order

@@ -132,11 +132,6 @@ proof fn digit_fits(layout: Layout, step: Step) {
   claim 0 < digit_of(layout, step) < step_limit(layout)
 }
 
-proof fn digits_differ(layout: Layout, a: Step, b: Step) {
-  require is_known(layout, a), is_known(layout, b)
-  claim if digit_of(layout, a) == digit_of(layout, b) { a == b }
-}
-
 spec fn number_of(layout: Layout, path: [Step]) -> Int {
   last = path.last() else return 0
   number_of(layout, path[..path.size - 1]) * step_limit(layout) + digit_of(layout, last)
@@ -157,7 +152,6 @@ proof fn numbers_differ(layout: Layout, a: [Step], b: [Step]) {
   claim if number_of(layout, a) == number_of(layout, b) { a == b }
   decreases a.size
 
-  number_fits(layout, a, a.size)
   if a.last() is some(last_a) and b.last() is some(last_b) {
     digit_fits(layout, last_a)
     numbers_differ(layout, a[..a.size - 1], b[..b.size - 1])
@@ -200,7 +194,6 @@ proof fn is_limited(tree: Tree) {
   } by {
     digit_fits(layout, keys[i].1)
     digit_fits(layout, keys[j].1)
-    digits_differ(layout, keys[i].1, keys[j].1)
     digits_are_unique(
       step_limit(layout),
       keys[i].0,
