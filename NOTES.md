@@ -8,6 +8,9 @@
   real saving can be lower, or several times as high. README.md has the example's figures.
 - **What of a message that doesn't fit the layout?** It stops the run, with no report. That includes
   a field or a union member that the layout lacks, since it could hold an offset to any part.
+- **Should the number of rows have a fixed limit?** It has none. Rule 5 holds once each path of
+  fields has been met, and a layout with 20 levels of two fields that hold the next has over a
+  million paths. A limit would have to merge rows or refuse such a stream.
 
 ## Rules that must always hold
 1. The bytes in the report add up to the size of my input, exactly.

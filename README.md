@@ -48,6 +48,8 @@ save.
 - A part that several offsets lead to is in a `(shared …)` row, under its dominator: the nearest
   part that every route to it passes through. `via` names the field, if all the routes end in the
   same one. The **shared** column says how many of a row's bytes are in such parts.
+- Tables that hold each other have endless paths, so their fields and shared parts are listed side
+  by side, where the first of them is met.
 - **freed** counts the dropped fields, and the parts that no remaining field can reach. Above, the
   top site is always some hit's site too, so it's only freed when both fields go.
 
@@ -91,24 +93,52 @@ option or layout or a file that can't be read, and with 3 if output was lost. Ve
 64-bit offsets aren't supported, and a nested FlatBuffer counts as plain bytes.
 
 On one core it reads about 300 MB a second of messages like the example's. Memory goes by the
-largest message: one of 130 MB, with half a million hits, takes 500 MB.
+largest message: one of 130 MB, with half a million hits, takes 500 MB. It also keeps a row for each
+path of fields that it has met. Most layouts have few paths, but they double with each level at
+which two fields hold the same kind of table.
 
 ## What's proved
-For every run that ends with a report:
-- The bytes that are charged and the unreachable ones add up to the size of the messages that were
-  read, and so do the totals for the report's first row and `(unreachable)`. Cutting the stream into
-  messages, and printing the numbers, are only tested.
-- A part is never counted as freed while some route of links from the header reaches it without
-  passing a dropped field. Every other part is, and the saving is the sum of their charges. Finding
-  the parts and links in a message's bytes, and the fields that `--drop` names, is only tested.
+These hold for every run that ends with a report. They start from the parts and links that were
+found in each message. Each part is proved to lie inside the message and to have a route from the
+header, but that they're the right parts and links is only tested.
+
+- **The bytes add up.** The bytes that are charged and the unreachable ones add up to the size of
+  the messages that were read, and so do the totals for the report's first row and `(unreachable)`.
+  No charge is negative, and nor is what's kept for any row, in any column.
+- **Each part is charged once,** for its own bytes and for padding of at most twice its alignment.
+  The header may also get the padding at the message's end. Parts that overlap all lead to one part
+  that holds their bytes, and that is charged instead.
+- **Unreachable bytes are in no part.** A message adds no more to `(unreachable)` than it has bytes
+  outside all its parts, and no fewer than those of them that aren't zeros.
+- **A shared part goes under its dominator.** Every route to a part passes through its dominator,
+  and through no nearer part. A part with several links is charged to a shared row under its
+  dominator's row, or higher up on that row's path if tables hold each other. Any other part goes
+  with the part that leads to it, in its field's row if it's a field.
+- **The layout limits what's kept.** No two rows have the same path, and a path has at most two rows
+  for each type or its fields. So the rows and their lookups have a limit that depends only on the
+  layout. That limit is exponential: it rules out endless growth, and isn't a figure to plan by.
+- **A reachable part is never freed.** A part isn't counted as freed while some route of links from
+  the header reaches it without passing a dropped field. Every other part is, and the saving is the
+  sum of their charges.
+
+## What's checked at run time
+Indexes and sums that the compiler couldn't prove safe, that a value has no more padding than bytes,
+and that a new row names only fields and types of the layout. A failure would stop the run with no
+report.
 
 ## What's only tested
-- Which row and column each byte goes to. The whole report is compared with a slow model on random
-  messages, and the dominators with their definition, on small graphs and deep ones.
-- That damaged input is refused without a crash. Indexes and sums are also checked at run time.
-- That memory doesn't grow with the stream, and that a 2 GiB message and a chain of a million tables
-  work.
-- The table of savings above, by writing the example's messages again without each field.
+- The whole report, against a slow model. That uses random layouts and messages, with tables that
+  hold each other, overlapping parts, unreachable bytes, `--bare` and several `--drop`s. It's the
+  check on what the proofs leave out:
+  - finding a message's parts and links, and which of a part's bytes are payload, table or padding
+  - which zeros are padding and whose, and that only parts which share a byte count as overlapping
+  - which tables hold each other, the `via` names and the **shared** column
+  - the fields that `--drop` names, adding up the rows below the first, and their order
+- Reading schemas, cutting the stream into messages, and printing the numbers.
+- That a damaged message or layout is refused without a crash or a hang.
+- That the program's real memory doesn't grow with the stream, and that a 2 GiB message, a chain of
+  a million tables and one of half a million shared vectors work.
+- The example's report and its table of savings, by writing its messages again without each field.
 
-The tests' messages were written by hand or by this project's own two writers. None came from the
+The tests' messages were written by hand or by this project's own writers. None came from the
 FlatBuffers libraries.
