@@ -110,6 +110,27 @@ def a_stream_of_ever_new_routes_needs_no_more_memory():
     assert long_peak < short_peak + 2000, (short_peak, long_peak)
 
 
+def a_stream_that_adds_no_rows_needs_no_more_memory():
+    """As in a syntax tree, any of many kinds of table may hold any other."""
+    kinds, rng = [f"T{kind}" for kind in range(250)], random.Random(1)
+    tables = "".join(f"table {kind} {{ left: Any; right: Any; }}" for kind in kinds)
+    layout = layout_file("syntax.fbs", f"union Any {{ {','.join(kinds)} }} {tables} root_type T0;")
+
+    def node():
+        entries = rng.choice([(8, 4, 0, 0), (0, 0, 8, 4)])
+        return struct.pack("<6HiIB3x", 12, 12, *entries, 12, 20, 1 + rng.randrange(len(kinds)))
+
+    def chain():
+        body = b"".join(node() for _ in range(30)) + struct.pack("<2H8xi", 12, 4, 12)
+        return struct.pack("<II", len(body) + 4, 16) + body
+
+    messages = [chain() for _ in range(10_000)]
+    short_rows, short_peak = run(layout, messages[:500])
+    long_rows, long_peak = run(layout, messages)
+    assert len(long_rows) == len(short_rows) == 2 * len(kinds) + 2
+    assert long_peak < short_peak + 2000, (short_peak, long_peak)
+
+
 def a_chain_of_shared_vectors():
     count = 500_000
     message = ladder([0] * count)
@@ -131,3 +152,4 @@ the_largest_message()
 a_chain_of_a_million_tables()
 a_chain_of_shared_vectors()
 a_stream_of_ever_new_routes_needs_no_more_memory()
+a_stream_that_adds_no_rows_needs_no_more_memory()
