@@ -40,6 +40,9 @@ pub type Tree {
     every i in 0..j { @paths[i] != @paths[j] }
   }
 
+  // A message that adds no row adds no lookup.
+  claim @children.size == @rows.size - 1
+
   // The lookups have every row, and are never wrong.
   claim every id in 1..@rows.size { @children.has((@rows[id].parent, @rows[id].step)) }
   claim every key, row in @children { leads_to(@layout, @paths, key.0, key.1, row) }
