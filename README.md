@@ -115,8 +115,9 @@ header, but that they're the right parts and links is only tested.
   dominator's row, or higher up on that row's path if tables hold each other. Any other part goes
   with the part that leads to it, in its field's row if it's a field.
 - **The layout limits what's kept.** No two rows have the same path, and a path has at most two rows
-  for each type or its fields. So the rows and their lookups have a limit that depends only on the
-  layout. That limit is exponential: it rules out endless growth, and isn't a figure to plan by.
+  for each type or its fields. So the rows have a limit that depends only on the layout, and each
+  has just one lookup. That limit is exponential: it rules out endless growth, and isn't a figure to
+  plan by.
 - **A reachable part is never freed.** A part isn't counted as freed while some route of links from
   the header reaches it without passing a dropped field. Every other part is, and the saving is the
   sum of their charges.

@@ -55,12 +55,7 @@ pub type Tree {
 data Lookup { from: RowId, row: RowId }
 
 // However many messages are added, the layout alone limits what's kept.
-claim every tree: Tree {
-  tree.rows.size <= row_limit(tree.layout)
-    and tree.children.size <= tree.rows.size * step_limit(tree.layout)
-} by {
-  is_limited(tree)
-}
+claim every tree: Tree { tree.rows.size <= row_limit(tree.layout) } by { rows_are_limited(tree) }
 
 spec fn step_limit(layout: Layout) -> Int {
   (layout.fields.size + 1) * (layout.recursion_groups.size + 3)
@@ -236,7 +231,6 @@ fn Tree.child(edit self, from: RowId, step: Step) -> RowId {
     @paths = proof_only(@paths + [@paths[parent] + [step]])
   }
 
-  @children[(from, step)] = row
   row
 }
 

@@ -120,13 +120,6 @@ spec fn digit_of(layout: Layout, step: Step) -> Int {
   kind_digit(step) * (layout.fields.size + 1) + field_digit(step)
 }
 
-proof fn digits_are_unique(base: Int, high: Int, low: Int, other_high: Int, other_low: Int) {
-  require 0 <= low < base, 0 <= other_low < base
-  claim if high * base + low == other_high * base + other_low {
-    high == other_high and low == other_low
-  }
-}
-
 proof fn digit_fits(layout: Layout, step: Step) {
   require is_known(layout, step)
   claim 0 < digit_of(layout, step) < step_limit(layout)
@@ -175,33 +168,4 @@ proof fn rows_are_limited(tree: Tree) {
   }
 
   pigeonhole_in_range(tree.paths, path => number_of(tree.layout, path), 0, row_limit(tree.layout))
-}
-
-spec fn key_number(layout: Layout, key: (RowId, Step)) -> Int {
-  key.0 * step_limit(layout) + digit_of(layout, key.1)
-}
-
-proof fn is_limited(tree: Tree) {
-  claim tree.rows.size <= row_limit(tree.layout)
-  claim tree.children.size <= tree.rows.size * step_limit(tree.layout)
-
-  rows_are_limited(tree)
-  spec layout = tree.layout
-  spec keys = tree.children.keys()
-  spec limit = tree.rows.size * step_limit(layout)
-  prove every j in 0..keys.size {
-    every i in 0..j { key_number(layout, keys[i]) != key_number(layout, keys[j]) }
-  } by {
-    digit_fits(layout, keys[i].1)
-    digit_fits(layout, keys[j].1)
-    digits_are_unique(
-      step_limit(layout),
-      keys[i].0,
-      digit_of(layout, keys[i].1),
-      keys[j].0,
-      digit_of(layout, keys[j].1),
-    )
-  }
-
-  pigeonhole_in_range(keys, key => key_number(layout, key), 0, limit)
 }
