@@ -62,6 +62,14 @@ test "a layout can be in several files" with scenarios {
   })
 }
 
+test "a layout's strings can have escapes, and single quotes" with scenarios {
+  with_tool(() => {
+    identifier = each(`"RS\x4c\u0054"`, `'RSLT'`)
+    write_file("other.fbs", results_layout.replace(`"RSLT"`, identifier))
+    expect run_command("other.fbs two") == run_command("r.fbs two")
+  })
+}
+
 test "a shared string is freed only when all its fields are dropped" with scenarios {
   with_tool(() => {
     report = run_command("r.fbs two -d Hit.language --drop Results.language -d Hit.language").stdout
