@@ -54,6 +54,38 @@ test "a shared string or vtable is one part" {
   ]
 }
 
+// Every way to write one byte in a string.
+fn spellings(byte: u8, quote: u8) -> List<Text> {
+  var ways: List<Text> = [`\x` + byte.hex(2)]
+  if byte < 0x80 { ways.push(`\u` + byte.hex(4)) }
+  if ' ' <= byte <= '~' and byte != quote and byte != '\\' { ways.push("{Char(byte)}") }
+  if byte is '"' | '\'' | '\\' | '/' { ways.push("\\{Char(byte)}") }
+  if 8 <= byte <= 13 and byte != 11 { ways.push("\\{Char("btn fr"[byte - 8])}") }
+  ways
+}
+
+test "an identifier is any four bytes, however they're written" (
+  written: List<(u8, u8)>,
+  is_double_quoted: Bool,
+) {
+  quote: u8 = if is_double_quoted { '"' } else { '\'' }
+  for size in 0..=min(written.size, 5) {
+    var literal = "", bytes = results_message()
+    for at, (byte, choice) in written[..size] {
+      ways = spellings(byte, quote)
+      literal.add(ways[Int(choice) % ways.size])
+      if at < 4 { bytes[8 + at] = byte }
+    }
+
+    text = results_layout.replace(`"RSLT"`, "{Char(quote)}{literal}{Char(quote)}")
+    if size == 4 {
+      expect parts_of(text, bytes, :size_prefixed)[0] == "header 0..12 from []"
+    } else {
+      expect damage_in(text, bytes, :size_prefixed).ends_with("has to be 4 bytes long")
+    }
+  }
+}
+
 const union_layout = `table T { u: U; } union U { string, S } struct S { x: short; } root_type T;`
 
 // The vtable comes after its table.
