@@ -13,7 +13,7 @@ pub data Layout {
   types: List<Type>,
   fields: List<Field>,
   root: TypeId,
-  identifier: Text?,
+  identifier: List<u8>?,
   widest_alignment: Int,
   // For each type, a number that it shares with just the types that it both holds and is held by.
   recursion_groups: List<Int>,

@@ -5,7 +5,7 @@ import scan
 pub data Schema {
   declarations: List<Declaration> = [],
   root: Name? = none,
-  identifier: Text? = none,
+  identifier: List<u8>? = none,
 }
 
 // A name as it's written, with the namespace that it's written in and a place such as "a.fbs:3".
@@ -70,7 +70,8 @@ fn Parser.statement(edit self, edit schema: Schema) {
     "namespace" => @namespace = @scanner.eat_word(name_bytes)
     "root_type" => schema.root = @name("a table's name")
     "file_identifier" => {
-      identifier = @value()
+      identifier = unescape(@value())
+        else fail @scanner.error("a file_identifier has an escape that isn't valid")
       if identifier.size != 4 {
         fail @scanner.error("a file_identifier has to be 4 bytes long")
       }
@@ -203,20 +204,52 @@ fn Parser.name(edit self, expected: Str) -> Name {
 // Reads a number, a name or a string. A string comes without its quotes, and with its escapes as
 // they're written.
 fn Parser.value(edit self) -> Text {
-  if not @scanner.eat_token("\"") {
+  if @scanner.skip_to_token() is not some('"' | '\'') {
     word = @scanner.eat_word(value_bytes)
     if word.is_empty() { fail @scanner.error("expected a value") }
     return word
   }
 
   start = @scanner.offset()
+  opening = @scanner.next()
   var text = ""
   loop {
     char = @scanner.next() else fail @scanner.error_at(start, "a string isn't closed")
-    if char == '"' { return text }
+    if char == opening { return text }
     text.push_char(char)
     if char == '\\' and @scanner.next() is some(escaped) { text.push_char(escaped) }
   }
+}
+
+// Returns the bytes that a string stands for.
+fn unescape(text: [u8]) -> List<u8>? {
+  var bytes = List<u8>(), rest = text
+  while rest.find('\\') is some(at) {
+    bytes.extend(rest[..at])
+    rest = rest[at..]
+    if scan.unicode_escape(rest) is some((char, size)) {
+      bytes.extend("{char}")
+      rest = rest[size..]
+    } else if rest.starts_with(`\x`) {
+      bytes.push(u8(try rest.slice(2, 4)?.parse_digits(16)))
+      rest = rest[4..]
+    } else {
+      bytes.push(try escaped_byte(try rest.get(1)))
+      rest = rest[2..]
+    }
+  }
+
+  bytes + rest
+}
+
+table escaped_byte(letter: u8) -> u8? {
+  'b'                        => 8
+  't'                        => '\t'
+  'n'                        => '\n'
+  'f'                        => 12
+  'r'                        => '\r'
+  '"' or '\'' or '\\' or '/' => letter
+  else                       => none
 }
 
 fn Parser.number(edit self) -> Int {

@@ -42,6 +42,8 @@ test "a mistake says where it is" {
   expect mistake_in(`table A { x: [int] (vector64); }`)
     == "a.fbs:1: 64-bit offsets aren't supported"
   expect mistake_in(`file_identifier "AB";`) == "a.fbs:1: a file_identifier has to be 4 bytes long"
+  expect mistake_in(`file_identifier "ABC` + each(`\q`, `\x1`, `\xzz`, `\ud800`) + `";`)
+    == "a.fbs:1: a file_identifier has an escape that isn't valid"
   expect mistake_in("include \"é") == "a.fbs:1: a string isn't closed"
   expect mistake_in("include \"a\n\n;") == "a.fbs:1: a string isn't closed"
 }
