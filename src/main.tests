@@ -70,6 +70,19 @@ test "a layout's strings can have escapes, and single quotes" with scenarios {
   })
 }
 
+test "a byte that isn't UTF-8 is skipped in a comment, and else refused by line" with scenarios {
+  byte: u8 = each(0x80, 0xa9, 0xc3, 0xe9, 0xf0, 0xff)
+  with_tool(() => {
+    write_file("latin1.fbs", concat(["/* ", [byte], "*/ // ", [byte], "\n", results_layout]))
+    expect run_command("latin1.fbs two") == run_command("r.fbs two")
+    write_file("damaged.fbs", concat([results_layout, [byte]]))
+    expect run_command("damaged.fbs two") == refusal(2, "damaged.fbs:5: expected a declaration")
+
+    write_file("top.fbs", `file_identifier "RSLT"; root_type Results;`)
+    expect run_command("top.fbs -i latin1.fbs two") == run_command("r.fbs two")
+  })
+}
+
 test "a shared string is freed only when all its fields are dropped" with scenarios {
   with_tool(() => {
     report = run_command("r.fbs two -d Hit.language --drop Results.language -d Hit.language").stdout
