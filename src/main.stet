@@ -40,8 +40,11 @@ BadMessage is Shown {
 
 fn read_layout(options: Options) -> Layout {
   var schema = Schema {}
-  for file in options.includes { schema.add_file(file.text(), io.read_text(file.path())) }
-  schema.add_file(options.layout.text(), io.read_text(options.layout.path()))
+  for file in options.includes + [options.layout] {
+    // A comment may be in any encoding.
+    schema.add_file(file.text(), io.read(file.path()).utf8_lossy())
+  }
+
   Layout(schema)
 }
 
