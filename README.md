@@ -98,9 +98,12 @@ path of fields that it has met. Most layouts have few paths, but they double wit
 which two fields hold the same kind of table.
 
 ## What's proved
-These hold for every run that ends with a report. They start from the parts and links that were
-found in each message. Each part is proved to lie inside the message and to have a route from the
-header, but that they're the right parts and links is only tested.
+These start from the parts and links that were found in each message. Each part is proved to lie
+inside the message and to have a route from the header, but that they're the right parts and links
+is only tested.
+
+The report's first row and `(unreachable)` are proved from there to their totals. For the other rows
+and for **freed**, each step is proved by itself, and putting the steps together is only tested.
 
 - **The bytes add up.** The bytes that are charged and the unreachable ones add up to the size of
   the messages that were read, and so do the totals for the report's first row and `(unreachable)`.
@@ -119,8 +122,9 @@ header, but that they're the right parts and links is only tested.
   has just one lookup. That limit is exponential: it rules out endless growth, and isn't a figure to
   plan by.
 - **A reachable part is never freed.** A part isn't counted as freed while some route of links from
-  the header reaches it without passing a dropped field. Every other part is, and the saving is the
-  sum of their charges.
+  the header reaches it without passing a dropped field. Every other part is, and a message's saving
+  is the sum of their charges. Parts that overlap share one charge, so none of their bytes are freed
+  while any of them can be reached.
 
 ## What's checked at run time
 Indexes and sums that the compiler couldn't prove safe, that a value has no more padding than bytes,
@@ -134,7 +138,10 @@ report.
   - finding a message's parts and links, and which of a part's bytes are payload, table or padding
   - which zeros are padding and whose, and that only parts which share a byte count as overlapping
   - which tables hold each other, the `via` names and the **shared** column
-  - the fields that `--drop` names, adding up the rows below the first, and their order
+  - that each charge is added to the row that was chosen for its part, adding up the rows below the
+    first, and their order
+  - the fields that `--drop` names, that each message counts once toward each saving, and how a
+    saving splits into payload, table and padding
 - Reading schemas, cutting the stream into messages, and printing the numbers.
 - That a damaged message or layout is refused without a crash or a hang.
 - That the program's real memory doesn't grow with the stream, and that a 2 GiB message, a chain of
