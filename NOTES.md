@@ -10,7 +10,18 @@
   a field or a union member that the layout lacks, since it could hold an offset to any part.
 - **Should the number of rows have a fixed limit?** It has none. Rule 5 holds once each path of
   fields has been met, and a layout with 20 levels of two fields that hold the next has over a
-  million paths. A limit would have to merge rows or refuse such a stream.
+  million paths: 20 MB of its messages take 370 MB, and print a 69 MB report. Sharing among 60 kinds
+  of table that hold each other gave 38,000 rows. A limit would have to merge rows or refuse such a
+  stream.
+- **Should a `nested_flatbuffer` be read?** It's plain bytes. So dropping a field inside it is said
+  to free 0, with no warning, even if that field is most of the message. It could be read as a
+  message of its own, or such a `--drop` could be refused.
+- **Should a message with another file identifier be refused?** It's read, since a message may have
+  none. So messages of the wrong kind can get a report, often with many unreachable bytes.
+- **Should overlapping parts be freed one by one?** They're freed together, which falls short of
+  rule 4: dropping a 1,000-byte vector frees none of it if one byte is in a string that remains.
+- **Should a layout be refused for a vector of unions that no message uses?** It is, even if the
+  field is deprecated or the root can't reach it. Only a message that has one could be, instead.
 
 ## Rules that must always hold
 1. The bytes in the report add up to the size of my input, exactly.
@@ -34,13 +45,15 @@
 - Parts that overlap, such as one string that's also read as `[ubyte]`, count as one shared part,
   `(overlapping parts)`, which is freed only when none of them can be reached. It has the table
   bytes and padding of the first of them, and the rest is payload. A string comes before a vector
-  that starts at the same byte.
+  that starts at the same byte. One vector also counts as two that overlap if its fields spell its
+  type differently, as `[ubyte]` and `[uint8]`, or differ in `force_align`.
 - A message is refused if its parts overlap so much that their sizes add up to over 8 times its own,
   since it could take quadratic time. Alignment, UTF-8 and `required` aren't checked.
 - The fields of tables that hold each other are listed side by side, under the row that first leads
   to one of them. So are such tables when they're shared, and the shared vectors that they hold each
   other by. Such a shared row has one more level, for all that's below it. So the layout limits how
   many rows there can be: one for each path, made when a message first uses it.
+- A layout's comments may be in any encoding that extends ASCII.
 - A `deprecated` field that's still in a message is charged like any other.
 - A type is named with its namespace only if another has the same name. `--drop` takes that name.
 - A struct has to be declared before a struct that holds it, so give `--include` files in that

@@ -89,13 +89,15 @@ little-endian size before each, as `FinishSizePrefixed` writes them.
 | `--bare` | Each FILE is one message, with no size before it. |
 
 It exits with 1 if a message is damaged or has a field that the layout lacks, with 2 for a wrong
-option or layout or a file that can't be read, and with 3 if output was lost. Vectors of unions and
-64-bit offsets aren't supported, and a nested FlatBuffer counts as plain bytes.
+option or layout or a file that can't be read, and with 3 if output was lost. A layout with a vector
+of unions, a union that names its tag's type, or 64-bit offsets is refused. A nested FlatBuffer
+counts as plain bytes, so `--drop` frees nothing inside it. The file identifier isn't checked.
 
 On one core it reads about 300 MB a second of messages like the example's. Memory goes by the
-largest message: one of 130 MB, with half a million hits, takes 500 MB. It also keeps a row for each
-path of fields that it has met. Most layouts have few paths, but they double with each level at
-which two fields hold the same kind of table.
+largest message, and by how many values it has: one of 130 MB, with half a million hits, takes
+500 MB, but one of 96 MB that's all one-byte fields takes 5.7 GB. It also keeps a row for each path
+of fields that it has met. Most layouts have few paths, but they double with each level at which two
+fields hold the same kind of table.
 
 ## What's proved
 These start from the parts and links that were found in each message. Each part is proved to lie
