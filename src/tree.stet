@@ -223,9 +223,7 @@ fn Tree.child(edit self, from: RowId, step: Step) -> RowId {
   proof folds_once(@layout, @paths[from], step)
   row = @children.get_or_insert((parent, step), u32(@rows.size))
   if row == @rows.size {
-    prove every id in 0..@paths.size { @paths[id] != @paths[parent] + [step] } by {
-      is_new_path(@rows, @paths, id, parent, step)
-    }
+    prove every id in 0..@paths.size { @paths[id] != @paths[parent] + [step] }
 
     @rows.push(Row { parent, step })
     @paths = proof_only(@paths + [@paths[parent] + [step]])

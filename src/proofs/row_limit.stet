@@ -84,13 +84,6 @@ proof fn folds_once(layout: Layout, path: [Step], step: Step) {
   keeps_other_groups(layout, path, step, 0)
 }
 
-proof fn is_new_path(rows: [Row], paths: [List<Step>], id: Int, parent: Int, step: Step) {
-  require are_paths(rows, paths), 0 <= id < rows.size, 0 <= parent < rows.size
-  claim if paths[id] == paths[parent] + [step] {
-    id > 0 and rows[id].step == step and paths[rows[id].parent] == paths[parent]
-  }
-}
-
 proof fn is_short(layout: Layout, path: [Step]) {
   require is_folded(layout, path)
   claim path.size <= 2 * (layout.recursion_groups.size + 1)
