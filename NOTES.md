@@ -13,6 +13,9 @@
   million paths: 20 MB of its messages take 370 MB, and print a 69 MB report. Sharing among 60 kinds
   of table that hold each other gave 38,000 rows. A limit would have to merge rows or refuse such a
   stream.
+- **Should rows fold by the layout, or only where a message nests?** By the layout. If a hit may
+  hold more results, the row for the hits leaves out their fields, even if no hit does. It can then
+  show 2% for a field whose removal frees 99%.
 - **Should a `nested_flatbuffer` be read?** It's plain bytes. So dropping a field inside it is said
   to free 0, with no warning, even if that field is most of the message. It could be read as a
   message of its own, or such a `--drop` could be refused.
