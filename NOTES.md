@@ -1,28 +1,11 @@
 # Notes
 
 ## Open questions about the spec
-- **Which format?** SPEC.md says only "offset-linked messages" and "a layout". This program reads
-  FlatBuffers, with a `.fbs` schema as the layout, and each message behind its 32-bit size.
-- **Is a saving the bytes freed, or the size after writing the message again?** It's the bytes
-  freed. A writer may pad differently, and may shorten, merge or split vtables, so a small field's
-  real saving can be lower, or several times as high. README.md has the example's figures.
-- **What of a message that doesn't fit the layout?** It stops the run, with no report. That includes
-  a field or a union member that the layout lacks, since it could hold an offset to any part.
-- **Should the number of rows have a fixed limit?** It has none. Rule 5 holds once each path of
-  fields has been met, and a layout with 20 levels of two fields that hold the next has over a
-  million paths: 20 MB of its messages take 370 MB, and print a 69 MB report. Sharing among 60 kinds
-  of table that hold each other gave 38,000 rows. A limit would have to merge rows or refuse such a
-  stream.
-- **Should rows fold by the layout, or only where a message nests?** By the layout. If a hit may
-  hold more results, the row for the hits leaves out their fields, even if no hit does. It can then
-  show 2% for a field whose removal frees 99%.
 - **Should a `nested_flatbuffer` be read?** It's plain bytes. So dropping a field inside it is said
   to free 0, with no warning, even if that field is most of the message. It could be read as a
   message of its own, or such a `--drop` could be refused.
 - **Should a message with another file identifier be refused?** It's read, since a message may have
   none. So messages of the wrong kind can get a report, often with many unreachable bytes.
-- **Should overlapping parts be freed one by one?** They're freed together, which falls short of
-  rule 4: dropping a 1,000-byte vector frees none of it if one byte is in a string that remains.
 - **Should a layout be refused for a vector of unions that no message uses?** It is, even if the
   field is deprecated or the root can't reach it. Only a message that has one could be, instead.
 
@@ -32,11 +15,18 @@
    that every route to it passes through, and never as one field's own.
 3. Bytes that nothing leads to are listed apart, and no field is blamed for them.
 4. I'm never told that a removal frees a part that a remaining field can still reach, and every part
-   that none can reach is counted as freed.
+   that none can reach is counted as freed. Parts that overlap count as one part, and are freed
+   together.
 5. Only totals are kept between messages, so a longer stream needs no more memory.
 6. A damaged message or layout gets an error that says where, and never a crash or a hang.
 
 ## Other rules
+- The format is FlatBuffers, with a `.fbs` schema as the layout.
+- A saving is the bytes freed, and not what writing the messages again would save.
+- A message that doesn't fit the layout stops the run, with no report. That includes a field or a
+  union member that the layout lacks, since it could hold an offset to any part.
+- Rows have no fixed limit, so rule 5 holds once each path of fields has been met. They fold by the
+  layout, even if no message has one of the tables inside another.
 - A gap is padding if it's all zeros and shorter than the alignment of the part before it, or else
   of the part after it, and is charged to that part. At a message's end, the header stands for the
   part after it. Any other gap is unreachable as a whole, with whatever padding is in it.

@@ -49,7 +49,9 @@ save.
   part that every route to it passes through. `via` names the field, if all the routes end in the
   same one. The **shared** column says how many of a row's bytes are in such parts.
 - Tables that hold each other have endless paths, so their fields and shared parts are listed side
-  by side, where the first of them is met.
+  by side, where the first of them is met. That goes by the layout, whatever the messages hold.
+  Where rows fold like this, a field's row leaves out the fields beside it that it leads to, and
+  `--drop` gives the field's whole cost.
 - **freed** counts the dropped fields, and the parts that no remaining field can reach. Above, the
   top site is always some hit's site too, so it's only freed when both fields go.
 
