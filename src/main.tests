@@ -1,7 +1,7 @@
 // These tests run the real main on a simulated machine.
 import server/scenarios { CommandResult, run_command, start_command, write_file }
 import ./designs { shop_design }
-import ./helpers { results_layout, results_message }
+import ./helpers { hex, results_layout, results_message }
 import ./model { expected_lines, parse_report }
 import ./samples { random_sample }
 
@@ -123,6 +123,27 @@ test "a damaged stream gets no report" with scenarios {
       write_file("bad", results_message() + second)
       expect run_command("r.fbs two bad") == refusal(1, "bad: message 2, {problem}")
     }
+  })
+}
+
+fn run_on(layout_text: Str, sample: [u8], options: Str = "") -> CommandResult {
+  write_file("layout.fbs", layout_text)
+  write_file("sample.bin", sample)
+  run_command("{options} layout.fbs sample.bin")
+}
+
+test "a message of another kind gets no report" with scenarios {
+  text = `table Results { query: string; } file_identifier "SRCH"; root_type Results;`
+  sample = hex([
+    "24000000 10000000 53524348 0000 0600 0800 0400 06000000 04000000 04000000 63617473 00000000",
+    "28000000 10000000 4c4f4753 0000 0600 0800 0400 06000000 04000000",
+    "09000000 6469736b 2066756c 6c000000",
+  ])
+
+  problem = `the file identifier is "LOGS", but the layout's is "SRCH"`
+  with_tool(() => {
+    expect run_on(text, sample)
+      == refusal(1, "sample.bin: message 2, byte 48 of the file: {problem}")
   })
 }
 
