@@ -86,6 +86,33 @@ test "an identifier is any four bytes, however they're written" (
   }
 }
 
+// The bytes on each side of printable ASCII's limits, and some others.
+type Mark = u8 where it is 0 | 31 | 32 | '"' | 'R' | 126 | 127 | 255
+
+test "a message is refused just when it shows another printable identifier" (
+  marks: [Mark; 4],
+  framing: Framing,
+) {
+  // Each of the four bytes is tried in the layout, in the message, in both and in neither.
+  for choice in 0..256 {
+    [wanted, found] = [choice % 16, choice / 16].map(mask => {
+      List.filled_by(4, at => if (mask >> at) & 1 == 1 { u8(marks[at]) } else { "RSLT"[at] })
+    }) else panic("there are two")
+
+    literal = wanted.map(byte => `\x` + byte.hex(2)).join("")
+    bytes = results_message()[4 - framing.prefix_size..8] + found + results_message()[12..]
+    outcome = damage_in(results_layout.replace("RSLT", literal), bytes, framing)
+    if found != wanted and found.all(byte => 32 <= byte <= 126) {
+      expect outcome.starts_with("{framing.prefix_size + 4}: the file identifier is ")
+    } else {
+      expect outcome == "no damage"
+    }
+
+    unmarked = results_layout.replace(`file_identifier "RSLT";`, "")
+    expect damage_in(unmarked, bytes, framing) == "no damage"
+  }
+}
+
 const union_layout = `table T { u: U; } union U { string, S } struct S { x: short; } root_type T;`
 
 // The vtable comes after its table.
