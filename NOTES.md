@@ -4,8 +4,6 @@
 - **Should a `nested_flatbuffer` be read?** It's plain bytes. So dropping a field inside it is said
   to free 0, with no warning, even if that field is most of the message. It could be read as a
   message of its own, or such a `--drop` could be refused.
-- **Should a message with another file identifier be refused?** It's read, since a message may have
-  none. So messages of the wrong kind can get a report, often with many unreachable bytes.
 - **Should a layout be refused for a vector of unions that no message uses?** It is, even if the
   field is deprecated or the root can't reach it. Only a message that has one could be, instead.
 

@@ -93,7 +93,12 @@ little-endian size before each, as `FinishSizePrefixed` writes them.
 It exits with 1 if a message is damaged or has a field that the layout lacks, with 2 for a wrong
 option or layout or a file that can't be read, and with 3 if output was lost. A layout with a vector
 of unions, a union that names its tag's type, or 64-bit offsets is refused. A nested FlatBuffer
-counts as plain bytes, so `--drop` frees nothing inside it. The file identifier isn't checked.
+counts as plain bytes, so `--drop` frees nothing inside it.
+
+Where the layout gives a message a file identifier, one that shows another is refused as damaged.
+But a message needn't have one, so that's only done if the four bytes after its root offset are all
+printable ASCII (32 to 126). A message of another kind that has no identifier, or one with any other
+byte, is read as if it were of this kind, and may get a report.
 
 On one core it reads about 300 MB a second of messages like the example's. Memory goes by the
 largest message, and by how many values it has: one of 130 MB, with half a million hits, takes
@@ -147,7 +152,8 @@ report.
   - the fields that `--drop` names, that each message counts once toward each saving, and how a
     saving splits into payload, table and padding
 - Reading schemas, cutting the stream into messages, and printing the numbers.
-- That a damaged message or layout is refused without a crash or a hang.
+- That a damaged message or layout is refused without a crash or a hang, and so is a message that
+  shows another identifier.
 - That the program's real memory doesn't grow with the stream, and that a 2 GiB message, a chain of
   a million tables and one of half a million shared vectors work.
 - The example's report and its table of savings, by writing its messages again without each field.

@@ -135,8 +135,16 @@ fn Reader.add_offset(edit self, from: PartId, at: Int, type_id: TypeId) {
 fn read_header(layout: Layout, bytes: [u8], framing: Framing) -> Part {
   var size = framing.prefix_size + 4
   if size > bytes.size { fail past_the_end(0, "the header") }
-  if layout.identifier is some(identifier) and bytes[size..].starts_with(identifier) {
-    size += identifier.size
+  if layout.identifier is some(identifier) and bytes.slice(size, size + 4) is some(found) {
+    if found == identifier {
+      size += 4
+    } else if found.all(byte => is_printable(byte)) {
+      // Other bytes may just be the next part, since a message needn't have an identifier.
+      fail Damage {
+        at: size,
+        problem: "the file identifier is {quoted(found)}, but the layout's is {quoted(identifier)}",
+      }
+    }
   }
 
   Part {
@@ -147,6 +155,14 @@ fn read_header(layout: Layout, bytes: [u8], framing: Framing) -> Part {
     padding: 0,
     alignment: u32(layout.widest_alignment),
   }
+}
+
+fn is_printable(byte: u8) -> Bool { ' ' <= byte <= '~' }
+
+fn quoted(identifier: [u8]) -> Text {
+  shown =
+    identifier.map(byte => if is_printable(byte) { "{Char(byte)}" } else { `\x` + byte.hex(2) })
+  "\"{shown.join("")}\""
 }
 
 // Offsets only point forward, so taking their targets in order brings together all the offsets to

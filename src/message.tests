@@ -113,6 +113,11 @@ test "a message is refused just when it shows another printable identifier" (
   }
 }
 
+test "an identifier that can't be printed is shown with escapes" {
+  expect damage_in(results_layout.replace("RSLT", `R\x00\xff~`), results_message(), :size_prefixed)
+    == `8: the file identifier is "RSLT", but the layout's is "R\x00\xff~"`
+}
+
 const union_layout = `table T { u: U; } union U { string, S } struct S { x: short; } root_type T;`
 
 // The vtable comes after its table.
