@@ -14,6 +14,8 @@ fn with_tool(scene: fn()) {
 
 fn heading(result: CommandResult) -> Text { result.stdout.cut('\n').0 + result.stderr }
 
+fn printed(report: Str) -> CommandResult { CommandResult { exit_code: 0, stdout: "{report}\n" } }
+
 fn refusal(exit_code: u8, message: Str) -> CommandResult {
   CommandResult { exit_code, stderr: "wherebytes: {message}\n" }
 }
@@ -144,6 +146,43 @@ test "a message of another kind gets no report" with scenarios {
   with_tool(() => {
     expect run_on(text, sample)
       == refusal(1, "sample.bin: message 2, byte 48 of the file: {problem}")
+  })
+}
+
+test "a vector of unions refuses only a message that has it" with scenarios {
+  text = """
+    table Ad \{}
+    union Card \{ Ad }
+    table Results \{ cards: [Card]; query: string; }
+    file_identifier "SRCH";
+    root_type Results;
+    """
+
+  without_cards = hex([
+    "24000000 10000000 0000 0a00 0800 0000 0000 0400 0a000000 04000000 04000000 63617473 00000000",
+  ])
+
+  with_cards = hex([
+    "48000000 14000000 53524348 0000 0a00 1000 0400 0800 0c00",
+    "0a000000 28000000 14000000 04000000 04000000 63617473 00000000",
+    "01000000 08000000 0400 0400 04000000 01000000 01000000",
+  ])
+
+  problem = "Results.cards is present, but vectors of unions aren't supported"
+  with_tool(() => {
+    expect run_on(text, without_cards) == printed("""
+      1 message, 40 bytes
+
+      bytes      %  payload  table  padding  shared
+         40  100.0        4     31        5       0  Results
+         16   40.0        4      9        3       0  └─ Results.query
+          0    0.0                                   (unreachable)
+      """)
+
+    expect run_on(text, without_cards, "--drop Results.cards").stdout.lines().last()
+      == "    0  0.0        0      0        0  Results.cards"
+    expect run_on(text, with_cards)
+      == refusal(1, "sample.bin: message 1, byte 24 of the file: {problem}")
   })
 }
 
