@@ -133,6 +133,20 @@ test "a union's tag says what its offset leads to" {
     == "8: T.u has the tag 3, which the layout lacks"
 }
 
+test "either id of a vector of unions refuses a message" {
+  text = `table T { n: int (id: 2); us: [U] (id: 1`
+    + each("", ", deprecated")
+    + `); } union U { T } root_type T;`
+  (tags, members) = (each("0000", "0400"), each("0000", "0400"))
+  bytes = hex(["10000000 0a00 0c00 {tags} {members} 0800 0000 0c000000 08000000 07000000 00000000"])
+  expect damage_in(text, bytes, :bare)
+    == if tags == "0000" and members == "0000" {
+      "no damage"
+    } else {
+      "16: T.us is present, but vectors of unions aren't supported"
+    }
+}
+
 test "damage is reported where it is" {
   expect damage_in(results_layout, [1, 0, 0], :bare)
     == "0: the header runs past the end of the message"

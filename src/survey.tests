@@ -85,3 +85,30 @@ test "a layout with any word changed is refused with a place, or can be used" (
 
   check_refused_or_adds_up(changed_layout, random_sample(design, seed, is_bare: true).bytes, :bare)
 }
+
+// A vector of unions has a union's two ids, so one can take the other's place in a layout.
+test "vectors of unions change nothing for a message that has none, and refuse any other" (
+  seeds: [u16; 2],
+  framing: Framing,
+) {
+  for design in [shop_design(), random_design(seeds[0])] {
+    sample = random_sample(design, seeds[1], is_bare: framing is :bare)
+    dropped = design.field_names()
+    lines = expected_lines(design, [sample], dropped)
+    unions = design.tables.flat_map(holder => {
+      holder.fields
+        .filter(field => field.type_name == "Extra")
+        .map(field => "{holder.name}.{field.name}")
+    })
+
+    used = unions.filter(name => lines.any(line => line.path[1..].has(name)))
+    var survey = Survey(layout_of(design.schema().replace(": Extra;", ": [Extra];")), dropped)
+    survey.add(sample.bytes, framing) catch damage {
+      (name, problem) = damage.problem.cut(' ')
+      expect used.has(name) and problem == "is present, but vectors of unions aren't supported"
+      continue
+    }
+
+    expect used.is_empty() and parse_report(report.text(survey)) == lines
+  }
+}
