@@ -4,8 +4,6 @@
 - **Should a `nested_flatbuffer` be read?** It's plain bytes. So dropping a field inside it is said
   to free 0, with no warning, even if that field is most of the message. It could be read as a
   message of its own, or such a `--drop` could be refused.
-- **Should a layout be refused for a vector of unions that no message uses?** It is, even if the
-  field is deprecated or the root can't reach it. Only a message that has one could be, instead.
 
 ## Rules that must always hold
 1. The bytes in the report add up to the size of my input, exactly.
@@ -32,6 +30,8 @@
   have the layout's file identifier.
 - A struct is one value, so its members have no rows and can't be dropped. A union's tag and offset
   are one field, and the offset isn't followed if the tag is 0.
+- A vector of unions takes two ids, as a union does, and a message that has either is refused at the
+  table that has it. `--drop` may name it, and frees 0. Its members count as held when rows fold.
 - A vtable's entries stay with the vtable, so dropping a field doesn't free its entry.
 - Parts that overlap, such as one string that's also read as `[ubyte]`, count as one shared part,
   `(overlapping parts)`, which is freed only when none of them can be reached. It has the table

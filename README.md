@@ -90,10 +90,10 @@ little-endian size before each, as `FinishSizePrefixed` writes them.
 | `-i`, `--include SCHEMA` | Read a schema that LAYOUT includes. `include` lines aren't followed. |
 | `--bare` | Each FILE is one message, with no size before it. |
 
-It exits with 1 if a message is damaged or has a field that the layout lacks, with 2 for a wrong
-option or layout or a file that can't be read, and with 3 if output was lost. A layout with a vector
-of unions, a union that names its tag's type, or 64-bit offsets is refused. A nested FlatBuffer
-counts as plain bytes, so `--drop` frees nothing inside it.
+It exits with 1 if a message is damaged, has a field that the layout lacks or has a vector of
+unions, with 2 for a wrong option or layout or a file that can't be read, and with 3 if output was
+lost. A layout with a union that names its tag's type, or with 64-bit offsets, is refused. A nested
+FlatBuffer counts as plain bytes, so `--drop` frees nothing inside it.
 
 Where the layout gives a message a file identifier, one that shows another is refused as damaged.
 But a message needn't have one, so that's only done if the four bytes after its root offset are all
@@ -153,7 +153,7 @@ report.
     saving splits into payload, table and padding
 - Reading schemas, cutting the stream into messages, and printing the numbers.
 - That a damaged message or layout is refused without a crash or a hang, and so is a message that
-  shows another identifier.
+  shows another identifier or has a vector of unions.
 - That the program's real memory doesn't grow with the stream, and that a 2 GiB message, a chain of
   a million tables and one of half a million shared vectors work.
 - The example's report and its table of savings, by writing its messages again without each field.

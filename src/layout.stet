@@ -34,9 +34,10 @@ pub data Inline { size: Int, alignment: Int, padding: Int = 0 } where 0 <= paddi
 // A field of a table. Its name is like "Hit.title".
 pub data Field { name: Text, table: TypeId, type_id: TypeId }
 
-// A union's field has two slots: its tag, and then the offset to its member.
+// A union's field has two slots: its tag, and then the offset to its member. A vector of unions has
+// two as well, which no message may use.
 pub data Slot { field: FieldId, content: Content }
-pub type Content = inline(Inline) | offset(TypeId) | tag | member(union: TypeId)
+pub type Content = inline(Inline) | offset(TypeId) | tag | member(union: TypeId) | union_vector
 
 pub data NoRoot {}
 
@@ -233,6 +234,8 @@ fn Builder.slots(edit self, table_id: TypeId, fields: [schema.Field]) -> List<Sl
     @fields.push(Field { name, table: table_id, type_id })
     match @types[type_id].kind {
       :inline(value) => slots.push(Slot { field: id, content: :inline(value) })
+      :vector(element, _) if @types[element].kind is :union(_) =>
+        slots.grow_by(2, Slot { field: id, content: :union_vector })
       :string | :vector(_, _) | :table(_) =>
         slots.push(Slot { field: id, content: :offset(type_id) })
       :union(_) => {
@@ -261,8 +264,7 @@ fn Builder.field_type(edit self, field: schema.Field) -> TypeId {
 
   natural = match @types[element].kind {
     :inline(value) => max(value.alignment, 4)
-    :string | :vector(_, _) | :table(_) => 4
-    :union(_) => fail field.name.mistake("vectors of unions aren't supported")
+    :string | :vector(_, _) | :table(_) | :union(_) => 4
   }
 
   alignment = @alignment(field.name, natural, field.attributes.force_align)

@@ -54,7 +54,8 @@ test "a layout that makes no sense is refused" {
   expect mistake_in(`table T {} table T {}`) == "T is already a type"
   expect mistake_in(`table T { x: int; x: int; }`) == "T.x is already a field"
   expect mistake_in(`table T { x: [int:2]; }`) == "only a struct can hold an array"
-  expect mistake_in(`table T { x: [U]; } union U { T }`) == "vectors of unions aren't supported"
+  expect mistake_in(`table T { x: [U] (id: 0); } union U { T }`)
+    == "ids count up from 0, and a union takes two, so expected id 1"
   expect mistake_in(each(`table T { x: int (id: 1); }`, `table T { x: int (id: 1); y: int; }`))
     == "ids count up from 0, and a union takes two, so expected id 0"
   expect mistake_in(`struct S {}`) == "a struct needs a field"

@@ -263,12 +263,16 @@ fn Reader.read_table(
       :inline(value) => (value, 0)
       :tag => (tag_byte, 1)
       :offset(_) | :member(_) => (word, 4)
+      :union_vector => fail Damage {
+        at: start,
+        problem: "{layout.fields[slot.field].name} is present, but vectors of unions aren't supported",
+      }
     }
 
     if shape.size > @bytes.size - at { fail past_the_end(at, layout.fields[slot.field].name) }
     part = @add_part(id, :slot(u32(slot.field)), at, shape, overhead)
     match slot.content {
-      :inline(_) => {}
+      :inline(_) | :union_vector => {}
       :tag => tag = @bytes[at]
       :offset(target) => @add_offset(part, at, target)
       :member(union) => if tag != 0 {
