@@ -1,4 +1,5 @@
-// Layouts for the tests, as plain data. Their types are named as in a schema.
+// Layouts for the tests, as plain data. Their types are named as in a schema, but a vector that
+// holds a message is like "nested Item".
 import random
 
 pub data Field { name: Text, type_name: Text }
@@ -28,14 +29,15 @@ fn table_of(name: Str, fields: Str) -> Table {
   }
 }
 
-// Any table may hold any other, or itself: directly, in a vector or in the union.
+// Any table may hold any other, or itself: directly, in a vector, in the union or as a nested
+// message.
 pub fn random_design(seed: u64) -> Design {
   var rng = random.new(seed)
   names: List<Text> = List.filled_by(1 + rng.below(4), at => "T{at}")
   leaves: List<Text> = [
     "bool", "short", "long", "Point", "string", "[ubyte]", "[Point]", "[string]",
   ]
-  holders = names + names.map(name => "[{name}]") + ["Extra"]
+  holders = names + names.map(name => "[{name}]") + names.map(name => "nested {name}") + ["Extra"]
   tables = names.map(name => Table {
     name,
     fields: List.filled_by(2 + rng.below(3), at => {
@@ -51,12 +53,15 @@ pub fn Design.schema(self) -> Text {
   var text = `struct Point { x: byte; y: double; } file_identifier "TEST";`
   text.add("union Extra \{ {@members.join(", ")} } root_type {@tables[0].name};")
   for Table { name, fields } in @tables {
-    text.add(
-      "table {name} \{ {fields.map(field => "{field.name}: {field.type_name};").join(" ")} }"
-    )
+    text.add("table {name} \{ {fields.map(field => field.declaration()).join(" ")} }")
   }
 
   text
+}
+
+fn Field.declaration(self) -> Text {
+  root = root_of(@type_name) else return "{@name}: {@type_name};"
+  "{@name}: [ubyte] (nested_flatbuffer: \"{root}\");"
 }
 
 pub fn Design.field_names(self) -> List<Text> {
@@ -68,6 +73,7 @@ pub fn Design.table_named(self, name: Str) -> Table? {
 }
 
 pub fn element_of(type_name: Str) -> Str? { type_name.strip_prefix("[")?.strip_suffix("]") }
+pub fn root_of(type_name: Str) -> Str? { type_name.strip_prefix("nested ") }
 
 // Returns a type, and all that it may hold, however deep.
 pub fn Design.held_by(self, type_name: Str) -> Set<Text> {
@@ -77,6 +83,7 @@ pub fn Design.held_by(self, type_name: Str) -> Set<Text> {
     found.add(name)
     if name == "Extra" { waiting.extend(@members) }
     if element_of(name) is some(element) { waiting.push(element) }
+    if root_of(name) is some(root) { waiting.push(root) }
     if @table_named(name) is some(holder) {
       waiting.extend(holder.fields.map(field => field.type_name))
     }

@@ -2,8 +2,9 @@ import codec
 import ./layout { Layout }
 import ./schema { Schema }
 
-pub fn layout_of(text: Str) -> Layout {
+pub fn layout_of(text: Str, included: [Str] = []) -> Layout {
   var source = Schema {}
+  for other in included { source.add_file("included.fbs", other) }
   source.add_file("a.fbs", text)
   Layout(source)
 }

@@ -34,12 +34,21 @@ fn merge_overlaps(edit pieces: List<Piece>) -> List<Int> {
   var charged = List<Int>()
   for group in groups {
     if group.size > 1 {
-      members = group.sorted().map(id => pieces[id]).sorted_by(piece => -piece.position)
+      members = group.sorted()
+        .map(id => pieces[id])
+        .sorted_by(piece => (-piece.position, piece.edge is not none))
       first = members[0]
       size = members.map(piece => first.position - piece.position + piece.size()).max() else 0
       payload = size - first.table - first.padding
       for id in group { pieces[id].targets.push(pieces.size) }
-      pieces.push(Piece { ..first, name: overlap, is_slot: false, payload, targets: [] })
+      pieces.push(Piece {
+        ..first,
+        name: overlap,
+        is_slot: false,
+        payload,
+        targets: [],
+        edge: none,
+      })
     }
 
     charged.push(if group.size > 1 { pieces.size - 1 } else { group[0] })
@@ -115,8 +124,16 @@ fn Graph.is_shared(self, id: Int) -> Bool {
   @sources_of(id).size > 1 or @sources_of(id).any(from => @is_shared(from))
 }
 
-// Says which piece each byte is charged to, if any. A gap is padding if it's all zeros, and shorter
-// than the alignment of the piece before it, or else of the one after it, or of the header.
+// Where each message starts and ends, with each one before those that are in it.
+fn extents(pieces: [Piece], size: Int) -> List<(Int, Int)> {
+  nested = reach(pieces, _ => false)
+    .filter_map(id => (size - pieces[id].position, size - try pieces[id].edge))
+  [(0, size)] + nested.sorted()
+}
+
+// Says which piece each byte is charged to, if any. A gap stops where a message ends. It's padding
+// if it's all zeros, and shorter than the alignment of what's before it, or else of what's after
+// it. If a message ends there, that's its header.
 fn owners(bytes: [u8], pieces: [Piece], charged: [Int]) -> List<Int?> {
   var owned = List<Int?>.filled(bytes.size, none)
   for id in charged {
@@ -124,20 +141,32 @@ fn owners(bytes: [u8], pieces: [Piece], charged: [Int]) -> List<Int?> {
     for at in start..start + pieces[id].size() { owned[at] = id }
   }
 
-  var start = 0, padded = List<Int?>()
-  for run in owned.chunks_by(owner => owner else -1) {
-    end = start + run.size
-    var owner = run[0]
+  messages = extents(pieces, bytes.size)
+  var padded = List<Int?>()
+  for run in List
+      .filled_by(bytes.size, at => at)
+      .chunks_by(at => (owned[at], messages.count(message => message.1 <= at))) {
+    (start, end) = (run[0], run[0] + run.size)
+    var owner = owned[start]
     if owner is none and bytes[start..end].all(byte => byte == 0) {
-      neighbors = [owned[start - 1], owned[end % bytes.size]].filter_map(id => id)
-      owner = neighbors.first_where(id => run.size < pieces[id].alignment)
+      before =
+        neighbor(pieces, owned, messages.first_where(message => message.1 == start)?.0, start - 1)
+      after = neighbor(pieces, owned, messages.last_where(message => message.1 == end)?.0, end)
+      owner = [before, after].first_where(side => run.size < side.alignment)?.id
     }
 
     padded.grow_by(run.size, owner)
-    start = end
   }
 
   padded
+}
+
+data Neighbor { id: Int, alignment: Int }
+
+// Returns what has the byte at `header` if there is one, and else the byte at `beside`.
+fn neighbor(pieces: [Piece], owned: [Int?], header: Int?, beside: Int) -> Neighbor {
+  id = owned[header else beside] else panic("a gap has a piece or an edge on each side")
+  Neighbor { id, alignment: if header is none { pieces[id].alignment } else { 8 } }
 }
 
 type Totals {

@@ -1,9 +1,10 @@
 // Writes random messages for a design, back to front, and remembers what it wrote. So the tests
 // know each byte's owner without reading the message.
 import random
-import ./designs { Design, Table, element_of }
+import ./designs { Design, Table, element_of, root_of }
 
-// A piece is a value, a slot or a vtable. `name` is its type's, or for a slot its field's.
+// A piece is a header, a value, a slot or a vtable. `name` is its type's, or for a slot its
+// field's.
 pub data Piece {
   name: Text,
   is_slot: Bool = false,
@@ -14,6 +15,7 @@ pub data Piece {
   gap: Int = 0,  // The zeros after it, which align it.
   targets: List<Int> = [],
   position: Int = 0,  // Where it starts, counted from the end.
+  edge: Int? = none,  // For a nested message's header, the position where its vector ends.
 }
 
 pub fn Piece.size(self) -> Int { @payload + @table + @padding }
@@ -48,8 +50,11 @@ type Writer {
   rng: random.Rng,
   bytes: List<u8> = [],
   pieces: List<Piece> = [],
-  vtables: Map<List<u8>, Int> = Map(),
+  scope: Scope = Scope {},
 }
+
+// The message that's being written, which may only use its own pieces and vtables.
+data Scope { edge: Int = 0, first_piece: Int = 0, vtables: Map<List<u8>, Int> = Map() }
 
 fn Writer.is_untidy(edit self, odds: Int) -> Bool { not @is_tidy and @rng.below(odds) == 0 }
 
@@ -89,31 +94,74 @@ fn inline_piece(type_name: Str) -> Piece? {
   Piece { name: type_name, payload: size - padding, padding, alignment: min(size, 8) }
 }
 
+// The message's pieces so far, with those of the messages in it.
+fn Writer.written(self, is_wanted: fn(Piece) -> Bool) -> List<Int> {
+  List.filled_by(@pieces.size, id => id)[@scope.first_piece..].filter(id => is_wanted(@pieces[id]))
+}
+
 // Returns a value to point to, which may be one that's already written.
 fn Writer.value(edit self, type_name: Str, depth: Int) -> Int {
   if @is_untidy(12) { _ = @new_value(type_name, max_depth) }
-  written = List.filled_by(@pieces.size, id => id).filter(id => @pieces[id].name == type_name)
+  written = @written(piece => piece.name == type_name)
   if @rng.below(5) < 2 and @rng.choice(written.last_items(3)) is some(id) { return id }
   if type_name == "[ubyte]" and @is_untidy(2) and @overlapping_bytes() is some(id) { return id }
+  if root_of(type_name) is not none and @rng.below(6) == 0 {
+    return @written(piece => piece.name == "[ubyte]" and piece.payload == 0).last()
+      else @put(Piece { name: "[ubyte]", table: 4 }, counted(0, 0))
+  }
+
   @new_value(type_name, depth)
 }
 
-// Returns a [ubyte] that's also a string, or that runs on into whatever was written last.
+// Returns a [ubyte] that's also a string or a nested message, or that runs on into whatever was
+// written last.
 fn Writer.overlapping_bytes(edit self) -> Int? {
   if @rng.below(2) == 0 {
-    count = min(@rng.below(40), @bytes.size)
+    count = min(@rng.below(40), @bytes.size - @scope.edge)
     return @put(Piece { name: "[ubyte]", payload: count, table: 4 }, counted(count, 0))
   }
 
-  string = try @pieces.last_where(piece => piece.name == "string")
-  is_taken = @pieces.any(piece => piece.name == "[ubyte]" and piece.position == string.position)
-  if is_taken { return none }
-  @pieces.push(Piece { ..string, name: "[ubyte]", table: 4 })
+  id = try @written(piece => piece.name == "string" or piece.edge is not none).last()
+  position = @pieces[id].position
+  if @pieces.any(piece => piece.name == "[ubyte]" and piece.position == position) { return none }
+  payload = Int(@bytes.load_le32(@bytes.size - position))
+  @pieces.push(Piece { name: "[ubyte]", payload, table: 4, position })
   @pieces.size - 1
+}
+
+// An untidy vector may have any number of zeros on each side of its end.
+fn Writer.nested(edit self, root_name: Str, depth: Int) -> Int {
+  outer_gap = if @is_untidy(2) { @rng.below(10) } else { (-@bytes.size).floor_mod(8) }
+  @bytes = List.filled(outer_gap, u8(0)) + @bytes
+  edge = @bytes.size
+  var outer = replace(edit @scope, Scope { edge, first_piece: @pieces.size })
+  if @is_untidy(2) { @bytes = List.filled(@rng.below(10), u8(0)) + @bytes }
+
+  root = @new_value(root_name, depth)
+  identifier = if root_name == @design.tables[0].name and @rng.below(2) == 0 { "TEST" } else { "" }
+  header = Piece {
+    name: "nested {root_name}",
+    table: 8 + identifier.size,
+    alignment: 8,
+    targets: [root],
+    edge,
+  }
+
+  id = @put(header, [0, 0, 0, 0], after: identifier)
+  @pieces[id].gap += outer_gap
+  @bytes.store_le32(0, u32(@bytes.size - 4 - edge))
+
+  if @is_untidy(3) {
+    for bytes, vtable in @scope.vtables { outer.vtables[bytes] = vtable }
+  }
+
+  @scope = outer
+  id
 }
 
 fn Writer.new_value(edit self, name: Str, depth: Int) -> Int {
   if @design.table_named(name) is some(found) { return @table(found, depth) }
+  if root_of(name) is some(root) { return @nested(root, depth) }
   if inline_piece(name) is some(piece) { return @put(piece, List.filled(piece.size(), u8(1))) }
   element = element_of(name) else {
     size = @rng.below(10)
@@ -190,9 +238,9 @@ fn Writer.vtable(edit self, start: Int, slots: [Int?]) -> Int {
     bytes.put_le16(if slot is some(id) { u16(start - @pieces[id].position) } else { 0 })
   }
 
-  id = @vtables.get(bytes)
+  id = @scope.vtables.get(bytes)
     else @put(Piece { name: "vtables", table: bytes.size, alignment: 2 }, bytes)
-  @vtables[bytes] = id
+  @scope.vtables[bytes] = id
   @bytes.store_le32(@bytes.size - start, u32.wrap(@pieces[id].position - start))
   id
 }

@@ -1,6 +1,6 @@
 // Compares the printed report with a slow model, which works from the pieces that were written.
 import ./designs { Design, random_design, shop_design }
-import ./helpers { layout_of }
+import ./helpers { hex, layout_of }
 import ./model { Line, expected_lines, parse_report }
 import ./report
 import ./samples { random_sample }
@@ -29,7 +29,7 @@ test "the report matches a slow model on any layout" (
 
 test "the random samples have the rows that are hardest to get right" {
   var labels = Set<Text>()
-  for seed in 0..40 {
+  for seed in 0..120 {
     design = random_design(u64(seed))
     sample = random_sample(design, u64(seed), is_bare: false)
     for Line { path, .. } in expected_lines(design, [sample], []) { labels.add(path.join("/")) }
@@ -38,6 +38,7 @@ test "the random samples have the rows that are hardest to get right" {
   expect labels.any(path => path.contains("/(overlapping parts)"))
   expect labels.any(path => path.count("(shared T") == 2)
   expect labels.any(path => path.count("(shared [T") == 2)
+  expect labels.any(path => path.count("(shared nested T") == 2)
 }
 
 fn check_refused_or_adds_up(take layout: Layout, bytes: [u8], framing: Framing) {
@@ -62,6 +63,45 @@ test "a message with any bytes changed is refused, or still adds up" (
     var bytes = random_sample(design, seed, is_bare: framing is :bare).bytes
     for (at, byte) in changes.first_items(3) { bytes[Int(at) % bytes.size] = byte }
     check_refused_or_adds_up(layout_of(design.schema()), bytes, framing)
+  }
+}
+
+// Returns where a message is damaged, or else its report.
+type Outcome = damaged(at: Int) | report(List<Line>)
+
+fn outcome_of(take layout: Layout, bytes: [u8], dropped: [Text]) -> Outcome {
+  var survey = Survey(layout, dropped)
+  survey.add(bytes, :size_prefixed) catch damage { return :damaged(damage.at) }
+  :report(parse_report(report.text(survey)))
+}
+
+test "a message with any bytes changed is read or refused when it's nested, just as it is alone" (
+  seed: u8,
+  changes: List<(u16, u8)>,
+) {
+  design = random_design(seed)
+  var inner = random_sample(design, seed, is_bare: false).bytes
+  for (at, byte) in changes.first_items(2) { inner[4 + Int(at) % (inner.size - 4)] = byte }
+
+  // Whatever leaves the vector at its end finds more bytes that look like its own.
+  head = hex(["00000000 0c000000 0600 0800 0400 0000 08000000 04000000"])
+  wrapper = `table Outer { inner: [ubyte] (nested_flatbuffer: "T0"); } root_type Outer;`
+  dropped = design.field_names()
+  nested = outcome_of(layout_of(wrapper, [design.schema()]), head + inner + inner, dropped)
+  match outcome_of(layout_of(design.schema()), inner, dropped) {
+    :damaged(at) => expect nested == :damaged(head.size + at)
+    :report(alone) => {
+      var lines = List<Line>()
+      for Line { path, numbers } in alone[1..] {
+        lines.push(match path {
+          ["(unreachable)"] => Line { path, numbers: [numbers[0] + inner.size] }
+          ["T0", ..] => Line { path: ["Outer", "Outer.inner"] + path[1..], numbers }
+          else => Line { path, numbers }
+        })
+      }
+
+      expect nested is :report(found) and found[2..] == lines
+    }
   }
 }
 
