@@ -14,6 +14,7 @@ pub data Layout {
   fields: List<Field>,
   root: TypeId,
   identifier: List<u8>?,
+  nested_identifiers: Map<TypeId, List<u8>>,  // By the root of a nested message.
   widest_alignment: Int,
   // For each type, a number that it shares with just the types that it both holds and is held by.
   recursion_groups: List<Int>,
@@ -25,6 +26,7 @@ pub type Kind =
   | inline(Inline)
   | string
   | vector(element: TypeId, alignment: Int)
+  | nested(root: TypeId)      // A vector of bytes that holds a message.
   | table(slots: List<Slot>)  // In the order of a vtable's entries.
   | union(members: Map<u8, TypeId>)
 
@@ -37,7 +39,14 @@ pub data Field { name: Text, table: TypeId, type_id: TypeId }
 // A union's field has two slots: its tag, and then the offset to its member. A vector of unions has
 // two as well, which no message may use.
 pub data Slot { field: FieldId, content: Content }
-pub type Content = inline(Inline) | offset(TypeId) | tag | member(union: TypeId) | union_vector
+
+pub type Content =
+  | inline(Inline)
+  | offset(TypeId)
+  | nested(TypeId, if_empty: TypeId)  // An empty vector holds no message, so it's a plain one.
+  | tag
+  | member(union: TypeId)
+  | union_vector
 
 pub data NoRoot {}
 
@@ -62,12 +71,21 @@ pub fn Layout.new(source: Schema) -> Layout {
     fail root_name.mistake("the root, {root_name.text}, isn't a table")
   }
 
+  var nested_identifiers = Map<TypeId, List<u8>>()
+  if source.identifier is some(identifier) { nested_identifiers[root] = identifier }
+  for (name, identifier) in source.included_roots {
+    // An included root_type that names nothing can't be any message's root.
+    included_root = builder.find(name) catch _ { continue }
+    _ = nested_identifiers.get_or_insert(included_root, identifier)
+  }
+
   recursion_groups = find_recursion_groups(builder.types, builder.fields)
   Layout {
     types: builder.types,
     fields: builder.fields,
     root,
     identifier: source.identifier,
+    nested_identifiers,
     widest_alignment: builder.widest_alignment,
     recursion_groups,
   }
@@ -88,7 +106,7 @@ const scalars: List<(Text, Int)> = [
 fn find_recursion_groups(types: [Type], fields: [Field]) -> List<Int> {
   holds = graph.Graph.of(types, (edit edges, holder) => match holder.kind {
     :inline(_) | :string => {}
-    :vector(element, _) => edges.add(element)
+    :vector(held, _) | :nested(held) => edges.add(held)
     :table(slots) => for slot in slots { edges.add(fields[slot.field].type_id) }
     :union(members) => for _, member in members { edges.add(member) }
   })
@@ -101,6 +119,7 @@ type Builder {
   fields: List<Field> = [],
   ids: Map<Text, TypeId> = Map(),                  // By full name, with its namespace.
   vector_ids: Map<(TypeId, Int), TypeId> = Map(),  // By element and alignment.
+  nested_ids: Map<TypeId, TypeId> = Map(),         // By root.
   widest_alignment: Int = 8,
 }
 
@@ -185,6 +204,7 @@ fn Builder.struct_type(edit self, name: Name, fields: [schema.Field], force_alig
   if fields.is_empty() { fail name.mistake("a struct needs a field") }
   var size = 0, payload = 0, alignment = @alignment(name, 1, force_align)
   for field in fields {
+    if field.attributes.nested_root is some(root) { fail cannot_nest(field, root) }
     item = @inline_type(field.type_name)
     count = match field.repeat {
       :once => 1
@@ -229,10 +249,12 @@ fn Builder.slots(edit self, table_id: TypeId, fields: [schema.Field]) -> List<Sl
     if names.has(name) { fail field.name.mistake("{name} is already a field") }
     names.add(name)
 
-    type_id = @field_type(field)
+    written_type = @field_type(field)
+    type_id = @nested_type(field) else written_type
     id = @fields.size
     @fields.push(Field { name, table: table_id, type_id })
     match @types[type_id].kind {
+      :nested(_) => slots.push(Slot { field: id, content: :nested(type_id, written_type) })
       :inline(value) => slots.push(Slot { field: id, content: :inline(value) })
       :vector(element, _) if @types[element].kind is :union(_) =>
         slots.grow_by(2, Slot { field: id, content: :union_vector })
@@ -264,7 +286,7 @@ fn Builder.field_type(edit self, field: schema.Field) -> TypeId {
 
   natural = match @types[element].kind {
     :inline(value) => max(value.alignment, 4)
-    :string | :vector(_, _) | :table(_) | :union(_) => 4
+    :string | :vector(_, _) | :nested(_) | :table(_) | :union(_) => 4
   }
 
   alignment = @alignment(field.name, natural, field.attributes.force_align)
@@ -272,4 +294,28 @@ fn Builder.field_type(edit self, field: schema.Field) -> TypeId {
   id = @add_type("[{@types[element].name}]", :vector(element, alignment))
   @vector_ids[(element, alignment)] = id
   id
+}
+
+// Returns the type of the message that a field holds, if it holds one.
+fn Builder.nested_type(edit self, field: schema.Field) -> TypeId? {
+  name = try field.attributes.nested_root
+  element = @find(field.type_name)
+  if field.repeat is not :vector
+      or (element != @ids.get("ubyte") and element != @ids.get("uint8")) {
+    fail cannot_nest(field, name)
+  }
+
+  root = @find(name)
+  if @types[root].kind is not :table(_) {
+    fail name.mistake("the root of a nested message, {name.text}, isn't a table")
+  }
+
+  if @nested_ids.get(root) is some(id) { return id }
+  id = @add_type("nested {@types[root].name}", :nested(root))
+  @nested_ids[root] = id
+  id
+}
+
+fn cannot_nest(field: schema.Field, root: Name) -> schema.Mistake {
+  root.mistake("{field.name.text} can't hold a nested {root.text}, as it isn't [ubyte] or [uint8]")
 }

@@ -47,6 +47,48 @@ test "tables that hold each other are in one recursion group" {
   expect groups[0] != groups[1] and groups[1] == groups[2]
 }
 
+test "a nested message's root is found as a field's type is" {
+  made = layout_of(
+    `table X {} namespace A; table X {} namespace A.B; root_type R; table R {`
+      + `a: [ubyte] (nested_flatbuffer: "X"); b: [uint8] (force_align: 8, nested_flatbuffer: 'A.\x58'); }`
+  )
+  expect made.fields[0].type_id == made.fields[1].type_id
+  expect made.types[made.fields[0].type_id].name == "nested A.X"
+}
+
+test "a nested message has LAYOUT's identifier, or else the first that's included for its root" {
+  made = layout_of(`table A {} root_type A; file_identifier "MAIN";`, [
+    `root_type A; file_identifier "AAAA";`,
+    `table B {} root_type B;`,
+    `file_identifier "NONE";`,
+    `root_type Missing; file_identifier "MISS";`,
+    `namespace N; root_type B; file_identifier "BBB1";`,
+    `root_type B; file_identifier "BBB2";`,
+  ])
+
+  expect made.nested_identifiers.map((root, id) => "{made.types[root].name} {id.utf8_lossy()}")
+    == ["A MAIN", "B BBB1"]
+
+  unmarked = layout_of(`root_type A;`, [`table A {} root_type A; file_identifier "AAAA";`])
+  expect unmarked.identifier is none and unmarked.nested_identifiers.get(unmarked.root) == "AAAA"
+}
+
+test "a nested message needs a table for its root" {
+  root = each("S", "E", "U", "int", "string")
+  others = `struct S { n: int; } enum E: ubyte { X } union U { T }`
+  expect mistake_in("table T \{ x: [ubyte] (nested_flatbuffer: '{root}'); } {others}")
+    == "the root of a nested message, {root}, isn't a table"
+  expect mistake_in(`table T { x: [ubyte] (nested_flatbuffer); }`).starts_with("expected ")
+}
+
+test "only a vector of ubyte can hold a nested message" {
+  holder = each("table", "struct")
+  type_name = each("ubyte", "string", "T", "[byte]", "[bool]", "[uint]", "[E]", "[T]")
+  others = `table T {} enum E: ubyte { X }`
+  expect mistake_in("{holder} H \{ x: {type_name} (nested_flatbuffer: 'T'); } {others}")
+    == "x can't hold a nested T, as it isn't [ubyte] or [uint8]"
+}
+
 test "a layout that makes no sense is refused" {
   expect mistake_in(`table T {}`) == "the layout has no root_type"
   expect mistake_in(`root_type int;`) == "the root, int, isn't a table"

@@ -225,6 +225,7 @@ fn Reader.measure(self, layout: Layout, start: Int, value_type: layout.Type) -> 
       size = 4 + length * item.size
       (Inline { size, alignment, padding: length * item.padding }, 4 + length * item_overhead)
     }
+    :nested(_) => panic("a nested message is read as a plain vector")
     :inline(_) | :union(_) => panic("an offset leads to a union's member, and not to the union")
   }
 }
@@ -262,7 +263,7 @@ fn Reader.read_table(
     (shape, overhead) = match slot.content {
       :inline(value) => (value, 0)
       :tag => (tag_byte, 1)
-      :offset(_) | :member(_) => (word, 4)
+      :offset(_) | :nested(_, _) | :member(_) => (word, 4)
       :union_vector => fail Damage {
         at: start,
         problem: "{layout.fields[slot.field].name} is present, but vectors of unions aren't supported",
@@ -274,7 +275,7 @@ fn Reader.read_table(
     match slot.content {
       :inline(_) | :union_vector => {}
       :tag => tag = @bytes[at]
-      :offset(target) => @add_offset(part, at, target)
+      :offset(target) | :nested(_, target) => @add_offset(part, at, target)
       :member(union) => if tag != 0 {
         member = layout.member(union, tag) else fail Damage {
           at,

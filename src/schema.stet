@@ -6,6 +6,8 @@ pub data Schema {
   declarations: List<Declaration> = [],
   root: Name? = none,
   identifier: List<u8>? = none,
+  // The root and identifier of each file before the last that has both.
+  included_roots: List<(Name, List<u8>)> = [],
 }
 
 // A name as it's written, with the namespace that it's written in and a place such as "a.fbs:3".
@@ -21,7 +23,7 @@ pub type Body =
 
 pub data Field { name: Name, type_name: Name, repeat: Repeat, attributes: Attributes }
 pub type Repeat = once | vector | array(length: Int)
-pub data Attributes { id: Int? = none, force_align: Int? = none }
+pub data Attributes { id: Int? = none, force_align: Int? = none, nested_root: Name? = none }
 pub data Member { type_name: Name, tag: Int? }
 
 pub data Mistake { place: Text, message: Text }
@@ -34,8 +36,10 @@ pub fn Name.mistake(self, message: Str) -> Mistake { Mistake { place: @place, me
 
 // Adds one file's declarations. Its root_type and file_identifier replace any earlier file's.
 pub fn Schema.add_file(edit self, file_name: Str, text: Str) {
-  @root = none
-  @identifier = none
+  if (@root.take(), @identifier.take()) is (some(root), some(identifier)) {
+    @included_roots.push((root, identifier))
+  }
+
   comments = scan.Comments { line: "//", open: "/*", close: "*/" }
   source = text.trim_prefix("\u{feff}")
   var parser = Parser {
@@ -163,7 +167,11 @@ fn Parser.attributes(edit self) -> Attributes {
   loop {
     key = @value()
     if key is "offset64" | "vector64" { fail @scanner.error("64-bit offsets aren't supported") }
-    if @scanner.eat_token(":") {
+    if key == "nested_flatbuffer" {
+      @scanner.expect_token(":")
+      written = @value()
+      attributes.nested_root = @placed(unescape(written)?.into_text() else written)
+    } else if @scanner.eat_token(":") {
       match key {
         "id" => attributes.id = @number()
         "force_align" => attributes.force_align = @number()
@@ -197,6 +205,10 @@ fn Parser.skip_service(edit self) {
 fn Parser.name(edit self, expected: Str) -> Name {
   text = @scanner.eat_word(name_bytes)
   if text.is_empty() { fail @scanner.error("expected {expected}") }
+  @placed(text)
+}
+
+fn Parser.placed(self, text: Str) -> Name {
   line = @lines.line_at(@scanner.offset())
   Name { text, namespace: @namespace, place: "{@file_name}:{line}" }
 }
