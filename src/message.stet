@@ -6,6 +6,9 @@
 //   slot    a scalar, a struct, a union's tag, or an offset forward to a value
 //   string  a length, the bytes and a zero
 //   vector  a length and the elements, which are inline values or offsets
+//
+// A nested message is split in the same way, and its vector's length is its size prefix. The vector
+// isn't a part itself, so that each of its bytes is in just one.
 import ./layout { Inline, Layout, Slot, TypeId, max_message_size }
 import ./routes { PartId, Routes }
 
@@ -50,11 +53,26 @@ pub fn Message.read(layout: Layout, bytes: [u8], framing: Framing) -> Message {
   Message { parts: reader.parts, routes: reader.routes }
 }
 
-// An offset that has been read but not yet followed. The key is its target and then its type.
-data Pending { key: u64, from: PartId }
+// Where a message lies, which may be a nested one.
+data Bounds { start: u32, end: u32 }
 
-fn Pending.new(target: Int, type_id: TypeId, from: PartId) -> Pending {
-  Pending { key: (u64(target) << 32) | u64(type_id), from }
+fn Bounds.common_with(self, other: Bounds) -> Bounds {
+  Bounds { start: max(@start, other.start), end: min(@end, other.end) }
+}
+
+fn Bounds.name(self) -> Str {
+  if @start == 0 { "the message" } else { "the nested message" }
+}
+
+fn Bounds.overrun(self, at: Int, what: Str) -> Damage {
+  Damage { at, problem: "{what} runs past the end of {@name()}" }
+}
+
+// An offset that has been read but not yet followed. The key is its target and then its type.
+data Pending { key: u64, from: PartId, bounds: Bounds }
+
+fn Pending.new(target: Int, type_id: TypeId, from: PartId, bounds: Bounds) -> Pending {
+  Pending { key: (u64(target) << 32) | u64(type_id), from, bounds }
 }
 
 fn Pending.target(self) -> Int { Int(@key >> 32) }
@@ -65,13 +83,14 @@ data VtableUse { start: Int, size: Int, table: PartId, type_id: TypeId }
 
 type Reader {
   bytes: [u8],
-  budget: Int,  // How many more bytes the parts may add up to.
+  bounds: Bounds,  // Of the message that the latest value is in.
+  budget: Int,     // How many more bytes the parts may add up to.
   parts: List<Part>,
   routes: Routes,
   pending: Heap<Pending> = Heap(),
   vtable_uses: List<VtableUse> = [],
 }
-  claim are_sound(@parts, @routes, @bytes.size)
+  claim are_sound(@parts, @routes, @bytes.size) and @bounds.end <= @bytes.size
   claim every use in @vtable_uses { use.start + use.size <= @bytes.size }
 
 fn Reader.new(bytes: [u8], header: Part) -> Reader {
@@ -81,15 +100,18 @@ fn Reader.new(bytes: [u8], header: Part) -> Reader {
   parts.reserve(usual_part_count)
   routes.reserve(usual_part_count)
   parts.push(header)
-  Reader { bytes, budget: max_overlap_factor * bytes.size, parts, routes }
+  bounds = Bounds { start: 0, end: u32(bytes.size) }
+  Reader { bytes, bounds, budget: max_overlap_factor * bytes.size, parts, routes }
+}
+
+fn Reader.enter(edit self, bounds: Bounds) {
+  require bounds.end <= @bytes.size
+
+  @bounds = bounds
 }
 
 fn Reader.check_room(self, start: Int, size: Int, what: Str) {
-  if size > @bytes.size - start { fail past_the_end(start, what) }
-}
-
-fn past_the_end(at: Int, what: Str) -> Damage {
-  Damage { at, problem: "{what} runs past the end of the message" }
+  if size > @bounds.end - start { fail @bounds.overrun(start, what) }
 }
 
 fn Reader.add_part(
@@ -123,30 +145,22 @@ fn Reader.add_part(
 }
 
 fn Reader.add_offset(edit self, from: PartId, at: Int, type_id: TypeId) {
+  @pending.push(Pending(@target_of(at), type_id, from, @bounds), is_earlier)
+}
+
+fn Reader.target_of(self, at: Int) -> Int {
   offset = Int(@bytes.load_le32(at))
   if offset == 0 { fail Damage { at, problem: "an offset points to itself" } }
-  if offset >= @bytes.size - at {
-    fail Damage { at, problem: "an offset points outside the message" }
+  if offset >= @bounds.end - at {
+    fail Damage { at, problem: "an offset points outside {@bounds.name()}" }
   }
 
-  @pending.push(Pending(at + offset, type_id, from), is_earlier)
+  at + offset
 }
 
 fn read_header(layout: Layout, bytes: [u8], framing: Framing) -> Part {
-  var size = framing.prefix_size + 4
-  if size > bytes.size { fail past_the_end(0, "the header") }
-  if layout.identifier is some(identifier) and bytes.slice(size, size + 4) is some(found) {
-    if found == identifier {
-      size += 4
-    } else if found.all(byte => is_printable(byte)) {
-      // Other bytes may just be the next part, since a message needn't have an identifier.
-      fail Damage {
-        at: size,
-        problem: "the file identifier is {quoted(found)}, but the layout's is {quoted(identifier)}",
-      }
-    }
-  }
-
+  bounds = Bounds { start: 0, end: u32(bytes.size) }
+  size = header_size(bytes, bounds, framing, layout.identifier)
   Part {
     role: :header,
     start: 0,
@@ -154,6 +168,22 @@ fn read_header(layout: Layout, bytes: [u8], framing: Framing) -> Part {
     overhead: u32(size),
     padding: 0,
     alignment: u32(layout.widest_alignment),
+  }
+}
+
+fn header_size(bytes: [u8], bounds: Bounds, framing: Framing, identifier: [u8]?) -> Int {
+  size = framing.prefix_size + 4
+  at = bounds.start + size
+  if at > bounds.end { fail bounds.overrun(bounds.start, "the header") }
+  expected = identifier else return size
+  found = bytes[..bounds.end].slice(at, at + 4) else return size
+  if found == expected { return size + 4 }
+
+  // Other bytes may just be the next part, since a message needn't have an identifier.
+  if not found.all(byte => is_printable(byte)) { return size }
+  fail Damage {
+    at,
+    problem: "the file identifier is {quoted(found)}, but the layout's is {quoted(expected)}",
   }
 }
 
@@ -168,24 +198,41 @@ fn quoted(identifier: [u8]) -> Text {
 // Offsets only point forward, so taking their targets in order brings together all the offsets to
 // one value, and comes to it after everything that leads to it.
 fn Reader.read_values(edit self, layout: Layout) {
+  var sharers = List<PartId>()
   while @pending.pop(is_earlier) is some(first) {
-    (start, type_id) = (first.target(), first.type_id())
-    value_type = layout.types[type_id]
-    (shape, overhead) = @measure(layout, start, value_type)
-    id = @add_part(first.from, :value(type_id), start, shape, overhead)
+    // A value has to be inside every message that leads to it.
+    var bounds = first.bounds
+    sharers.clear()
     while @pending.peek() is some(next) and next.key == first.key {
-      @routes.add_link(next.from)
+      sharers.push(next.from)
+      bounds = bounds.common_with(next.bounds)
       @pending.pop(is_earlier)
     }
 
+    @enter(bounds)
+    (start, type_id) = (first.target(), first.type_id())
+    value_type = layout.types[type_id]
+    if value_type.kind is :nested(_) { @enter_vector(start, value_type.name) }
+    (shape, overhead) = @measure(layout, start, value_type)
+    id = @add_part(first.from, :value(type_id), start, shape, overhead)
+    for from in sharers { @routes.add_link(from) }
+
     match value_type.kind {
       :table(slots) => @read_table(layout, id, start, type_id, slots)
+      :nested(root) => @add_offset(id, start + 4, root)
       :vector(element, _) if layout.types[element].kind is not :inline(_) => {
         for at in start + 4..start + shape.size by 4 { @add_offset(id, at, element) }
       }
       else => {}
     }
   }
+}
+
+fn Reader.enter_vector(edit self, start: Int, what: Str) {
+  @check_room(start, 4, what)
+  size = 4 + Int(@bytes.load_le32(start))
+  @check_room(start, size, what)
+  @enter(Bounds { start: u32(start), end: u32(start + size) })
 }
 
 // Returns the shape of the value that an offset leads to, and how much of it is overhead.
@@ -218,14 +265,17 @@ fn Reader.measure(self, layout: Layout, start: Int, value_type: layout.Type) -> 
         (word, 4)
       }
 
-      if length > (@bytes.size - start - 4) / item.size {
-        fail past_the_end(start, value_type.name)
+      if length > (@bounds.end - start - 4) / item.size {
+        fail @bounds.overrun(start, value_type.name)
       }
 
       size = 4 + length * item.size
       (Inline { size, alignment, padding: length * item.padding }, 4 + length * item_overhead)
     }
-    :nested(_) => panic("a nested message is read as a plain vector")
+    :nested(root) => {
+      size = header_size(@bytes, @bounds, :size_prefixed, layout.nested_identifiers.get(root))
+      (Inline { size, alignment: layout.widest_alignment }, size)
+    }
     :inline(_) | :union(_) => panic("an offset leads to a union's member, and not to the union")
   }
 }
@@ -244,8 +294,11 @@ fn Reader.read_table(
   slots: [Slot],
 ) {
   vtable = start - Int(i32.wrap(@bytes.load_le32(start)))
-  vtable_size = Int(@bytes.le16(vtable)
-    else fail Damage { at: start, problem: "a table's vtable is outside the message" })
+  if not @bounds.start <= vtable <= Int(@bounds.end) - 2 {
+    fail Damage { at: start, problem: "a table's vtable is outside {@bounds.name()}" }
+  }
+
+  vtable_size = Int(@bytes.load_le16(vtable))
   if vtable_size < 4 or vtable_size % 2 != 0 {
     fail Damage { at: vtable, problem: "a vtable can't be {vtable_size} bytes long" }
   }
@@ -270,12 +323,14 @@ fn Reader.read_table(
       }
     }
 
-    if shape.size > @bytes.size - at { fail past_the_end(at, layout.fields[slot.field].name) }
+    if shape.size > @bounds.end - at { fail @bounds.overrun(at, layout.fields[slot.field].name) }
     part = @add_part(id, :slot(u32(slot.field)), at, shape, overhead)
     match slot.content {
       :inline(_) | :union_vector => {}
       :tag => tag = @bytes[at]
-      :offset(target) | :nested(_, target) => @add_offset(part, at, target)
+      :offset(target) => @add_offset(part, at, target)
+      :nested(message, if_empty) =>
+        @add_offset(part, at, if @bytes.le32(@target_of(at)) == 0 { if_empty } else { message })
       :member(union) => if tag != 0 {
         member = layout.member(union, tag) else fail Damage {
           at,

@@ -171,3 +171,73 @@ test "a field that the layout lacks is refused, unless it's absent" {
   bytes[54] = 0
   expect damage_in(older, bytes, :size_prefixed) == "no damage"
 }
+
+const nested_layout = `table T { text: string; inner: [ubyte] (nested_flatbuffer: "T"); }`
+  + `file_identifier "NEST"; root_type T;`
+
+fn nested_message() -> List<u8> {
+  hex([
+    "0c000000 0800 0c00 0400 0800",  // 0: the root's offset and vtable
+    "08000000 34000000 04000000",    // 12: the root, with text and inner
+    "24000000 10000000 4e455354",    // 24: the nested header
+    "0800 0800 0400 0000",           // 36: its vtable
+    "08000000 04000000",             // 44: its root, with text
+    "05000000 696e6e6572 00 0000",   // 52: "inner"
+    "00000000 02000000 6f6b 00 00",  // 64: the vector has ended, and at 68 is "ok"
+  ])
+}
+
+fn nested_with(patches: [(Int, Str)]) -> List<u8> {
+  var bytes = nested_message()
+  for (at, patch) in patches {
+    for i, byte in hex([patch]) { bytes[at + i] = byte }
+  }
+
+  bytes
+}
+
+fn nested_damage(patches: [(Int, Str)]) -> Text {
+  damage_in(nested_layout, nested_with(patches), :bare)
+}
+
+test "a nested message's header stands for its vector" {
+  expect parts_of(nested_layout, nested_message(), :bare)[4..8] == [
+    "nested T 24..36 from [3]",
+    "T 44..48 from [4]",
+    "T.text 48..52 from [5]",
+    "string 52..62 from [6]",
+  ]
+
+  expect parts_of(nested_layout, nested_with([(24, "00")]), :bare)[4] == "[ubyte] 24..28 from [3]"
+}
+
+test "nothing in a nested message may leave its vector" {
+  expect nested_damage([(24, each("31", "ffffffff"))])
+    == "24: nested T runs past the end of the message"
+  expect nested_damage([(24, each("01", "03"))])
+    == "24: the header runs past the end of the nested message"
+  expect nested_damage([(24, each("04", "10"))])
+    == "28: an offset points outside the nested message"
+  expect nested_damage([(24, "13")]) == "44: T runs past the end of the nested message"
+  expect nested_damage([(24, "17")]) == "48: T.text runs past the end of the nested message"
+  expect nested_damage([(24, "21")]) == "52: string runs past the end of the nested message"
+  expect nested_damage([(24, "22")]) == "no damage"
+  expect nested_damage([(48, "14")]) == "48: an offset points outside the nested message"
+  expect nested_damage([(44, each("28", "edffffff"))])
+    == "44: a table's vtable is outside the nested message"
+  expect nested_damage([(36, "1e")]) == "36: a vtable runs past the end of the nested message"
+}
+
+test "a part that the outer message shares still has to stay in the vector" {
+  expect parts_of(nested_layout, nested_with([(16, "24")]), :bare)[7] == "string 52..62 from [2, 6]"
+  expect nested_damage([(16, "24"), (52, "08")])
+    == "52: string runs past the end of the nested message"
+}
+
+test "a nested message's identifier is checked, but only inside its vector" {
+  expect nested_damage([(32, "4c4f4753")])
+    == `32: the file identifier is "LOGS", but the layout's is "NEST"`
+  expect nested_damage([(32, "4c4f477f")]) == "no damage"
+  expect nested_damage([(32, "4c4f4753"), (24, "07")])
+    == "28: an offset points outside the nested message"
+}
