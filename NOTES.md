@@ -1,20 +1,23 @@
 # Notes
 
 ## Open questions about the spec
-- **Should a `nested_flatbuffer` be read?** It's plain bytes. So dropping a field inside it is said
-  to free 0, with no warning, even if that field is most of the message. It could be read as a
-  message of its own, or such a `--drop` could be refused.
+- **Is an empty `nested_flatbuffer` vector aligned and named as a nested message?** No. It holds no
+  message, so it's a plain vector: it gets no wider padding, and is `(shared [ubyte])` if it's shared.
+- **May an offset lead into a nested message from outside?** Only leaving the vector is called
+  damage, so it may. The part is then shared like any other, and still has to stay in the vector.
 
 ## Rules that must always hold
-1. The bytes in the report add up to the size of my input, exactly.
+1. The bytes in the report add up to the size of my input, exactly, and no byte of a nested message is
+   counted twice.
 2. A part that several fields share is counted once. It's listed as shared, under the nearest part
    that every route to it passes through, and never as one field's own.
 3. Bytes that nothing leads to are listed apart, and no field is blamed for them.
 4. I'm never told that a removal frees a part that a remaining field can still reach, and every part
-   that none can reach is counted as freed. Parts that overlap count as one part, and are freed
-   together.
+   that none can reach is counted as freed, inside nested messages as well as outside. Parts that
+   overlap count as one part, and are freed together.
 5. Only totals are kept between messages, so a longer stream needs no more memory.
 6. A damaged message or layout gets an error that says where, and never a crash or a hang.
+7. However deeply messages nest, there's no crash or hang, and the layout limits the rows.
 
 ## Other rules
 - The format is FlatBuffers, with a `.fbs` schema as the layout.
@@ -28,6 +31,11 @@
   part after it. Any other gap is unreachable as a whole, with whatever padding is in it.
 - The header (size, root offset and file identifier) is charged to the root's row. A message needn't
   have the layout's file identifier.
+- A nested message is read by the same rules. Its header is its vector's length, its root offset and
+  any identifier. A gap stops at the vector's edge, and to the gaps outside, the vector is one part
+  that's aligned as widely as a header. Their padding is charged to its header.
+- `nested_flatbuffer`'s name is looked up as a field's type is. The layout is refused if there's no
+  name, it isn't a table's, or the field isn't `[ubyte]` or `[uint8]`.
 - A struct is one value, so its members have no rows and can't be dropped. A union's tag and offset
   are one field, and the offset isn't followed if the tag is 0.
 - A vector of unions takes two ids, as a union does, and a message that has either is refused at the
@@ -37,16 +45,18 @@
   `(overlapping parts)`, which is freed only when none of them can be reached. It has the table
   bytes and padding of the first of them, and the rest is payload. A string comes before a vector
   that starts at the same byte. One vector also counts as two that overlap if its fields spell its
-  type differently, as `[ubyte]` and `[uint8]`, or differ in `force_align`.
+  type differently, as `[ubyte]` and `[uint8]`, or differ in `force_align`, unless both nest the same
+  table. If one field reads a nested message as plain bytes, all of it is such a part.
 - A message is refused if its parts overlap so much that their sizes add up to over 8 times its own,
-  since it could take quadratic time. Alignment, UTF-8 and `required` aren't checked.
+  since it could take quadratic time. The parts of its nested messages count toward that, and have no
+  limit of their own. Alignment, UTF-8 and `required` aren't checked.
 - The fields of tables that hold each other are listed side by side, under the row that first leads
-  to one of them. So are such tables when they're shared, and the shared vectors that they hold each
-  other by. Such a shared row has one more level, for all that's below it. So the layout limits how
-  many rows there can be: one for each path, made when a message first uses it.
+  to one of them. So are such tables when they're shared, and the shared vectors and nested messages
+  that they hold each other by. Such a shared row has one more level, for all that's below it. So the
+  layout limits how many rows there can be: one for each path, made when a message first uses it.
 - A layout's comments may be in any encoding that extends ASCII.
 - A `deprecated` field that's still in a message is charged like any other.
 - A type is named with its namespace only if another has the same name. `--drop` takes that name.
 - A struct has to be declared before a struct that holds it, so give `--include` files in that
-  order. Only LAYOUT's own `root_type` and `file_identifier` count.
+  order. Only LAYOUT's own `root_type` and `file_identifier` count for the outermost message.
 - Rows are sorted by size, and then by name. A field that no message has gets no row.

@@ -48,6 +48,10 @@ save.
 - A part that several offsets lead to is in a `(shared …)` row, under its dominator: the nearest
   part that every route to it passes through. `via` names the field, if all the routes end in the
   same one. The **shared** column says how many of a row's bytes are in such parts.
+- A vector with `nested_flatbuffer: "Doc"` is read as a message of its own, to any depth, unless it's
+  empty. Its header and root table are in the vector's row, which is `(shared nested Doc)` if it's
+  shared, and its fields are below that. Its unreachable bytes are in `(unreachable)`, so no drop
+  frees them. It isn't in the count of messages, and an offset or a part that leaves it is damage.
 - Tables that hold each other have endless paths, so their fields and shared parts are listed side
   by side, where the first of them is met. That goes by the layout, whatever the messages hold.
   Where rows fold like this, a field's row leaves out the fields beside it that it leads to, and
@@ -92,13 +96,13 @@ little-endian size before each, as `FinishSizePrefixed` writes them.
 
 It exits with 1 if a message is damaged, has a field that the layout lacks or has a vector of
 unions, with 2 for a wrong option or layout or a file that can't be read, and with 3 if output was
-lost. A layout with a union that names its tag's type, or with 64-bit offsets, is refused. A nested
-FlatBuffer counts as plain bytes, so `--drop` frees nothing inside it.
+lost. A layout with a union that names its tag's type, or with 64-bit offsets, is refused.
 
 Where the layout gives a message a file identifier, one that shows another is refused as damaged.
 But a message needn't have one, so that's only done if the four bytes after its root offset are all
 printable ASCII (32 to 126). A message of another kind that has no identifier, or one with any other
-byte, is read as if it were of this kind, and may get a report.
+byte, is read as if it were of this kind, and may get a report. A nested message's identifier is
+that of LAYOUT, or else of the first `--include`, that has its table as `root_type` and declares one.
 
 On one core it reads about 300 MB a second of messages like the example's. Memory goes by the
 largest message, and by how many values it has: one of 130 MB, with half a million hits, takes
@@ -109,7 +113,8 @@ fields hold the same kind of table.
 ## What's proved
 These start from the parts and links that were found in each message. Each part is proved to lie
 inside the message and to have a route from the header, but that they're the right parts and links
-is only tested.
+is only tested. A nested message's parts are among them, so each rule covers those too. That they
+lie inside its vector is only tested.
 
 The report's first row and `(unreachable)` are proved from there to their totals. For the other rows
 and for **freed**, each step is proved by itself, and putting the steps together is only tested.
@@ -118,8 +123,9 @@ and for **freed**, each step is proved by itself, and putting the steps together
   the messages that were read, and so do the totals for the report's first row and `(unreachable)`.
   No charge is negative, and nor is what's kept for any row, in any column.
 - **Each part is charged once,** for its own bytes and for padding of at most twice its alignment.
-  The header may also get the padding at the message's end. Parts that overlap all lead to one part
-  that holds their bytes, and that is charged instead.
+  The header may also get the padding at the message's end, and a nested message's header that on
+  each side of its vector's end. Parts that overlap all lead to one part that holds their bytes, and
+  that is charged instead.
 - **Unreachable bytes are in no part.** A message adds no more to `(unreachable)` than it has bytes
   outside all its parts, and no fewer than those of them that aren't zeros.
 - **A shared part goes under its dominator.** Every route to a part passes through its dominator,
@@ -142,15 +148,17 @@ report.
 
 ## What's only tested
 - The whole report, against a slow model. That uses random layouts and messages, with tables that
-  hold each other, overlapping parts, unreachable bytes, `--bare` and several `--drop`s. It's the
-  check on what the proofs leave out:
+  hold each other, nested messages, overlapping parts, unreachable bytes, `--bare` and several
+  `--drop`s. It's the check on what the proofs leave out:
   - finding a message's parts and links, and which of a part's bytes are payload, table or padding
-  - which zeros are padding and whose, and that only parts which share a byte count as overlapping
+  - which zeros are padding and whose, that a gap stops at a nested message's edge, and that only
+    parts which share a byte count as overlapping
   - which tables hold each other, the `via` names and the **shared** column
   - that each charge is added to the row that was chosen for its part, adding up the rows below the
     first, and their order
   - the fields that `--drop` names, that each message counts once toward each saving, and how a
     saving splits into payload, table and padding
+- That a message gets the same rows, or is damaged at the same byte, when it's nested.
 - Reading schemas, cutting the stream into messages, and printing the numbers.
 - That a damaged message or layout is refused without a crash or a hang, and so is a message that
   shows another identifier or has a vector of unions.

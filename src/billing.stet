@@ -1,7 +1,7 @@
 // Charges each byte of a message to one part, or else lists it as unreachable.
 part proofs/gaps
 
-import ./message { Message, Part, are_sound, fits }
+import ./message { Edge, Message, Part, are_sound, fits }
 import ./overlaps {
   are_apart, holds, is_used, only_adds_overlaps, separate, stands_for, uses_no_more,
 }
@@ -49,8 +49,16 @@ pub fn Bill.new(edit message: Message, bytes: [u8]) -> Bill {
     <= result.unreachable
     <= unused_count((old message).parts, bytes.size)
 
-  // A part is charged for its own bytes, and for no more zeros than could be there to align it.
-  claim every at, charge in result.charges { is_fair(message.parts, charge, is_first: at == 0) }
+  // A part is charged for its own bytes, and for no more zeros than could be there to align it. The
+  // first may also get the gap at the message's end.
+  claim every at, charge in result.charges {
+    is_fair(
+      message.parts,
+      message.edges,
+      charge,
+      if at == 0 { message.parts[0].alignment } else { 0 },
+    )
+  }
 
   // No byte is in two parts that are charged.
   claim are_apart(message.parts, result.charges.map(charge => charge.part))
@@ -63,7 +71,7 @@ pub fn Bill.new(edit message: Message, bytes: [u8]) -> Bill {
   claim only_adds_overlaps(old message, message)
 
   order = separate(edit message, proof_only(bytes.size))
-  charge_in_order(message.parts, order, bytes)
+  charge_in_order(message.parts, message.edges, order, bytes)
 }
 
 // How many of the bytes before `end` are in no part.
@@ -76,83 +84,160 @@ pub spec fn stray_count(parts: [Part], bytes: [u8], end: Int) -> Int {
   range_list(0, end).count(at => not is_used(parts, at) and bytes.get(at) != 0)
 }
 
-// A part may get a gap on each side, and the first may also get the one at the message's end.
-pub spec fn is_fair(parts: [Part], charge: Charge, is_first: Bool) -> Bool {
+// A part may get a gap on each side, and `extra` more bytes.
+pub spec fn is_fair(parts: [Part], edges: [Edge], charge: Charge, extra: Int) -> Bool {
   part = parts.get(charge.part) else return false
   gaps = charge.cost.padding - part.padding
   charge.cost.table == part.overhead
     and bytes_in(charge.cost) == part.end - part.start + gaps
-    and 0 <= gaps <= 2 * part.alignment + if is_first { parts[0].alignment } else { 0 }
+    and 0 <= gaps <= 2 * part.alignment + edge_gaps(parts, edges, charge.part) + extra
 }
 
-// FlatBuffers are usually written back to front, which puts the padding that aligns a part after
-// it. So a gap goes to the part before it if that could explain it, and else to the part after it.
-fn charge_in_order(parts: [Part], order: [PartId], bytes: [u8]) -> Bill {
-  proved require are_apart(parts, order) and every part in parts { fits(part, bytes.size) }
-  proved require every id in 0..parts.size {
-    any outer in order { holds(parts, outer, id) }
-  }
+// A part that holds a nested message's header may also get a gap on each side of that one's end.
+pub spec fn edge_gaps(parts: [Part], edges: [Edge], part: Int) -> Int {
+  edges.sum(edge => if holds(parts, part, edge.header) {
+    2 * Int(parts[edge.header].alignment)
+  } else {
+    0
+  })
+}
 
+// Whether the parts in this order are apart, and hold all the parts.
+spec fn covers(parts: [Part], order: [PartId], size: Int) -> Bool {
+  are_apart(parts, order)
+    and (every part in parts { fits(part, size) })
+    and every id in 0..parts.size {
+      any outer in order { holds(parts, outer, id) }
+    }
+}
+
+fn charge_in_order(parts: [Part], edges: [Edge], order: [PartId], bytes: [u8]) -> Bill {
+  proved require covers(parts, order, bytes.size)
   claim result.charges.sum(charge => bytes_in(charge.cost)) + result.unreachable == bytes.size
   claim result.charges.size == order.size
   claim every at, charge in result.charges {
-    charge.part == order[at] and has_no_negative(charge.cost) and is_fair(parts, charge, at == 0)
+    charge.part == order[at]
+      and has_no_negative(charge.cost)
+      and is_fair(parts, edges, charge, if at == 0 { parts[0].alignment } else { 0 })
   }
 
   claim stray_count(parts, bytes, bytes.size)
     <= result.unreachable
     <= unused_count(parts, bytes.size)
 
-  var charges = List<Charge>(), unreachable = 0, done = 0
-  charges.reserve(order.size)
+  var biller = Biller { parts, edges, order, bytes }
+  biller.bill.charges.reserve(order.size)
   for at, id in order {
-    invariant charges.size == at and 0 <= done <= bytes.size
-    invariant charges.sum(charge => bytes_in(charge.cost)) + unreachable == done
-    invariant every i, charge in charges {
-      charge.part == order[i] and has_no_negative(charge.cost) and is_fair(parts, charge, false)
-    }
+    invariant biller.bill.charges.size == at
 
-    invariant stray_count(parts, bytes, done) <= unreachable <= unused_count(parts, done)
+    biller.pass_edges(parts[id].start)
+    biller.pass_part(id)
+  }
 
-    part = parts[id]
-    var cost = Cost {
-      payload: part.end - part.start - part.overhead - part.padding,
-      table: part.overhead,
-      padding: part.padding,
-    }
-
-    before = bytes[done..part.start]
-    proof counts_gap(parts, order, bytes, at, done, part.start)
-    if is_padding(before, part.alignment) {
-      cost.padding += before.size
-    } else {
-      unreachable += before.size
-    }
-
-    proof counts_part(parts, bytes, id, part.end)
-    after = bytes[
-      part.end..if order.get(at + 1) is some(next) { Int(parts[next].start) } else { bytes.size }
-    ]
-    done = part.end
-    proof counts_gap(parts, order, bytes, at + 1, done, done + after.size)
-    if is_padding(after, part.alignment) {
-      cost.padding += after.size
-      done += after.size
-    }
-
-    charges.push(Charge { part: id, cost })
+  biller.pass_edges(bytes.size)
+  proof counts_gap(parts, order, bytes, order.size, biller.done, bytes.size)
+  prove every id in order {
+    edge_gaps(parts, edges[..biller.edges_done], id) <= edge_gaps(parts, edges, id)
   }
 
   // Some writers round the whole message up to the header's alignment.
-  rest = bytes[done..]
-  proof counts_gap(parts, order, bytes, order.size, done, bytes.size)
-  if is_padding(rest, parts[0].alignment) {
-    charges[0].cost.padding += rest.size
-  } else {
-    unreachable += rest.size
+  var bill = take biller.bill
+  bill.add_gap(bytes[biller.done..], biller.latest, Side {
+    charge: 0,
+    alignment: parts[0].alignment,
+  })
+
+  bill
+}
+
+// What's on one side of a gap, by its index in the bill.
+data Side { charge: Size, alignment: u32 }
+
+// Goes through a message's parts and edges by position.
+type Biller {
+  parts: [Part],
+  edges: [Edge],
+  order: [PartId],
+  bytes: [u8],
+  bill: Bill = Bill { charges: [], unreachable: 0 },
+  done: Size = 0,  // How many bytes the bill has.
+  edges_done: Size = 0,
+  latest: Side = Side { charge: 0, alignment: 0 },  // What may get the gap that starts at `done`.
+}
+  claim covers(@parts, @order, @bytes.size) and @edges_done <= @edges.size
+  claim is_gap(@parts, @order, @bill.charges.size, @done, @done) and @done <= @bytes.size
+  claim @bill.charges.sum(charge => bytes_in(charge.cost)) + @bill.unreachable == @done
+  claim stray_count(@parts, @bytes, @done) <= @bill.unreachable <= unused_count(@parts, @done)
+  claim @latest.charge < @bill.charges.size or @latest.alignment == 0
+  claim every at, charge in @bill.charges {
+    charge.part == @order[at]
+      and has_no_negative(charge.cost)
+      and is_fair(@parts, @edges[..@edges_done], charge, -share_of(@latest, at))
   }
 
-  Bill { charges, unreachable }
+fn Biller.pass_part(edit self, id: PartId) {
+  proved require @order.get(@bill.charges.size) == id
+
+  part = @parts[id]
+  cost = Cost {
+    payload: part.end - part.start - part.overhead - part.padding,
+    table: part.overhead,
+    padding: part.padding,
+  }
+
+  side = Side { charge: @bill.charges.size, alignment: part.alignment }
+  proof counts_gap(@parts, @order, @bytes, side.charge, @done, part.start)
+  proof counts_part(@parts, @bytes, id, part.end)
+  @bill.charges.push(Charge { part: id, cost })
+  @bill.add_gap(@bytes[@done..part.start], @latest, side)
+  @done = part.end
+  @latest = side
+}
+
+// A gap stops where a nested message ends. Its header stands for the part after the gap inside, and
+// for the part before the gap outside.
+fn Biller.pass_edges(edit self, end: Size) {
+  proved require is_gap(@parts, @order, @bill.charges.size, @done, end) and end <= @bytes.size
+
+  while @edges.get(@edges_done) is some(edge) and edge.at <= end {
+    if edge.at >= @done {  // Else it's inside a part that overlaps the vector.
+      side = Side { charge: @holder_of(edge.header), alignment: @parts[edge.header].alignment }
+      proof counts_gap(@parts, @order, @bytes, @bill.charges.size, @done, edge.at)
+      @bill.add_gap(@bytes[@done..edge.at], @latest, side)
+      @done = edge.at
+      @latest = side
+    }
+
+    @edges_done += 1
+  }
+}
+
+// Returns the place in the order of a part, or of the overlap that's charged for it.
+fn Biller.holder_of(self, id: PartId) -> Size {
+  require id < @parts.size and @parts[id].start < @parts[id].end
+  claim result < @order.size and holds(@parts, @order[result], id)
+
+  @order.partition_point(other => @parts[other].end <= @parts[id].start)
+}
+
+// FlatBuffers are usually written back to front, which puts the padding that aligns a part after
+// it. So a gap goes to the part before it if that could explain it, and else to the part after it.
+fn Bill.add_gap(edit self, gap: [u8], before: Side, after: Side) {
+  require after.charge < @charges.size
+
+  if gap.is_empty() { return }
+  if is_padding(gap, before.alignment) {
+    @charges[before.charge].cost.padding += gap.size
+  } else if is_padding(gap, after.alignment) {
+    @charges[after.charge].cost.padding += gap.size
+  } else {
+    @unreachable += gap.size
+  }
+}
+
+// The most that a charge can get of the gap on this side.
+spec fn share_of(side: Side, charge: Int) -> Int {
+  if side.charge == charge { side.alignment } else { 0 }
 }
 
 // Whether a writer could have left this gap just to align a part beside it.

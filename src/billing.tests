@@ -70,6 +70,31 @@ test "bytes that are read as two types are charged once" {
     == (Cost { payload: 2, table: 5, padding: 1 }, 0)
 }
 
+// The vector at 32 holds an empty table, which is at 44, and then some zeros. More follow it.
+fn nested_with_zeros(inside: Int, outside: Int) -> List<u8> {
+  twice("{(12 + inside).hex(2)}000000 08000000 0400 0400 04000000")
+    + List.filled(inside + outside, u8(0))
+}
+
+const nested_e = `[ubyte] (nested_flatbuffer: "E")`
+
+test "a gap stops at a nested message's edge, and its header may get each side" {
+  text = "table E \{} table T \{ x: {nested_e}; y: {nested_e}; } root_type T;"
+  expect billed(text, nested_with_zeros(3, 7), 44) == (Cost { table: 4, padding: 3 }, 0)
+  expect billed(text, nested_with_zeros(3, 7), 32) == (Cost { table: 8, padding: 7 }, 0)
+  expect billed(text, nested_with_zeros(7, 7), 32) == (Cost { table: 8, padding: 14 }, 0)
+  expect billed(text, nested_with_zeros(8, 1), 32) == (Cost { table: 8, padding: 1 }, 8)
+  expect billed(text, nested_with_zeros(0, 8), 32) == (Cost { table: 8 }, 8)
+}
+
+test "a nested message that's also read in another way is charged once" {
+  text = "table E \{} table F \{} table T \{ x: {nested_e}; y: OTHER; } root_type T;"
+  expect billed(text.replace("OTHER", "[ubyte]"), nested_with_zeros(8, 4), 32)
+    == (Cost { payload: 20, table: 4, padding: 4 }, 0)
+  expect billed(text.replace("OTHER", nested_e.replace("E", "F")), nested_with_zeros(8, 4), 32)
+    == (Cost { table: 8, padding: 4 }, 8)
+}
+
 test "a message whose parts overlap too much is refused" {
   // The vector's 50 strings start 4 bytes apart, and each is 256 bytes long.
   var bytes = twice("32000000")

@@ -28,7 +28,11 @@ pub type Role = header | vtable | slot(field: u32) | value(type_id: u32) | overl
 // A run of bytes. Those that are neither overhead nor padding are payload.
 pub data Part { role: Role, start: u32, end: u32, overhead: u32, padding: u32, alignment: u32 }
 
-pub data Message { parts: List<Part>, routes: Routes }
+// Where a nested message ends.
+pub data Edge { at: u32, header: PartId }
+
+// The edges are in order. If messages end together, the innermost comes first.
+pub data Message { parts: List<Part>, routes: Routes, edges: List<Edge> }
 
 // Whether a part lies within `size` bytes, and has room for its own overhead and padding.
 pub spec fn fits(part: Part, size: Int) -> Bool {
@@ -50,7 +54,8 @@ pub fn Message.read(layout: Layout, bytes: [u8], framing: Framing) -> Message {
   reader.add_offset(0, framing.prefix_size, layout.root)
   reader.read_values(layout)
   reader.read_vtables(layout)
-  Message { parts: reader.parts, routes: reader.routes }
+  edges = reader.edges.sorted_by(edge => (edge.at, -Int(edge.header)))
+  Message { parts: reader.parts, routes: reader.routes, edges }
 }
 
 // Where a message lies, which may be a nested one.
@@ -87,6 +92,7 @@ type Reader {
   budget: Int,     // How many more bytes the parts may add up to.
   parts: List<Part>,
   routes: Routes,
+  edges: List<Edge> = [],
   pending: Heap<Pending> = Heap(),
   vtable_uses: List<VtableUse> = [],
 }
@@ -219,7 +225,10 @@ fn Reader.read_values(edit self, layout: Layout) {
 
     match value_type.kind {
       :table(slots) => @read_table(layout, id, start, type_id, slots)
-      :nested(root) => @add_offset(id, start + 4, root)
+      :nested(root) => {
+        @edges.push(Edge { at: @bounds.end, header: id })
+        @add_offset(id, start + 4, root)
+      }
       :vector(element, _) if layout.types[element].kind is not :inline(_) => {
         for at in start + 4..start + shape.size by 4 { @add_offset(id, at, element) }
       }
@@ -237,6 +246,7 @@ fn Reader.enter_vector(edit self, start: Int, what: Str) {
 
 // Returns the shape of the value that an offset leads to, and how much of it is overhead.
 fn Reader.measure(self, layout: Layout, start: Int, value_type: layout.Type) -> (Inline, Int) {
+  proved require value_type.kind is not :nested(_) or start == @bounds.start
   claim if succeeds {
     result.1 + result.0.padding <= result.0.size <= @bytes.size - start
   }

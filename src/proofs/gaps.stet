@@ -12,16 +12,20 @@ proof fn counts_part(parts: [Part], bytes: [u8], id: Int, end: Int) {
   if end > parts[id].start { counts_part(parts, bytes, id, end - 1) }
 }
 
-// The bytes just before the part at `next` in the order are all unused.
-proof fn counts_gap(parts: [Part], order: [PartId], bytes: [u8], next: Int, start: Int, end: Int) {
-  require are_apart(parts, order), every part in parts { fits(part, bytes.size) }
-  require every id in 0..parts.size {
-    any outer in order { holds(parts, outer, id) }
-  }
+// Whether these bytes lie between the part at `next` in the order and the one before it.
+spec fn is_gap(parts: [Part], order: [PartId], next: Int, start: Int, end: Int) -> Bool {
+  are_apart(parts, order)
+    and 0 <= next <= order.size
+    and 0 <= start <= end
+    and (next == 0 or parts[order[next - 1]].end <= start)
+    and (next == order.size or end <= parts[order[next]].start)
+}
 
-  require 0 <= next <= order.size, 0 <= start <= end <= bytes.size
-  require next == 0 or parts[order[next - 1]].end <= start
-  require next == order.size or end <= parts[order[next]].start
+// A gap's bytes are all unused.
+proof fn counts_gap(parts: [Part], order: [PartId], bytes: [u8], next: Int, start: Int, end: Int) {
+  require covers(parts, order, bytes.size),
+    is_gap(parts, order, next, start, end),
+    end <= bytes.size
   claim unused_count(parts, end) == unused_count(parts, start) + end - start
   claim stray_count(parts, bytes, end) <= stray_count(parts, bytes, start) + end - start
   claim if bytes[start..end].all(byte => byte == 0) {
