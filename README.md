@@ -163,7 +163,7 @@ report.
 - That a damaged message or layout is refused without a crash or a hang, and so is a message that
   shows another identifier or has a vector of unions.
 - That the program's real memory doesn't grow with the stream, and that a 2 GiB message, a chain of
-  a million tables and one of half a million shared vectors work.
+  a million tables, one of half a million shared vectors and messages nested a million deep work.
 - The example's report and its table of savings, by writing its messages again without each field.
 
 The tests' messages were written by hand or by this project's own writers. None came from the

@@ -146,10 +146,35 @@ def a_chain_of_shared_vectors():
     }, rows
 
 
+def messages_nested_a_million_deep():
+    """Each vector ends 4 bytes before the one around it, and both fields lead to it."""
+    vector = '[ubyte] (nested_flatbuffer: "Box")'
+    text = f"table Box {{ left: {vector}; right: {vector}; }} root_type Box;"
+    count = 1_000_000
+    heads = [struct.pack("<II4HiII", 32 * n, 12, 8, 12, 4, 8, 8, 8, 4) for n in range(count, 0, -1)]
+    pieces = [*heads, bytes(4), b"junk" * count]
+    rows, _ = run(layout_file("box.fbs", text), pieces, "--drop=Box.left", "--drop=Box.right")
+    assert rows == {
+        "Box": 28 * count + 4,
+        "├─ (shared nested Box)": 28 * (count - 1) + 4,
+        "│  ├─ (shared nested Box)": 20 * (count - 2) + 4,
+        "│  │  └─ (shared [ubyte])": 4,  # The innermost vector is empty.
+        "│  ├─ Box.left": 4 * (count - 1),
+        "│  └─ Box.right": 4 * (count - 1),
+        "├─ Box.left": 4,
+        "└─ Box.right": 4,
+        "(unreachable)": 4 * count,
+        "Box.left": 4 * count,
+        "Box.right": 4 * count,
+        "(all of these)": 28 * count + 4 - 20,
+    }, rows
+
+
 a_longer_stream_needs_no_more_memory()
 estimates_are_near_what_writing_again_saves()
 the_largest_message()
 a_chain_of_a_million_tables()
 a_chain_of_shared_vectors()
+messages_nested_a_million_deep()
 a_stream_of_ever_new_routes_needs_no_more_memory()
 a_stream_that_adds_no_rows_needs_no_more_memory()
