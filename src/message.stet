@@ -17,6 +17,7 @@ const max_overlap_factor = 8
 
 // Starting with room for this many saves a small message from regrowing its lists.
 const usual_part_count = 128
+const usual_value_count = 32
 
 pub table Framing | prefix_size: Int {
   size_prefixed   | 4
@@ -54,8 +55,8 @@ pub fn Message.read(layout: Layout, bytes: [u8], framing: Framing) -> Message {
   reader.add_offset(0, framing.prefix_size, layout.root)
   reader.read_values(layout)
   reader.read_vtables(layout)
-  edges = reader.edges.sorted_by(edge => (edge.at, -Int(edge.header)))
-  Message { parts: reader.parts, routes: reader.routes, edges }
+  reader.edges.sort_by(edge => (edge.at, -Int(edge.header)))
+  Message { parts: reader.parts, routes: reader.routes, edges: reader.edges }
 }
 
 // Where a message lies, which may be a nested one.
@@ -107,7 +108,10 @@ fn Reader.new(bytes: [u8], header: Part) -> Reader {
   routes.reserve(usual_part_count)
   parts.push(header)
   bounds = Bounds { start: 0, end: u32(bytes.size) }
-  Reader { bytes, bounds, budget: max_overlap_factor * bytes.size, parts, routes }
+  var reader = Reader { bytes, bounds, budget: max_overlap_factor * bytes.size, parts, routes }
+  reader.pending.reserve(usual_value_count)
+  reader.vtable_uses.reserve(usual_value_count)
+  reader
 }
 
 fn Reader.enter(edit self, bounds: Bounds) {
@@ -150,7 +154,7 @@ fn Reader.add_part(
   @routes.add_part(from)
 }
 
-fn Reader.add_offset(edit self, from: PartId, at: Int, type_id: TypeId) {
+inline fn Reader.add_offset(edit self, from: PartId, at: Int, type_id: TypeId) {
   @pending.push(Pending(@target_of(at), type_id, from, @bounds), is_earlier)
 }
 
