@@ -2,13 +2,17 @@
 
 ## Open questions about the spec
 - **Is an empty `nested_flatbuffer` vector aligned and named as a nested message?** No. It holds no
-  message, so it's a plain vector: it gets no wider padding, and is `(shared [ubyte])` if it's shared.
+  message, so it's a plain vector: it gets no wider padding, and is `(shared [ubyte])` if it's
+  shared.
 - **May an offset lead into a nested message from outside?** Only leaving the vector is called
   damage, so it may. The part is then shared like any other, and still has to stay in the vector.
+- **Should each nested message have its own limit on overlap?** They share the outermost one's,
+  since a limit for each could take quadratic time. So a message that's nested about 16 deep is
+  refused if another field also reads each level as plain bytes.
 
 ## Rules that must always hold
-1. The bytes in the report add up to the size of my input, exactly, and no byte of a nested message is
-   counted twice.
+1. The bytes in the report add up to the size of my input, exactly, and no byte of a nested message
+   is counted twice.
 2. A part that several fields share is counted once. It's listed as shared, under the nearest part
    that every route to it passes through, and never as one field's own.
 3. Bytes that nothing leads to are listed apart, and no field is blamed for them.
@@ -45,15 +49,16 @@
   `(overlapping parts)`, which is freed only when none of them can be reached. It has the table
   bytes and padding of the first of them, and the rest is payload. A string comes before a vector
   that starts at the same byte. One vector also counts as two that overlap if its fields spell its
-  type differently, as `[ubyte]` and `[uint8]`, or differ in `force_align`, unless both nest the same
-  table. If one field reads a nested message as plain bytes, all of it is such a part.
+  type differently, as `[ubyte]` and `[uint8]`, or differ in `force_align`, unless both nest the
+  same table. If one field reads a nested message as plain bytes, all of it is such a part.
 - A message is refused if its parts overlap so much that their sizes add up to over 8 times its own,
-  since it could take quadratic time. The parts of its nested messages count toward that, and have no
-  limit of their own. Alignment, UTF-8 and `required` aren't checked.
+  since it could take quadratic time. The parts of its nested messages count toward that, and have
+  no limit of their own. Alignment, UTF-8 and `required` aren't checked.
 - The fields of tables that hold each other are listed side by side, under the row that first leads
   to one of them. So are such tables when they're shared, and the shared vectors and nested messages
-  that they hold each other by. Such a shared row has one more level, for all that's below it. So the
-  layout limits how many rows there can be: one for each path, made when a message first uses it.
+  that they hold each other by. Such a shared row has one more level, for all that's below it. So
+  the layout limits how many rows there can be: one for each path, made when a message first uses
+  it.
 - A layout's comments may be in any encoding that extends ASCII.
 - A `deprecated` field that's still in a message is charged like any other.
 - A type is named with its namespace only if another has the same name. `--drop` takes that name.

@@ -48,10 +48,11 @@ save.
 - A part that several offsets lead to is in a `(shared …)` row, under its dominator: the nearest
   part that every route to it passes through. `via` names the field, if all the routes end in the
   same one. The **shared** column says how many of a row's bytes are in such parts.
-- A vector with `nested_flatbuffer: "Doc"` is read as a message of its own, to any depth, unless it's
-  empty. Its header and root table are in the vector's row, which is `(shared nested Doc)` if it's
-  shared, and its fields are below that. Its unreachable bytes are in `(unreachable)`, so no drop
-  frees them. It isn't in the count of messages, and an offset or a part that leaves it is damage.
+- A vector with `nested_flatbuffer: "Doc"` is read as a message of its own, to any depth, unless
+  it's empty. Its header and root table are in the vector's row, which is `(shared nested Doc)` if
+  it's shared, and its fields are below that. Its unreachable bytes are in `(unreachable)`, so no
+  drop frees them. It isn't in the count of messages, and an offset or a part that leaves it is
+  damage.
 - Tables that hold each other have endless paths, so their fields and shared parts are listed side
   by side, where the first of them is met. That goes by the layout, whatever the messages hold.
   Where rows fold like this, a field's row leaves out the fields beside it that it leads to, and
@@ -101,8 +102,10 @@ lost. A layout with a union that names its tag's type, or with 64-bit offsets, i
 Where the layout gives a message a file identifier, one that shows another is refused as damaged.
 But a message needn't have one, so that's only done if the four bytes after its root offset are all
 printable ASCII (32 to 126). A message of another kind that has no identifier, or one with any other
-byte, is read as if it were of this kind, and may get a report. A nested message's identifier is
-that of LAYOUT, or else of the first `--include`, that has its table as `root_type` and declares one.
+byte, is read as if it were of this kind, and may get a report.
+
+A nested message's identifier is that of LAYOUT, or else of the first `--include`, that has its
+table as `root_type` and declares one.
 
 On one core it reads about 300 MB a second of messages like the example's. Memory goes by the
 largest message, and by how many values it has: one of 130 MB, with half a million hits, takes
