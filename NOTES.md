@@ -1,14 +1,12 @@
 # Notes
 
 ## Open questions about the spec
-- **Is an empty `nested_flatbuffer` vector aligned and named as a nested message?** No. It holds no
-  message, so it's a plain vector: it gets no wider padding, and is `(shared [ubyte])` if it's
-  shared.
-- **May an offset lead into a nested message from outside?** Only leaving the vector is called
-  damage, so it may. The part is then shared like any other, and still has to stay in the vector.
-- **Should each nested message have its own limit on overlap?** They share the outermost one's,
-  since a limit for each could take quadratic time. So a message that's nested about 16 deep is
-  refused if another field also reads each level as plain bytes.
+- **Which failure is reported if the baseline has no messages and the other sample is damaged?** The
+  first that's met. The baseline is read first, so it's "no messages" and status 2, and the other
+  sample isn't read.
+- **Are two rows with the same name under one parent paired as one?** No. A report has two if shared
+  vectors differ only in `force_align`, and so does a comparison's tree, where each is paired with
+  its own kind. If their changes tie, they're in the layout's order. They have one line of own bytes.
 
 ## Rules that must always hold
 1. The bytes in the report add up to the size of my input, exactly, and no byte of a nested message
@@ -22,6 +20,10 @@
 5. Only totals are kept between messages, so a longer stream needs no more memory.
 6. A damaged message or layout gets an error that says where, and never a crash or a hang.
 7. However deeply messages nest, there's no crash or hang, and the layout limits the rows.
+8. In a comparison, before rounding, the changes in own bytes add up exactly to the change in the
+   average message, and each line's two parts add up to its change.
+9. Each side of a comparison has the bytes of its own report, per message. Repeating a sample or
+   reordering its messages changes only its heading.
 
 ## Other rules
 - The format is FlatBuffers, with a `.fbs` schema as the layout.
@@ -38,6 +40,10 @@
 - A nested message is read by the same rules. Its header is its vector's length, its root offset and
   any identifier. A gap stops at the vector's edge, and to the gaps outside, the vector is one part
   that's aligned as widely as a header. Their padding is charged to its header.
+- An empty `nested_flatbuffer` vector holds no message, so it's a plain vector: it gets no wider
+  padding, and is `(shared [ubyte])` if it's shared.
+- An offset may lead into a nested message from outside. The part is then shared like any other, and
+  still has to stay in the vector.
 - `nested_flatbuffer`'s name is looked up as a field's type is. The layout is refused if there's no
   name, it isn't a table's, or the field isn't `[ubyte]` or `[uint8]`.
 - A struct is one value, so its members have no rows and can't be dropped. A union's tag and offset
@@ -53,7 +59,8 @@
   same table. If one field reads a nested message as plain bytes, all of it is such a part.
 - A message is refused if its parts overlap so much that their sizes add up to over 8 times its own,
   since it could take quadratic time. The parts of its nested messages count toward that, and have
-  no limit of their own. Alignment, UTF-8 and `required` aren't checked.
+  no limit of their own. So a message that's nested about 16 deep is refused if another field also
+  reads each level as plain bytes. Alignment, UTF-8 and `required` aren't checked.
 - The fields of tables that hold each other are listed side by side, under the row that first leads
   to one of them. So are such tables when they're shared, and the shared vectors and nested messages
   that they hold each other by. Such a shared row has one more level, for all that's below it. So
@@ -64,4 +71,14 @@
 - A type is named with its namespace only if another has the same name. `--drop` takes that name.
 - A struct has to be declared before a struct that holds it, so give `--include` files in that
   order. Only LAYOUT's own `root_type` and `file_identifier` count for the outermost message.
-- Rows are sorted by size, and then by name. A field that no message has gets no row.
+- A report's rows are sorted by size, and then by name. A field that no message has gets no row.
+- A comparison has each row that either sample's report would have, with 0 for a sample that lacks
+  it. Rows under one parent are sorted by change, largest growth first, and then by name, and
+  `(unreachable)` is last. Lines of own bytes are sorted so too, with `(unreachable)` among them.
+- A field counts once for each table that has it, even if its bytes are in `(overlapping parts)`. A
+  shared table is one table. A union counts once, whether the table has its tag, its offset or both.
+  A shared or overlapping part counts once, and the root and `(unreachable)` once a message.
+- A comparison's figures and orders are exact. They're rounded only to print, counts to two decimals
+  and the rest to one, with halves away from zero. A change that prints as `0.0` has no sign.
+- If both samples would read standard input, neither is read. Only `-` and a missing FILE count as
+  that, and not a path such as /dev/stdin.
