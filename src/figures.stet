@@ -1,0 +1,48 @@
+// The figures in a comparison, which are exact until they're printed.
+import big { Integer }
+
+// A total in each of the two samples.
+pub data Pair { before: Int = 0, now: Int = 0 }
+
+// How many messages each sample has.
+pub type MessageCounts = Pair where it.before > 0 and it.now > 0
+
+// It isn't kept in its lowest terms. Its two numbers may be products of several Ints.
+pub type Fraction { numerator: Integer, denominator: Integer } where denominator.sign() > 0
+
+pub fn per_message(total: Int, message_count: Int) -> Fraction {
+  require message_count > 0
+
+  Fraction { numerator: Integer.from_int(total), denominator: Integer.from_int(message_count) }
+}
+
+// Returns the change per message, times both counts of messages. So it sorts as the change does.
+pub fn scaled_change(total: Pair, messages: MessageCounts) -> i128 {
+  i128(total.now) * messages.before - i128(total.before) * messages.now
+}
+
+pub fn change(total: Pair, messages: MessageCounts) -> Fraction {
+  Fraction {
+    numerator: Integer.from_i128(scaled_change(total, messages)),
+    denominator: Integer.from_int(messages.before).mul_int(messages.now),
+  }
+}
+
+// Returns the number in units of its last place, with halves rounded away from zero.
+fn Fraction.rounded(self, units_in_one: Int) -> Integer {
+  @numerator.mul_int(units_in_one).div_rounded(@denominator, :half_up) else never
+}
+
+pub type Places = Int where 1 <= it <= 2
+
+pub fn Fraction.text(self, places: Places) -> Text {
+  units = @rounded(10.pow(places))
+  digits = units.abs().decimal().pad_start(places + 1, '0')
+  point = digits.size - places
+  "{if units.negative { "-" } else { "" }}{digits[..point].with_commas()}.{digits[point..]}"
+}
+
+// Returns a change to one place, with its sign unless it prints as 0.0.
+pub fn Fraction.signed_text(self) -> Text {
+  if @rounded(10).sign() > 0 { "+{@text(1)}" } else { @text(1) }
+}
