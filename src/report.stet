@@ -8,15 +8,17 @@ import ./tree { Row, RowId, Step, Tree }
 
 pub fn text(survey: Survey) -> Text {
   tree = survey.tree
-  heading =
-    "{tree.message_count.with_noun("message", "messages")}, {tree.input_size.with_commas()} bytes"
-  var output = "{heading}\n\n{tree_table(tree)}"
+  var output = "{heading(tree)}\n\n{tree_table(tree)}"
   if not survey.removals.is_empty() { output.add("\n{removals_table(survey.removals, tree)}") }
   output
 }
 
+pub fn heading(tree: Tree) -> Text {
+  "{tree.message_count.with_noun("message", "messages")}, {tree.input_size.with_commas()} bytes"
+}
+
 // Returns the rows with the costs of everything under them added in.
-fn roll_up(tree: Tree) -> List<Row> {
+pub fn roll_up(tree: Tree) -> List<Row> {
   require tree.rows.size > 0, every id in 1..tree.rows.size { tree.rows[id].parent < id }
 
   // The report's first row and its unreachable bytes add up to the input.
@@ -36,26 +38,38 @@ fn roll_up(tree: Tree) -> List<Row> {
 
 data Line { row: RowId, indent: Text, branch: Text }
 
-fn tree_table(tree: Tree) -> Text {
-  rows = roll_up(tree)
-  labels = rows.map(row => label(tree.layout, row.step))
-  var children = List.filled(rows.size, List<RowId>())
-  for id in 1..rows.size { children[rows[id].parent].push(u32(id)) }
+// Visits a tree's rows as they're printed, each with the branches that are drawn before its label.
+// The rows under one parent go by their keys.
+pub fn outline<K: Ordered>(parents: [RowId], key: fn(RowId) -> K, visit: fn(RowId, Str)) {
+  var children = List.filled(parents.size, List<RowId>())
+  for id in 1..parents.size { children[parents[id]].push(u32(id)) }
 
-  var cells: List<List<Text>> = [["bytes", "%", "payload", "table", "padding", "shared", ""]]
   var waiting: List<Line> = [Line { row: 0, indent: "", branch: "" }]
   while waiting.pop() is some(line) {
-    Row { cost, shared, .. } = rows[line.row]
-    amounts = [cost.payload, cost.table, cost.padding, shared].map(n => n.with_commas())
-    cells.push(size_cells(cost.total(), tree) + amounts + ["{line.branch}{labels[line.row]}"])
+    visit(line.row, line.branch)
 
-    // The largest is printed first, so it's pushed last.
-    below = children[line.row].sorted_by(id => (-rows[id].cost.total(), labels[id][..]))
+    // The first to be printed is pushed last.
+    below = children[line.row].sorted_by(key)
     for at, row in reverse below {
       (branch, indent) = if at + 1 == below.size { ("└─ ", "   ") } else { ("├─ ", "│  ") }
       waiting.push(Line { row, indent: line.indent + indent, branch: line.indent + branch })
     }
   }
+}
+
+fn tree_table(tree: Tree) -> Text {
+  rows = roll_up(tree)
+  labels = rows.map(row => label(tree.layout, row.step))
+  var cells: List<List<Text>> = [["bytes", "%", "payload", "table", "padding", "shared", ""]]
+  outline(
+    rows.map(row => row.parent),
+    id => (-rows[id].cost.total(), labels[id][..]),
+    (id, branch) => {
+      Row { cost, shared, .. } = rows[id]
+      amounts = [cost.payload, cost.table, cost.padding, shared].map(n => n.with_commas())
+      cells.push(size_cells(cost.total(), tree) + amounts + ["{branch}{labels[id]}"])
+    },
+  )
 
   cells.push(size_cells(tree.unreachable, tree) + ["", "", "", "", "(unreachable)"])
   unicode.format_table(cells, [:right; 6])
@@ -77,7 +91,7 @@ fn size_cells(bytes: Int, tree: Tree) -> List<Text> {
   [bytes.with_commas(), percent.to_fixed(1)]
 }
 
-fn label(layout: Layout, step: Step) -> Text {
+pub fn label(layout: Layout, step: Step) -> Text {
   match step {
     :message => layout.types[layout.root].name
     :field(field) => layout.fields[field].name
