@@ -1,10 +1,11 @@
 // wherebytes LAYOUT [FILE...]
 //
-// Exits with 1 for a damaged message, with 2 for a wrong option or layout or input that can't be
-// read, and with 3 if output was lost.
+// Exits with 1 for a damaged message, with 2 for a wrong option or layout, input that can't be read
+// or a sample with no messages to compare, and with 3 if output was lost.
 import cli
 import io
 import system
+import ./comparison
 import ./layout { Layout, max_message_size }
 import ./message { Damage, Framing }
 import ./removal
@@ -17,14 +18,16 @@ data Options {
   layout: cli.File,  // the messages' schema (.fbs)
   // the messages, each after its 32-bit size (default: standard input)
   files: List<cli.FileOrDash>,
-  drops: List<Text>,         // estimate what removing this field would save
-  includes: List<cli.File>,  // a schema that the layout includes
-  bare: Bool,                // each FILE is one message, with no size before it
+  baselines: List<cli.FileOrDash>,  // compare with these earlier messages
+  drops: List<Text>,                // estimate what removing this field would save
+  includes: List<cli.File>,         // a schema that the layout includes
+  bare: Bool,                       // each FILE is one message, with no size before it
 }
 
 Options is cli.Cli {
   layout as "LAYOUT",
   files as "FILE",
+  baselines as "-b --baseline FILE",
   drops as "-d --drop TABLE.FIELD",
   includes as "-i --include SCHEMA"
 }
@@ -36,6 +39,12 @@ BadMessage is Shown {
   fn text(self) -> Text {
     "{@file}: message {@number}, byte {@start + @damage.at} of the file: {@damage.problem}"
   }
+}
+
+table CannotCompare | message: Str {
+  one_stdin         | "the two samples can't both come from standard input"
+  empty_baseline    | `the baseline ("before") has no messages`
+  empty_input       | `the input ("now") has no messages`
 }
 
 fn read_layout(options: Options) -> Layout {
@@ -89,12 +98,30 @@ fn read_messages(edit survey: Survey, file: cli.FileOrDash?, framing: Framing) {
   }
 }
 
+fn reads_stdin(files: [cli.FileOrDash]) -> Bool {
+  files.is_empty() or files.any(file => file.path() is none)
+}
+
+fn read_sample(edit survey: Survey, files: [cli.FileOrDash], framing: Framing) {
+  if files.is_empty() { read_messages(edit survey, none, framing) }
+  for file in files { read_messages(edit survey, file, framing) }
+}
+
 fn run(options: Options) -> Text {
-  var survey = Survey(read_layout(options), options.drops)
+  var now = Survey(read_layout(options), options.drops)
   framing: Framing = if options.bare { :bare } else { :size_prefixed }
-  if options.files.is_empty() { read_messages(edit survey, none, framing) }
-  for file in options.files { read_messages(edit survey, file, framing) }
-  report.text(survey)
+  if options.baselines.is_empty() {
+    read_sample(edit now, options.files, framing)
+    return report.text(now)
+  }
+
+  if reads_stdin(options.baselines) and reads_stdin(options.files) { fail CannotCompare.one_stdin }
+  var before = copy now
+  read_sample(edit before, options.baselines, framing)
+  if before.tree.message_count == 0 { fail CannotCompare.empty_baseline }
+  read_sample(edit now, options.files, framing)
+  if now.tree.message_count == 0 { fail CannotCompare.empty_input }
+  comparison.text(before, now)
 }
 
 fn stop(exit_code: u8, message: Str) -> u8 {
@@ -106,6 +133,7 @@ fn main() -> u8 {
   output = run(options) catch e {
     return match e {
       BadMessage(bad) => stop(1, bad.text())
+      CannotCompare(reason) => stop(2, reason.message)
       io.Error(error) => stop(2, "{error.unquoted()}")
       schema.Mistake(mistake) => stop(2, mistake.text())
       removal.UnknownField(unknown) => stop(2, unknown.text())

@@ -1,0 +1,84 @@
+// Writes how a sample differs from a baseline, for a person to read.
+import unicode
+import ./figures { MessageCounts, Pair, change, per_message, scaled_change }
+import ./report { heading, label, outline, roll_up }
+import ./survey { Survey }
+import ./tree { RowId, Step, Tree }
+
+// The surveys have to have the same layout and the same fields to drop.
+pub fn text(before: Survey, now: Survey) -> Text {
+  require before.tree.message_count > 0 and now.tree.message_count > 0
+
+  messages = Pair { before: before.tree.message_count, now: now.tree.message_count }
+  var output = "before: {heading(before.tree)}\nnow: {heading(now.tree)}\n"
+  output.add("\n{tree_table(before.tree, now.tree, messages)}")
+  output
+}
+
+// Its bytes include those of the rows under it.
+data PairedRow { parent: RowId, step: Step, bytes: Pair }
+
+// Each tree numbers its rows as it meets them, so they're paired by their paths.
+fn pair_rows(before: Tree, now: Tree) -> List<PairedRow> {
+  var rows = List<PairedRow>(), ids = Map<(RowId, Step), RowId>()
+  for row in roll_up(before) {
+    ids[(row.parent, row.step)] = u32(rows.size)
+    rows.push(PairedRow {
+      parent: row.parent,
+      step: row.step,
+      bytes: Pair { before: row.cost.total() },
+    })
+  }
+
+  var paired_ids = List<RowId>.filled(now.rows.size, 0)
+  for at, row in roll_up(now) {
+    parent = paired_ids[row.parent]
+    id = ids.get_or_insert((parent, row.step), u32(rows.size))
+    if id == rows.size {
+      rows.push(PairedRow { parent, step: row.step, bytes: Pair {} })
+    }
+
+    rows[id].bytes.now = row.cost.total()
+    paired_ids[at] = id
+  }
+
+  rows
+}
+
+fn tree_table(before: Tree, now: Tree, messages: MessageCounts) -> Text {
+  rows = pair_rows(before, now)
+  labels = rows.map(row => label(now.layout, row.step))
+  var cells: List<List<Text>> = [["before", "now", "change", "bytes per message"]]
+  outline(
+    rows.map(row => row.parent),
+    id => (
+      -scaled_change(rows[id].bytes, messages),
+      labels[id][..],
+      place_in_layout(rows[id].step),
+    ),
+    (id, branch) => cells.push(change_cells(rows[id].bytes, messages) + ["{branch}{labels[id]}"]),
+  )
+
+  unreachable = Pair { before: before.unreachable, now: now.unreachable }
+  cells.push(change_cells(unreachable, messages) + ["(unreachable)"])
+  unicode.format_table(cells, [:right; 3])
+}
+
+// Two rows can have the same label, as vectors that differ only in force_align do. This orders them
+// whichever message comes first.
+fn place_in_layout(step: Step) -> (Int, Int) {
+  match step {
+    :field(field) => (-1, field)
+    :shared(:value(type_id), some(field)) => (type_id, field)
+    :shared(:value(type_id), none) => (type_id, -1)
+    :shared(_, _) | :message => (-1, -1)
+  }
+}
+
+fn change_cells(bytes: Pair, messages: MessageCounts) -> List<Text> {
+  [
+    per_message(bytes.before, messages.before).text(1),
+    per_message(bytes.now, messages.now).text(1),
+    change(bytes, messages).signed_text(),
+  ]
+}

@@ -1,0 +1,48 @@
+import arrays
+import ./designs { random_design }
+import ./helpers { hex, layout_of }
+import ./samples { random_sample }
+
+fn survey_of(layout_text: Str, messages: [List<u8>], dropped: [Text] = []) -> Survey {
+  var survey = Survey(layout_of(layout_text), dropped)
+  for bytes in messages { survey.add(bytes, :size_prefixed) }
+  survey
+}
+
+fn tables(before: Survey, now: Survey) -> List<Text> {
+  text(before, now).lines()[3..].map(line => copy line)
+}
+
+test "repeating a sample or reordering its messages changes only its heading" (
+  design_seed: u16,
+  seeds: [u16; 5],
+) {
+  design = random_design(design_seed)
+  (schema, dropped) = (design.schema(), design.field_names())
+  [a, b, c, d, e] = arrays.map(seeds, seed => random_sample(design, seed, is_bare: false).bytes)
+  expect tables(survey_of(schema, [a, b], dropped), survey_of(schema, [c, d, e], dropped))
+    == tables(
+      survey_of(schema, [b, a, a, b, b, a], dropped),
+      survey_of(schema, [e, d, c, c, d, e], dropped),
+    )
+}
+
+test "two rows with one label stay apart, in the layout's order if their changes tie" {
+  layout_text = """
+    table T \{ a: [ubyte]; b: [ubyte]; c: [ubyte] (force_align: 8); d: [ubyte] (force_align: 8); }
+    root_type T;
+    """
+
+  plain = hex([
+    "24000000 10000000 0c00 0c00 0400 0800 0000 0000 0c000000 08000000 04000000 04000000 61616161",
+  ])
+
+  aligned = hex([
+    "28000000 10000000 0c00 0c00 0000 0000 0400 0800 0c000000 08000000 04000000",
+    "08000000 61616161 61616161",
+  ])
+
+  survey = survey_of(layout_text, each([plain, aligned], [aligned, plain]))
+  expect tables(survey, survey)[2..4]
+    == ["   4.0   4.0     0.0  ├─ (shared [ubyte])", "   6.0   6.0     0.0  ├─ (shared [ubyte])"]
+}
