@@ -1,6 +1,7 @@
 // Writes how a sample differs from a baseline, for a person to read.
 import unicode
 import ./figures { MessageCounts, Pair, change, per_message, scaled_change }
+import ./removal { Removal }
 import ./report { heading, label, outline, roll_up }
 import ./survey { Survey }
 import ./tree { RowId, Step, Tree }
@@ -12,6 +13,10 @@ pub fn text(before: Survey, now: Survey) -> Text {
   messages = Pair { before: before.tree.message_count, now: now.tree.message_count }
   var output = "before: {heading(before.tree)}\nnow: {heading(now.tree)}\n"
   output.add("\n{tree_table(before.tree, now.tree, messages)}")
+  if not now.removals.is_empty() {
+    output.add("\n{removals_table(before.removals, now.removals, messages)}")
+  }
+
   output
 }
 
@@ -73,6 +78,16 @@ fn place_in_layout(step: Step) -> (Int, Int) {
     :shared(:value(type_id), none) => (type_id, -1)
     :shared(_, _) | :message => (-1, -1)
   }
+}
+
+fn removals_table(before: [Removal], now: [Removal], messages: MessageCounts) -> Text {
+  var cells: List<List<Text>> = [["before", "now", "change", "freed per message by dropping"]]
+  for at, Removal { name, freed, .. } in now {
+    bytes = Pair { before: before[at].freed.total(), now: freed.total() }
+    cells.push(change_cells(bytes, messages) + [name])
+  }
+
+  unicode.format_table(cells, [:right; 3])
 }
 
 fn change_cells(bytes: Pair, messages: MessageCounts) -> List<Text> {

@@ -388,6 +388,11 @@ test "a comparison follows a table that's no longer shared" with scenarios {
         26.0  13.0   -13.0  └─ (shared Site)
         16.0   8.0    -8.0     └─ Site.icon
          0.0   0.0     0.0  (unreachable)
+
+      before   now  change  freed per message by dropping
+         4.0  33.0   +29.0  Page.second
+         4.0  17.0   +13.0  Page.first
+         8.0  50.0   +42.0  (all of these)
       """)
   })
 }
@@ -482,6 +487,9 @@ test "a sample that's repeated and reordered hasn't changed" with scenarios {
         42.0   42.0     0.0  │  └─ Hit.snippet
          5.3    5.3     0.0  └─ Results.trace
          0.0    0.0     0.0  (unreachable)
+
+      before   now  change  freed per message by dropping
+        42.0  42.0     0.0  Hit.snippet
       """)
   })
 }
