@@ -1,6 +1,6 @@
 // Writes how a sample differs from a baseline, for a person to read.
 import unicode
-import ./figures { MessageCounts, Pair, change, per_message, scaled_change }
+import ./figures { MessageCounts, Pair, Split, change, per_message, scaled_change, split }
 import ./removal { Removal }
 import ./report { heading, label, outline, roll_up }
 import ./survey { Survey }
@@ -9,10 +9,12 @@ import ./tree { RowId, Step, Tree }
 // The surveys have to have the same layout and the same fields to drop.
 pub fn text(before: Survey, now: Survey) -> Text {
   require before.tree.message_count > 0 and now.tree.message_count > 0
+  require before.tree.is_counting and now.tree.is_counting
 
   messages = Pair { before: before.tree.message_count, now: now.tree.message_count }
   var output = "before: {heading(before.tree)}\nnow: {heading(now.tree)}\n"
   output.add("\n{tree_table(before.tree, now.tree, messages)}")
+  output.add("\n{own_table(before.tree, now.tree, messages)}")
   if not now.removals.is_empty() {
     output.add("\n{removals_table(before.removals, now.removals, messages)}")
   }
@@ -53,7 +55,7 @@ fn pair_rows(before: Tree, now: Tree) -> List<PairedRow> {
 fn tree_table(before: Tree, now: Tree, messages: MessageCounts) -> Text {
   rows = pair_rows(before, now)
   labels = rows.map(row => label(now.layout, row.step))
-  var cells: List<List<Text>> = [["before", "now", "change", "bytes per message"]]
+  var cells: List<List<Text>> = [change_titles + ["bytes per message"]]
   outline(
     rows.map(row => row.parent),
     id => (
@@ -80,8 +82,53 @@ fn place_in_layout(step: Step) -> (Int, Int) {
   }
 }
 
+// The totals for all the rows of one name, without the rows under them.
+data Own { bytes: Pair = Pair {}, count: Pair = Pair {} }
+
+fn own_totals(before: Tree, now: Tree) -> Map<Text, Own> {
+  var totals = Map<Text, Own>()
+  totals["(unreachable)"] = Own {
+    bytes: Pair { before: before.unreachable, now: now.unreachable },
+    count: Pair { before: before.message_count, now: now.message_count },
+  }
+
+  for row in before.rows {
+    edit own = totals.get_or_insert(label(before.layout, row.step), Own {})
+    own.bytes.before += row.cost.total()
+    own.count.before += row.count
+  }
+
+  for row in now.rows {
+    edit own = totals.get_or_insert(label(now.layout, row.step), Own {})
+    own.bytes.now += row.cost.total()
+    own.count.now += row.count
+  }
+
+  totals
+}
+
+fn own_table(before: Tree, now: Tree, messages: MessageCounts) -> Text {
+  titles: List<Text> = ["by count", "by size", "count before", "count now", "own bytes per message"]
+  var cells: List<List<Text>> = [change_titles + titles]
+  lines = own_totals(before, now).entry_list()
+  for line in lines.sorted_by(line => (-scaled_change(line.value.bytes, messages), line.key[..])) {
+    Own { bytes, count } = line.value
+    Split { by_count, by_size } = split(bytes, count, messages)
+    details: List<Text> = [
+      by_count.signed_text(),
+      by_size.signed_text(),
+      per_message(count.before, messages.before).text(2),
+      per_message(count.now, messages.now).text(2),
+    ]
+
+    cells.push(change_cells(bytes, messages) + details + [line.key])
+  }
+
+  unicode.format_table(cells, [:right; 7])
+}
+
 fn removals_table(before: [Removal], now: [Removal], messages: MessageCounts) -> Text {
-  var cells: List<List<Text>> = [["before", "now", "change", "freed per message by dropping"]]
+  var cells: List<List<Text>> = [change_titles + ["freed per message by dropping"]]
   for at, Removal { name, freed, .. } in now {
     bytes = Pair { before: before[at].freed.total(), now: freed.total() }
     cells.push(change_cells(bytes, messages) + [name])
@@ -89,6 +136,8 @@ fn removals_table(before: [Removal], now: [Removal], messages: MessageCounts) ->
 
   unicode.format_table(cells, [:right; 3])
 }
+
+const change_titles: List<Text> = ["before", "now", "change"]
 
 fn change_cells(bytes: Pair, messages: MessageCounts) -> List<Text> {
   [

@@ -4,7 +4,7 @@ import ./helpers { hex, layout_of }
 import ./samples { random_sample }
 
 fn survey_of(layout_text: Str, messages: [List<u8>], dropped: [Text] = []) -> Survey {
-  var survey = Survey(layout_of(layout_text), dropped)
+  var survey = Survey(layout_of(layout_text), dropped, is_counting: true)
   for bytes in messages { survey.add(bytes, :size_prefixed) }
   survey
 }
@@ -45,4 +45,26 @@ test "two rows with one label stay apart, in the layout's order if their changes
   survey = survey_of(layout_text, each([plain, aligned], [aligned, plain]))
   expect tables(survey, survey)[2..4]
     == ["   4.0   4.0     0.0  ├─ (shared [ubyte])", "   6.0   6.0     0.0  ├─ (shared [ubyte])"]
+  expect own_cells(survey, "(shared [ubyte])") == "10.0 10.0 0.0 0.0 0.0 1.00 1.00"
+}
+
+// Returns the figures in a name's line of own bytes, when a sample is compared with itself.
+fn own_cells(survey: Survey, name: Str) -> Text {
+  output = text(survey, survey)
+  line = output.lines().last_where(found => found.ends_with("  {name}")) else panic("no such line")
+  line.trim_suffix(name).words().list().join(" ")
+}
+
+test "a union counts once, whether a table has its tag, its offset or both" {
+  entries = each("0400 0000", "0000 0800", "0400 0800")
+  bytes = hex(["18000000 0c000000 0800 0c00 {entries} 08000000 00000000 04000000"])
+  survey = survey_of(`table A {} union U { A } table T { u: U; } root_type T;`, [bytes])
+  expect own_cells(survey, "T.u").ends_with(" 1.00 1.00")
+}
+
+test "fields whose slots overlap still count, and their bytes are one part" {
+  bytes = hex(["14000000 0c000000 0800 0800 0400 0400 08000000 07000000"])
+  survey = survey_of(`table T { a: int; b: int; } root_type T;`, [bytes])
+  expect own_cells(survey, each("T.a", "T.b")) == "0.0 0.0 0.0 0.0 0.0 1.00 1.00"
+  expect own_cells(survey, "(overlapping parts)") == "4.0 4.0 0.0 0.0 0.0 1.00 1.00"
 }

@@ -28,6 +28,39 @@ pub fn change(total: Pair, messages: MessageCounts) -> Fraction {
   }
 }
 
+pub data Split { by_count: Fraction, by_size: Fraction }
+
+// Splits a change in bytes into what the change in count would cost at the old average size, and
+// the rest. With no old size to go by, it's all by count.
+pub fn split(bytes: Pair, count: Pair, messages: MessageCounts) -> Split {
+  require count.before >= 0
+
+  whole = change(bytes, messages)
+  by_count = if count.before == 0 {
+    whole
+  } else {
+    change(count, messages).times(bytes.before, count.before)
+  }
+
+  Split { by_count, by_size: whole.minus(by_count) }
+}
+
+fn Fraction.times(self, numerator: Int, denominator: Int) -> Fraction {
+  require denominator > 0
+
+  Fraction {
+    numerator: @numerator.mul_int(numerator),
+    denominator: @denominator.mul_int(denominator),
+  }
+}
+
+fn Fraction.minus(self, other: Fraction) -> Fraction {
+  Fraction {
+    numerator: @numerator.mul(other.denominator).sub(other.numerator.mul(@denominator)),
+    denominator: @denominator.mul(other.denominator),
+  }
+}
+
 // Returns the number in units of its last place, with halves rounded away from zero.
 fn Fraction.rounded(self, units_in_one: Int) -> Integer {
   @numerator.mul_int(units_in_one).div_rounded(@denominator, :half_up) else never

@@ -28,3 +28,14 @@ test "a change is exact for the largest samples" {
   expect change_text((20 * many, many), (20 * many + many / 20, many)) == "+0.1"
   expect change_text((20 * many + 1, many), (20 * many + many / 20, many)) == "0.0"
 }
+
+test "a change is split exactly where the products outgrow 128 bits" {
+  Split { by_count, by_size } = split(
+    Pair { before: 9_223_372_036_854_775_807, now: 8_223_372_036_854_775_807 },
+    Pair { before: 700_000_000_000_000_003, now: 1_000_000_000_000_000_007 },
+    Pair { before: 1_000_000_000_000_001, now: 600_000_000_000_011 },
+  )
+
+  // These are from Python's fractions.
+  expect by_count.signed_text() == "+12,737.0" and by_size.signed_text() == "-8,254.8"
+}

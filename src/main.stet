@@ -108,9 +108,10 @@ fn read_sample(edit survey: Survey, files: [cli.FileOrDash], framing: Framing) {
 }
 
 fn run(options: Options) -> Text {
-  var now = Survey(read_layout(options), options.drops)
+  is_comparing = not options.baselines.is_empty()
+  var now = Survey(read_layout(options), options.drops, is_counting: is_comparing)
   framing: Framing = if options.bare { :bare } else { :size_prefixed }
-  if options.baselines.is_empty() {
+  if not is_comparing {
     read_sample(edit now, options.files, framing)
     return report.text(now)
   }

@@ -348,6 +348,14 @@ test "a comparison shows the fields that grew, came and went" with scenarios {
          0.0    5.3    +5.3  ├─ Results.trace
          4.0    0.0    -4.0  └─ Results.rank
          0.0    0.0     0.0  (unreachable)
+
+      before   now  change  by count  by size  count before  count now  own bytes per message
+        14.0  42.0   +28.0     +14.0    +14.0          1.00       2.00  Hit.snippet
+        24.0  38.0   +14.0       0.0    +14.0          1.00       1.00  Results.hits
+         0.0   5.3    +5.3      +5.3      0.0          0.00       0.33  Results.trace
+        20.0  21.3    +1.3       0.0     +1.3          1.00       1.00  Results
+         0.0   0.0     0.0       0.0      0.0          1.00       1.00  (unreachable)
+         4.0   0.0    -4.0      -4.0      0.0          1.00       0.00  Results.rank
       """)
   })
 }
@@ -388,6 +396,15 @@ test "a comparison follows a table that's no longer shared" with scenarios {
         26.0  13.0   -13.0  └─ (shared Site)
         16.0   8.0    -8.0     └─ Site.icon
          0.0   0.0     0.0  (unreachable)
+
+      before   now  change  by count  by size  count before  count now  own bytes per message
+        16.0  34.0   +18.0     +16.0     +2.0          1.00       2.00  Site.icon
+         4.0  15.0   +11.0       0.0    +11.0          1.00       1.00  Page.second
+         4.0   9.0    +5.0       0.0     +5.0          1.00       1.00  Page.first
+         0.0   0.0     0.0       0.0      0.0          1.00       1.00  (unreachable)
+        24.0  22.0    -2.0       0.0     -2.0          1.00       1.00  Page
+         6.0   3.0    -3.0      -3.0      0.0          1.00       0.50  Page.top
+        10.0   5.0    -5.0      -5.0      0.0          1.00       0.50  (shared Site)
 
       before   now  change  freed per message by dropping
          4.0  33.0   +29.0  Page.second
@@ -436,6 +453,13 @@ test "a comparison of bare messages, with unions and nested messages" with scena
         36.0  44.0    +8.0  └─ Hit.doc
         12.0  20.0    +8.0     └─ Doc.body
          0.0  12.0   +12.0  (unreachable)
+
+      before   now  change  by count  by size  count before  count now  own bytes per message
+        18.0  32.0   +14.0      +6.0     +8.0          1.50       2.00  Doc.body
+         0.0  12.0   +12.0       0.0    +12.0          1.00       1.00  (unreachable)
+         8.5  17.0    +8.5      +8.5      0.0          0.50       1.00  Hit.extra
+        19.5  23.0    +3.5       0.0     +3.5          1.00       1.00  Hit
+        24.0  24.0     0.0       0.0      0.0          1.00       1.00  Hit.doc
       """)
   })
 }
@@ -469,6 +493,14 @@ test "a comparison is sorted before it's rounded" with scenarios {
          0.5    0.5     0.0  ├─ Log.b
          0.3    0.0    -0.3  └─ Log.a
          0.0    0.0     0.0  (unreachable)
+
+      before    now  change  by count  by size  count before  count now  own bytes per message
+         0.0  241.6  +241.6    +241.6      0.0          0.00       0.06  Log.text
+        16.8   17.2    +0.4       0.0     +0.4          1.00       1.00  Log
+         0.0    0.0     0.0       0.0      0.0          1.00       1.00  (unreachable)
+         0.3    0.2     0.0       0.0      0.0          0.06       0.06  Log.c
+         0.5    0.5     0.0       0.0      0.0          0.13       0.12  Log.b
+         0.3    0.0    -0.3      -0.3      0.0          0.06       0.00  Log.a
       """)
   })
 }
@@ -487,6 +519,13 @@ test "a sample that's repeated and reordered hasn't changed" with scenarios {
         42.0   42.0     0.0  │  └─ Hit.snippet
          5.3    5.3     0.0  └─ Results.trace
          0.0    0.0     0.0  (unreachable)
+
+      before   now  change  by count  by size  count before  count now  own bytes per message
+         0.0   0.0     0.0       0.0      0.0          1.00       1.00  (unreachable)
+        42.0  42.0     0.0       0.0      0.0          2.00       2.00  Hit.snippet
+        21.3  21.3     0.0       0.0      0.0          1.00       1.00  Results
+        38.0  38.0     0.0       0.0      0.0          1.00       1.00  Results.hits
+         5.3   5.3     0.0       0.0      0.0          0.33       0.33  Results.trace
 
       before   now  change  freed per message by dropping
         42.0  42.0     0.0  Hit.snippet

@@ -35,6 +35,12 @@ pub data Edge { at: u32, header: PartId }
 // The edges are in order. If messages end together, the innermost comes first.
 pub data Message { parts: List<Part>, routes: Routes, edges: List<Edge> }
 
+// Whether a part is the first slot of a field. A table's slots come right after the table, so two
+// in a row for one field are a union's tag and offset.
+pub fn Message.starts_field(self, id: PartId) -> Bool {
+  @parts[id].role is :slot(_) and @parts[id].role != @parts[id - 1].role
+}
+
 // Whether a part lies within `size` bytes, and has room for its own overhead and padding.
 pub spec fn fits(part: Part, size: Int) -> Bool {
   part.start + part.overhead + part.padding <= part.end <= size

@@ -13,11 +13,13 @@ pub type RowId = u32  // An index into Tree.rows.
 pub type Step = message | field(u32) | shared(Role, via: u32?)
 
 // The costs are the row's own, without those of the rows under it. `shared` says how many of those
-// bytes are in shared parts, or in what such a part owns.
-pub data Row { parent: RowId, step: Step, cost: Cost = Cost {}, shared: Int = 0 }
+// bytes are in shared parts, or in what such a part owns. `count` is how many times its message,
+// field or shared part was met, if the tree is counting.
+pub data Row { parent: RowId, step: Step, cost: Cost = Cost {}, shared: Int = 0, count: Int = 0 }
 
 pub type Tree {
   pub readonly layout: Layout,
+  pub readonly is_counting: Bool,  // Counting takes time, and only a comparison needs it.
   pub readonly rows: List<Row> = [Row { parent: 0, step: :message }],
   pub readonly unreachable: Int = 0,
   pub readonly input_size: Int = 0,
@@ -65,9 +67,9 @@ spec fn row_limit(layout: Layout) -> Int {
   step_limit(layout).power(2 * (layout.recursion_groups.size + 1))
 }
 
-pub fn Tree.new(take layout: Layout) -> Tree {
+pub fn Tree.new(take layout: Layout, is_counting: Bool) -> Tree {
   latest_lookups = List<Lookup?>.filled(layout.fields.size, none)
-  Tree { layout, latest_lookups }
+  Tree { layout, is_counting, latest_lookups }
 }
 
 pub fn Tree.add(edit self, message: Message, bill: Bill, size: Size) {
@@ -77,6 +79,16 @@ pub fn Tree.add(edit self, message: Message, bill: Bill, size: Size) {
 
   places = @place_parts(message)
   @add_bill(bill, places, size)
+  if @is_counting { @add_counts(message, places) }
+}
+
+// This goes by the parts and not by the bill, in which those that overlap have no charges.
+fn Tree.add_counts(edit self, message: Message, places: [Place]) {
+  @rows[0].count += 1
+  for links in message.routes.links.chunks_by(link => link.to) {
+    id = links[0].to
+    if links.size > 1 or message.starts_field(id) { @rows[places[id].row].count += 1 }
+  }
 }
 
 fn Tree.add_bill(edit self, bill: Bill, places: [Place], size: Size) {
