@@ -1,12 +1,38 @@
 import arrays
-import ./designs { random_design }
+import ./designs { Design, random_design, shop_design }
 import ./helpers { hex, layout_of }
+import ./model { expected_comparison, parse_comparison }
 import ./samples { random_sample }
 
 fn survey_of(layout_text: Str, messages: [List<u8>], dropped: [Text] = []) -> Survey {
   var survey = Survey(layout_of(layout_text), dropped, is_counting: true)
   for bytes in messages { survey.add(bytes, :size_prefixed) }
   survey
+}
+
+fn check_comparison(design: Design, seeds: [u16], cut: u8, choices: [u8]) {
+  names = design.field_names()
+  dropped = choices.first_items(3).map(at => names[Int(at) % names.size])
+  samples = seeds.map(seed => random_sample(design, seed, is_bare: false))
+  messages = samples.map(sample => sample.bytes)
+  at = 1 + Int(cut) % (seeds.size - 1)
+  before = survey_of(design.schema(), messages[..at], dropped)
+  now = survey_of(design.schema(), messages[at..], dropped)
+  expect parse_comparison(text(before, now))
+    == expected_comparison(design, samples[..at], samples[at..], dropped)
+}
+
+test "a comparison matches a slow model" (seeds: [u16; 3], cut: u8, choices: List<u8>) {
+  check_comparison(shop_design(), seeds, cut, choices)
+}
+
+test "a comparison matches a slow model on any layout" (
+  design_seed: u16,
+  seeds: [u16; 5],
+  cut: u8,
+  choices: List<u8>,
+) {
+  check_comparison(random_design(design_seed), seeds, cut, choices)
 }
 
 fn tables(before: Survey, now: Survey) -> List<Text> {

@@ -1,5 +1,5 @@
-// A slow model of the report. It works from the pieces that were written, and calls none of the
-// program's code.
+// A slow model of the report and the comparison. It works from the pieces that were written, and
+// calls none of the program's code.
 import ./designs { Design }
 import ./samples { Piece, Sample }
 
@@ -173,6 +173,7 @@ type Totals {
   rows: Map<List<Text>, List<Int>> = Map(),
   unreachable: Int = 0,
   freed: Map<Text, List<Int>> = Map(),
+  counts: Map<Text, Int> = Map(),  // By label.
 }
 
 fn add_to(edit sums: List<Int>, amounts: [Int]) {
@@ -192,6 +193,7 @@ fn Totals.add(edit self, design: Design, sample: Sample, dropped: [Text]) {
 
   byte_owners = owners(sample.bytes, pieces, charged)
   @unreachable += byte_owners.count(owner => owner is none)
+  for name in [design.tables[0].name[..], "(unreachable)"] { @counts.increment(name) }
   for id in reachable {
     (payload, table) = if charged.has(id) { (pieces[id].payload, pieces[id].table) } else { (0, 0) }
     total = byte_owners.count(owner => owner == id)
@@ -205,6 +207,10 @@ fn Totals.add(edit self, design: Design, sample: Sample, dropped: [Text]) {
     for depth in 1..=path.size {
       add_to(edit @rows.get_or_insert(copy path[..depth], []), amounts + [shared])
     }
+
+    if graph.sources_of(id).size > 1 { @counts.increment(path[path.size - 1]) }
+    slots = pieces[id].targets.filter(target => pieces[target].is_slot)
+    for field in Set.of(slots.map(slot => pieces[slot].name)) { @counts.increment(field) }
   }
 }
 
@@ -217,9 +223,14 @@ fn Totals.lines_under(self, path: [Text]) -> List<Line> {
     .flat_map(line => [line] + @lines_under(line.path))
 }
 
-pub fn expected_lines(design: Design, samples: [Sample], dropped: [Text]) -> List<Line> {
+fn Totals.new(design: Design, samples: [Sample], dropped: [Text]) -> Totals {
   var totals = Totals {}
   for sample in samples { totals.add(design, sample, dropped) }
+  totals
+}
+
+pub fn expected_lines(design: Design, samples: [Sample], dropped: [Text]) -> List<Line> {
+  totals = Totals(design, samples, dropped)
   totals.lines_under([])
     + [Line { path: ["(unreachable)"], numbers: [totals.unreachable] }]
     + totals.freed.map((name, numbers) => Line { path: [name], numbers })
@@ -237,6 +248,126 @@ pub fn parse_report(text: Str) -> List<Line> {
     )
     path.push(line[label_at..])
     lines.push(Line { path, numbers })
+  }
+
+  lines
+}
+
+// A line of a comparison, with its figures as they're printed.
+pub data ComparedLine { path: List<Text>, figures: List<Text> }
+
+// The tests' samples are small enough for Ints.
+data Ratio { top: Int, bottom: Int }
+
+fn Ratio.new(top: Int, bottom: Int) -> Ratio {
+  Ratio { top: top / top.gcd(bottom), bottom: bottom / top.gcd(bottom) }
+}
+
+fn Ratio.minus(self, other: Ratio) -> Ratio {
+  Ratio(@top * other.bottom - other.top * @bottom, @bottom * other.bottom)
+}
+
+fn Ratio.times(self, other: Ratio) -> Ratio { Ratio(@top * other.top, @bottom * other.bottom) }
+fn Ratio.over(self, other: Ratio) -> Ratio { Ratio(@top * other.bottom, @bottom * other.top) }
+
+fn Ratio.shown(self, places: Int, plus: Str = "") -> Text {
+  one = 10.pow(places)
+  units = (2 * @top.abs() * one + @bottom) / (2 * @bottom)
+  sign = if units == 0 { "" } else if @top < 0 { "-" } else { plus }
+  "{sign}{(units / one).with_commas()}.{(units % one).zero_pad(places)}"
+}
+
+// One side of a comparison, with everything per message.
+data Side { totals: Totals, message_count: Int }
+
+fn Side.average(self, total: Int?) -> Ratio { Ratio(total else 0, @message_count) }
+fn Side.bytes(self, path: List<Text>) -> Ratio { @average(@totals.rows.get(path)?.first()) }
+fn Side.count(self, name: Str) -> Ratio { @average(@totals.counts.get(name)) }
+fn Side.freed(self, name: Str) -> Ratio { @average(@totals.freed.get(name)?.first()) }
+
+// The bytes in the rows of this name, less those in the rows right below them.
+fn Side.own(self, name: Str) -> Ratio {
+  var total = if name == "(unreachable)" { @totals.unreachable } else { 0 }
+  for path, numbers in @totals.rows {
+    if path.last() == name { total += numbers[0] }
+    if path.get(path.size - 2) == name { total -= numbers[0] }
+  }
+
+  @average(total)
+}
+
+data Change { path: List<Text>, before: Ratio, now: Ratio }
+
+fn Change.amount(self) -> Ratio { @now.minus(@before) }
+
+fn Change.line(self, more: [Text] = []) -> ComparedLine {
+  figures: List<Text> = [@before.shown(1), @now.shown(1), @amount().shown(1, "+")]
+  ComparedLine { path: @path, figures: figures + more }
+}
+
+fn by_growth(changes: [Change]) -> List<Change> {
+  var sorted = changes.sorted_by(change => change.path)
+  sorted.sort_with((a, b) => a.amount().minus(b.amount()).top > 0)
+  sorted
+}
+
+fn changes_under(changes: [Change], path: [Text]) -> List<Change> {
+  by_growth(changes.filter(change => change.path[..change.path.size - 1] == path))
+    .flat_map(change => [change] + changes_under(changes, change.path))
+}
+
+fn own_line(change: Change, count_before: Ratio, count_now: Ratio) -> ComparedLine {
+  by_count = if count_before.top == 0 {
+    change.amount()
+  } else {
+    count_now.minus(count_before).times(change.before).over(count_before)
+  }
+
+  by_size = change.amount().minus(by_count)
+  change.line([
+    by_count.shown(1, "+"),
+    by_size.shown(1, "+"),
+    count_before.shown(2),
+    count_now.shown(2),
+  ])
+}
+
+pub fn expected_comparison(
+  design: Design,
+  baseline: [Sample],
+  samples: [Sample],
+  dropped: [Text],
+) -> List<ComparedLine> {
+  before = Side { totals: Totals(design, baseline, dropped), message_count: baseline.size }
+  now = Side { totals: Totals(design, samples, dropped), message_count: samples.size }
+  paths = Set.of(before.totals.rows.keys() + now.totals.rows.keys()).keys()
+  rows = paths.map(path => Change { path, before: before.bytes(path), now: now.bytes(path) })
+  names = Set.of(paths.map(path => path[path.size - 1]) + ["(unreachable)"]).keys()
+  own = names.map(name => Change { path: [name], before: before.own(name), now: now.own(name) })
+  savings = now.totals.freed.map((name, _) => Change {
+    path: [name],
+    before: before.freed(name),
+    now: now.freed(name),
+  })
+
+  (changes_under(rows, []) + own.last_items(1)).map(change => change.line())
+    + by_growth(own)
+      .map(change => own_line(change, before.count(change.path[0]), now.count(change.path[0])))
+    + savings.map(change => change.line())
+}
+
+pub fn parse_comparison(text: Str) -> List<ComparedLine> {
+  var lines = List<ComparedLine>(), path = List<Text>()
+  tree_column = text.lines()[3].trim_suffix("bytes per message").size
+  for line in text.lines()[3..] {
+    label_at = line.bytes.find_where(byte => byte.is_letter() or byte == '(') else continue
+    figures = line[..label_at].words().filter(word => word.is_ascii()).map(word => copy word)
+    if figures.is_empty() { continue }
+    path.truncate(
+      if line.is_ascii() { 0 } else { (line[..label_at].char_count() - tree_column) / 3 }
+    )
+    path.push(line[label_at..])
+    lines.push(ComparedLine { path, figures })
   }
 
   lines
