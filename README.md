@@ -2,7 +2,7 @@
 
 Shows where the bytes of [FlatBuffers](https://flatbuffers.dev) messages go. It charges every byte
 to a field, lists shared parts and unreachable bytes apart, and estimates what dropping fields would
-save.
+save. Given an earlier sample, it shows which fields grew.
 
     stet build -o tmp/wherebytes
     python3 examples/samples.py 1000 > tmp/results.bin
@@ -60,6 +60,84 @@ save.
 - **freed** counts the dropped fields, and the parts that no remaining field can reach. Above, the
   top site is always some hit's site too, so it's only freed when both fields go.
 
+## Comparing with a baseline
+`--baseline` names an earlier sample, "before", and the usual input is "now". Both are read with the
+same layout and options. These later messages have two more hits, and each icon has 100 more bytes:
+
+    python3 examples/samples.py 1000 > tmp/results.bin
+    python3 examples/samples.py --hits 12 --icon 250 500 > tmp/later.bin
+    tmp/wherebytes --baseline tmp/results.bin examples/search.fbs tmp/later.bin --drop Site.icon
+
+```
+before: 1,000 messages, 4,650,456 bytes
+now: 500 messages, 2,982,344 bytes
+
+ before      now    change  bytes per message
+4,650.5  5,964.7  +1,314.2  Results
+4,250.9  5,465.6  +1,214.7  ├─ Results.hits
+  712.9  1,221.9    +509.0  │  ├─ (shared Site, via Hit.site)
+  652.1  1,142.1    +490.0  │  │  ├─ Site.icon
+   52.1     68.4     +16.3  │  │  └─ Site.host
+1,702.7  2,028.7    +326.1  │  ├─ Hit.snippet
+  931.4  1,138.7    +207.4  │  ├─ Hit.site
+  814.6  1,018.7    +204.2  │  │  ├─ Site.icon
+   65.8     61.7      -4.1  │  │  └─ Site.host
+  549.6    661.9    +112.3  │  ├─ Hit.title
+  100.6    119.9     +19.3  │  ├─ Hit.id
+   80.0     96.0     +16.0  │  ├─ Hit.score
+   43.2     50.9      +7.7  │  ├─ Hit.language
+   10.6     11.5      +1.0  │  ├─ (shared string, via Hit.language)
+   31.7     31.9      +0.3  │  └─ (shared vtables)
+  331.9    431.8    +100.0  ├─ (shared Site)
+  303.9    403.8    +100.0  │  ├─ Site.icon
+   24.0     24.0       0.0  │  └─ Site.host
+    8.0      8.0       0.0  ├─ (shared vtables)
+    4.0      4.0       0.0  ├─ Results.top_site
+   27.7     27.2      -0.5  └─ Results.query
+    0.0      0.0       0.0  (unreachable)
+
+ before      now  change  by count  by size  count before  count now  own bytes per message
+1,770.5  2,564.7  +794.2    +151.8   +642.4          5.92       6.42  Site.icon
+1,702.7  2,028.7  +326.1    +340.5    -14.5         10.00      12.00  Hit.snippet
+  549.6    661.9  +112.3    +109.9     +2.4         10.00      12.00  Hit.title
+  100.6    119.9   +19.3     +20.1     -0.9         10.00      12.00  Hit.id
+   80.0     96.0   +16.0     +16.0      0.0         10.00      12.00  Hit.score
+   88.3    104.1   +15.7       0.0    +15.7          1.00       1.00  Results.hits
+  142.0    154.1   +12.2     +12.2      0.0          5.92       6.42  Site.host
+   43.2     50.9    +7.7      +8.6     -1.0         10.00      12.00  Hit.language
+   51.0     58.3    +7.3     +10.2     -2.9         10.00      12.00  Hit.site
+    8.7     11.4    +2.7      +2.7      0.0          2.17       2.85  (shared Site, via Hit.site)
+   10.6     11.5    +1.0      +1.0      0.0          1.32       1.44  (shared string, via Hit.language)
+   39.7     39.9    +0.3      +0.2      0.0          2.98       3.00  (shared vtables)
+    4.0      4.0     0.0       0.0      0.0          1.00       1.00  (shared Site)
+    0.0      0.0     0.0       0.0      0.0          1.00       1.00  (unreachable)
+   28.0     28.0     0.0       0.0      0.0          1.00       1.00  Results
+    4.0      4.0     0.0       0.0      0.0          1.00       1.00  Results.top_site
+   27.7     27.2    -0.5       0.0     -0.5          1.00       1.00  Results.query
+
+ before      now  change  freed per message by dropping
+1,770.5  2,564.7  +794.2  Site.icon
+```
+
+`Hit.snippet` grew **by count**, since there are more hits. `Site.icon` grew mostly **by size**:
+6.42 icons a message, at 100 more bytes each.
+
+- The tree has each row that either sample's report would have, per message, with the largest growth
+  first. A row that a sample lacks is 0 there.
+- A row's **own bytes** are those that aren't in a row below it. The second table adds them up by
+  name, so the three rows of `Site.icon` are one line. Before rounding, its changes add up to the
+  change in the average message.
+- A field **counts** once for each table that has it. A shared table is one table, and a union's tag
+  and offset are one field. A vector counts once however long it is, so the offsets and table
+  headers of the extra hits are in `Results.hits`, by size. A `(shared …)` or `(overlapping parts)`
+  line counts each such part once, and the root and `(unreachable)` count once a message.
+- **by count** is what the change in count would cost at the old average size: (count now − count
+  before) × before ÷ count before. If the count before is 0, it's the whole change. **by size** is
+  the rest.
+- The last table is only there with `--drop`, and has the bytes **freed** per message.
+- Figures and orders are worked out exactly, and rounded only to print, with halves away from zero.
+  So the printed figures may not quite add up.
+
 ## How close a saving is
 **freed** is about the messages as they are. Writing them again also moves their padding, and
 shortens, merges or splits their vtables. That isn't predicted, and it can be most of a small
@@ -91,13 +169,15 @@ little-endian size before each, as `FinishSizePrefixed` writes them.
 
 | Option | |
 |-|-|
+| `-b`, `--baseline FILE` | Compare with these earlier messages, in place of the report. Repeat it for more files. `-` is standard input. |
 | `-d`, `--drop TABLE.FIELD` | Estimate what removing this field would save. Repeat it for more. |
 | `-i`, `--include SCHEMA` | Read a schema that LAYOUT includes. `include` lines aren't followed. |
 | `--bare` | Each FILE is one message, with no size before it. |
 
 It exits with 1 if a message is damaged, has a field that the layout lacks or has a vector of
 unions, with 2 for a wrong option or layout or a file that can't be read, and with 3 if output was
-lost. A layout with a union that names its tag's type, or with 64-bit offsets, is refused.
+lost. A layout with a union that names its tag's type, or with 64-bit offsets, is refused. A
+comparison also exits with 2 if a sample has no messages, or if both would read standard input.
 
 Where the layout gives a message a file identifier, one that shows another is refused as damaged.
 But a message needn't have one, so that's only done if the four bytes after its root offset are all
@@ -161,13 +241,17 @@ report.
     first, and their order
   - the fields that `--drop` names, that each message counts once toward each saving, and how a
     saving splits into payload, table and padding
+- The whole comparison, against the same model. It's the check on pairing the rows, their order, the
+  counts and which line a row's bytes go to.
+- That repeating a sample or reordering its messages changes only its heading.
 - That a message gets the same rows, or is damaged at the same byte, when it's nested.
 - Reading schemas, cutting the stream into messages, and printing the numbers.
 - That a damaged message or layout is refused without a crash or a hang, and so is a message that
   shows another identifier or has a vector of unions.
 - That the program's real memory doesn't grow with the stream, and that a 2 GiB message, a chain of
   a million tables, one of half a million shared vectors and messages nested a million deep work.
-- The example's report and its table of savings, by writing its messages again without each field.
+- The example's report and its table of savings, by writing its messages again without each field,
+  and that the comparison above runs as shown.
 
 The tests' messages were written by hand or by this project's own writers. None came from the
 FlatBuffers libraries.

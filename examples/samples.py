@@ -1,7 +1,8 @@
-"""Writes made-up messages for search.fbs: python3 samples.py COUNT [TABLE.FIELD...]
+"""Writes made-up messages for search.fbs: python3 samples.py [options] COUNT [TABLE.FIELD...]
 
 The fields that are named are left out, which shows what dropping them really saves.
 """
+import argparse
 import random
 import struct
 import sys
@@ -55,7 +56,7 @@ class Builder:
         return struct.pack("<I", self.size - 4) + b"".join(reversed(self.pieces))[4:]
 
 
-def results(rng, left_out, hit_count=10):
+def results(rng, left_out, hit_count=10, smallest_icon=150):
     out, written = Builder(left_out), {}
 
     def once(key, write):
@@ -64,7 +65,8 @@ def results(rng, left_out, hit_count=10):
         return written[key]
 
     def site(n):
-        host, icon = lambda: out.string(f"site{n}.example"), lambda: out.blob(b"i" * (150 + 40 * n))
+        size = smallest_icon + 40 * n
+        host, icon = lambda: out.string(f"site{n}.example"), lambda: out.blob(b"i" * size)
         return once(n, lambda: out.table("Site", host=host, icon=icon))
 
     def hit(title, snippet, language, site_number):
@@ -96,6 +98,11 @@ def results(rng, left_out, hit_count=10):
 
 
 if __name__ == "__main__":
-    rng = random.Random(1)
-    for _ in range(int(sys.argv[1])):
-        sys.stdout.buffer.write(results(rng, sys.argv[2:]))
+    parser = argparse.ArgumentParser()
+    parser.add_argument("count", type=int)
+    parser.add_argument("left_out", nargs="*", metavar="TABLE.FIELD")
+    parser.add_argument("--hits", type=int, default=10, help="how many hits a message has")
+    parser.add_argument("--icon", type=int, default=150, help="the smallest icon's size in bytes")
+    options, rng = parser.parse_args(), random.Random(1)
+    for _ in range(options.count):
+        sys.stdout.buffer.write(results(rng, options.left_out, options.hits, options.icon))
