@@ -223,6 +223,15 @@ and for **freed**, each step is proved by itself, and putting the steps together
   the header reaches it without passing a dropped field. Every other part is, and a message's saving
   is the sum of their charges. Parts that overlap share one charge, so none of their bytes are freed
   while any of them can be reached.
+- **A comparison's changes add up.** The lines of own bytes add up to each sample's size, and before
+  rounding, their changes add up to the change in the average message. That each row's bytes go to
+  the line of its name, and that each line is printed, are only tested.
+- **A change is split exactly.** Given a line's bytes and counts, **by count** follows the formula
+  above, and it and **by size** add up to the change. Nothing is by size if the average size is the
+  same, and nothing is by count if the count per message is the same and isn't 0. The counting is
+  only tested.
+- **A figure is rounded to the nearest,** with halves away from zero, however large the samples.
+  Writing its digits, sign and commas is only tested.
 
 ## What's checked at run time
 Indexes and sums that the compiler couldn't prove safe, that a value has no more padding than bytes,

@@ -1,10 +1,11 @@
 // Writes how a sample differs from a baseline, for a person to read.
 import unicode
-import ./figures { MessageCounts, Pair, Split, change, per_message, scaled_change, split }
+import ./billing { bytes_in }
+import ./figures { MessageCounts, Pair, Split, change, growth, per_message, scaled_change, split }
 import ./removal { Removal }
 import ./report { heading, label, outline, roll_up }
 import ./survey { Survey }
-import ./tree { RowId, Step, Tree }
+import ./tree { Row, RowId, Step, Tree }
 
 // The surveys have to have the same layout and the same fields to drop.
 pub fn text(before: Survey, now: Survey) -> Text {
@@ -86,25 +87,56 @@ fn place_in_layout(step: Step) -> (Int, Int) {
 data Own { bytes: Pair = Pair {}, count: Pair = Pair {} }
 
 fn own_totals(before: Tree, now: Tree) -> Map<Text, Own> {
+  // Every byte of each sample is in just one line.
+  claim bytes_before(result) == before.input_size and bytes_now(result) == now.input_size
+
+  // The changes in own bytes add up to the change in the average message.
+  spec messages = Pair { before: before.message_count, now: now.message_count }
+  claim total_growth(result.values(), messages)
+    == growth(before.input_size, now.input_size, messages)
+
   var totals = Map<Text, Own>()
   totals["(unreachable)"] = Own {
     bytes: Pair { before: before.unreachable, now: now.unreachable },
     count: Pair { before: before.message_count, now: now.message_count },
   }
 
-  for row in before.rows {
+  for at, row in before.rows {
+    invariant bytes_before(totals) == before.unreachable + bytes_in_rows(before.rows[..at])
+    invariant bytes_now(totals) == now.unreachable
+
     edit own = totals.get_or_insert(label(before.layout, row.step), Own {})
     own.bytes.before += row.cost.total()
     own.count.before += row.count
   }
 
-  for row in now.rows {
+  for at, row in now.rows {
+    invariant bytes_before(totals) == before.input_size
+    invariant bytes_now(totals) == now.unreachable + bytes_in_rows(now.rows[..at])
+
     edit own = totals.get_or_insert(label(now.layout, row.step), Own {})
     own.bytes.now += row.cost.total()
     own.count.now += row.count
   }
 
+  proof growths_add_up(totals.values(), messages)
   totals
+}
+
+spec fn bytes_in_rows(rows: [Row]) -> Int { rows.sum(row => bytes_in(row.cost)) }
+spec fn bytes_before(totals: Map<Text, Own>) -> Int { totals.values().sum(own => own.bytes.before) }
+spec fn bytes_now(totals: Map<Text, Own>) -> Int { totals.values().sum(own => own.bytes.now) }
+
+spec fn total_growth(lines: [Own], messages: Pair) -> Int {
+  lines.sum(own => growth(own.bytes.before, own.bytes.now, messages))
+}
+
+proof fn growths_add_up(lines: [Own], messages: Pair) {
+  claim total_growth(lines, messages)
+    == growth(lines.sum(own => own.bytes.before), lines.sum(own => own.bytes.now), messages)
+  decreases lines.size
+
+  if lines.size > 0 { growths_add_up(lines[..lines.size - 1], messages) }
 }
 
 fn own_table(before: Tree, now: Tree, messages: MessageCounts) -> Text {

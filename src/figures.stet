@@ -10,18 +10,41 @@ pub type MessageCounts = Pair where it.before > 0 and it.now > 0
 // It isn't kept in its lowest terms. Its two numbers may be products of several Ints.
 pub type Fraction { numerator: Integer, denominator: Integer } where denominator.sign() > 0
 
+pub spec fn Fraction.equals(self, numerator: Int, denominator: Int) -> Bool {
+  @numerator.value() * denominator == numerator * @denominator.value()
+}
+
+pub spec fn Fraction.is_sum_of(self, a: Fraction, b: Fraction) -> Bool {
+  @equals(
+    a.numerator.value() * b.denominator.value() + b.numerator.value() * a.denominator.value(),
+    a.denominator.value() * b.denominator.value(),
+  )
+}
+
+// The numerator of now / messages.now - before / messages.before. Every change has the same
+// denominator, which is messages.before * messages.now.
+pub spec fn growth(before: Int, now: Int, messages: Pair) -> Int {
+  now * messages.before - before * messages.now
+}
+
 pub fn per_message(total: Int, message_count: Int) -> Fraction {
   require message_count > 0
+  claim result.equals(total, message_count)
 
   Fraction { numerator: Integer.from_int(total), denominator: Integer.from_int(message_count) }
 }
 
 // Returns the change per message, times both counts of messages. So it sorts as the change does.
 pub fn scaled_change(total: Pair, messages: MessageCounts) -> i128 {
+  claim result == growth(total.before, total.now, messages)
+
   i128(total.now) * messages.before - i128(total.before) * messages.now
 }
 
 pub fn change(total: Pair, messages: MessageCounts) -> Fraction {
+  claim result.numerator.value() == growth(total.before, total.now, messages)
+  claim result.denominator.value() == messages.before * messages.now
+
   Fraction {
     numerator: Integer.from_i128(scaled_change(total, messages)),
     denominator: Integer.from_int(messages.before).mul_int(messages.now),
@@ -34,6 +57,22 @@ pub data Split { by_count: Fraction, by_size: Fraction }
 // the rest. With no old size to go by, it's all by count.
 pub fn split(bytes: Pair, count: Pair, messages: MessageCounts) -> Split {
   require count.before >= 0
+  claim change(bytes, messages).is_sum_of(result.by_count, result.by_size)
+  claim if count.before == 0 {
+    result.by_size.equals(0, 1)
+  } else {
+    result.by_count.equals(
+      growth(count.before, count.now, messages) * bytes.before,
+      messages.before * messages.now * count.before,
+    )
+  }
+
+  // The count isn't blamed if it's the same per message, and nor is the size if its average is.
+  claim if count.before > 0 and growth(count.before, count.now, messages) == 0 {
+    result.by_count.equals(0, 1)
+  }
+
+  claim if bytes.now * count.before == bytes.before * count.now { result.by_size.equals(0, 1) }
 
   whole = change(bytes, messages)
   by_count = if count.before == 0 {
@@ -63,6 +102,14 @@ fn Fraction.minus(self, other: Fraction) -> Fraction {
 
 // Returns the number in units of its last place, with halves rounded away from zero.
 fn Fraction.rounded(self, units_in_one: Int) -> Integer {
+  spec exact = @numerator.value() * units_in_one
+  spec whole = @denominator.value()
+  claim if exact >= 0 {
+    -whole < 2 * (result.value() * whole - exact) <= whole
+  } else {
+    -whole <= 2 * (result.value() * whole - exact) < whole
+  }
+
   @numerator.mul_int(units_in_one).div_rounded(@denominator, :half_up) else never
 }
 
