@@ -20,8 +20,7 @@ def peak_memory(pid):
         return next(int(line.split()[1]) for line in status if line.startswith("VmHWM:"))
 
 
-def run(layout, pieces, *options):
-    """Returns the first number of each line by its indented label, and the peak memory in KB."""
+def output_and_peak(layout, pieces, *options):
     command = [os.environ["PROGRAM"], layout, *options]
     child = subprocess.Popen(command, stdin=subprocess.PIPE, stdout=subprocess.PIPE)
     for piece in pieces:
@@ -29,13 +28,29 @@ def run(layout, pieces, *options):
     child.stdin.flush()
     peak = peak_memory(child.pid)
     child.stdin.close()
-    tables = child.stdout.read().decode().split("\n\n")[1:]
+    output = child.stdout.read().decode()
     assert child.wait() == 0, child.returncode
+    return output, peak
+
+
+def run(layout, pieces, *options):
+    """Returns the first number of each line by its indented label, and the peak memory in KB."""
+    output, peak = output_and_peak(layout, pieces, *options)
+    tables = output.split("\n\n")[1:]
     rows = {}
     for heading, *lines in map(str.splitlines, tables):
         label_column = len(heading.removesuffix("  by dropping")) + 2
         rows.update((line[label_column:], int(line.split()[0].replace(",", ""))) for line in lines)
     return rows, peak
+
+
+def compare(layout, baseline_pieces, message):
+    """Returns the figures in each line of own bytes by its name, and the peak memory in KB."""
+    with open("now.bin", "wb") as file:
+        file.write(message)
+    output, peak = output_and_peak(layout, baseline_pieces, "now.bin", "--baseline", "-")
+    lines = [line.split(maxsplit=7) for line in output.split("\n\n")[2].splitlines()[1:]]
+    return {name: " ".join(figures) for *figures, name in lines}, peak
 
 
 def stream(left_out):
@@ -57,6 +72,14 @@ def a_longer_stream_needs_no_more_memory():
     assert long_peak < short_peak + 2000, (short_peak, long_peak)
 
 
+def a_longer_baseline_needs_no_more_memory():
+    some = stream([])
+    short_lines, short_peak = compare(SEARCH, [some], some)
+    long_lines, long_peak = compare(SEARCH, [some] * 500, some)
+    assert long_lines == short_lines, long_lines
+    assert long_peak < short_peak + 2000, (short_peak, long_peak)
+
+
 def estimates_are_near_what_writing_again_saves():
     whole = stream([])
     for fields in [["Hit.snippet"], ["Site.icon"], ["Hit.site"], ["Hit.site", "Results.top_site"]]:
@@ -72,8 +95,13 @@ def the_largest_message():
     length = size - 24
     head = struct.pack("<II4HiII", size, 12, 6, 8, 4, 0, 8, 4, length)
     megabyte = bytes(1 << 20)
-    rows, _ = run(layout, [head] + [megabyte] * (length >> 20) + [bytes(length % (1 << 20))])
+    pieces = [head] + [megabyte] * (length >> 20) + [bytes(length % (1 << 20))]
+    rows, _ = run(layout, pieces)
     assert rows == {"Blob": size + 4, "└─ Blob.data": length + 8, "(unreachable)": 0}, rows
+
+    lines, _ = compare(layout, pieces, struct.pack("<II4HiII", 24, 12, 6, 8, 4, 0, 8, 4, 0))
+    expected = f"{length + 8:,}.0 8.0 -{length:,}.0 0.0 -{length:,}.0 1.00 1.00"
+    assert lines["Blob.data"] == expected, lines
 
 
 def a_chain_of_a_million_tables():
@@ -145,6 +173,10 @@ def a_chain_of_shared_vectors():
         "(unreachable)": 8,  # The vtable for the other field.
     }, rows
 
+    lines, _ = compare("ladder.fbs", [ladder([0])], message)
+    assert lines["Node.kids"].endswith(" 3.00 1,000,001.00"), lines
+    assert lines["(shared [Node], via Node.kids)"].endswith(" 1.00 500,000.00"), lines
+
 
 def messages_nested_a_million_deep():
     """Each vector ends 4 bytes before the one around it, and both fields lead to it."""
@@ -171,6 +203,7 @@ def messages_nested_a_million_deep():
 
 
 a_longer_stream_needs_no_more_memory()
+a_longer_baseline_needs_no_more_memory()
 estimates_are_near_what_writing_again_saves()
 the_largest_message()
 a_chain_of_a_million_tables()
