@@ -6,7 +6,8 @@
   sample isn't read.
 - **Are two rows with the same name under one parent paired as one?** No. A report has two if shared
   vectors differ only in `force_align`, and so does a comparison's tree, where each is paired with
-  its own kind. If their changes tie, they're in the layout's order. They have one line of own bytes.
+  its own kind. If their changes tie, they're in the layout's order. They have one line of own
+  bytes.
 
 ## Rules that must always hold
 1. The bytes in the report add up to the size of my input, exactly, and no byte of a nested message

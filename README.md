@@ -199,8 +199,9 @@ inside the message and to have a route from the header, but that they're the rig
 is only tested. A nested message's parts are among them, so each rule covers those too. That they
 lie inside its vector is only tested.
 
-The report's first row and `(unreachable)` are proved from there to their totals. For the other rows
-and for **freed**, each step is proved by itself, and putting the steps together is only tested.
+The report's first row and `(unreachable)` are proved from there to their totals. For the other
+rows, for **freed** and for a comparison, the steps below are proved one by one, and putting them
+together is only tested.
 
 - **The bytes add up.** The bytes that are charged and the unreachable ones add up to the size of
   the messages that were read, and so do the totals for the report's first row and `(unreachable)`.
