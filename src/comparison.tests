@@ -1,4 +1,3 @@
-import arrays
 import ./designs { Design, random_design, shop_design }
 import ./helpers { hex, layout_of }
 import ./model { expected_comparison, parse_comparison }
@@ -45,7 +44,8 @@ test "repeating a sample or reordering its messages changes only its heading" (
 ) {
   design = random_design(design_seed)
   (schema, dropped) = (design.schema(), design.field_names())
-  [a, b, c, d, e] = arrays.map(seeds, seed => random_sample(design, seed, is_bare: false).bytes)
+  messages = seeds.map(seed => random_sample(design, seed, is_bare: false).bytes)
+  [a, b, c, d, e] = messages else panic("each seed gives a message")
   expect tables(survey_of(schema, [a, b], dropped), survey_of(schema, [c, d, e], dropped))
     == tables(
       survey_of(schema, [b, a, a, b, b, a], dropped),
