@@ -1,13 +1,13 @@
 # Notes
 
 ## Open questions about the spec
-- **Which failure is reported if the baseline has no messages and the other sample is damaged?** The
-  first that's met. The baseline is read first, so it's "no messages" and status 2, and the other
-  sample isn't read.
-- **Are two rows with the same name under one parent paired as one?** No. A report has two if shared
-  vectors differ only in `force_align`, and so does a comparison's tree, where each is paired with
-  its own kind. If their changes tie, they're in the layout's order. They have one line of own
-  bytes.
+- **Does a pair remove its second field from a table that another field holds too,** as when one
+  `Hit` is both an ad and an ordinary result? No, since the other field still needs it (rule 4). So
+  `Results.ads/Hit.snippet` frees nothing of that `Hit`, and `(all of these)` frees its snippet only
+  if the other drops take `Results.hits` away, or the snippet from it. Nothing is subtracted for the
+  copy that the ads would need to have a `Hit` without one.
+- **Which error is reported if several `--drop`s are wrong?** That of the first wrong one, in the
+  order given. The ticket's order of errors is applied to each `--drop` in turn.
 
 ## Rules that must always hold
 1. The bytes in the report add up to the size of my input, exactly, and no byte of a nested message
@@ -25,6 +25,8 @@
    average message, and each line's two parts add up to its change.
 9. Each side of a comparison has the bytes of its own report, per message. Repeating a sample or
    reordering its messages changes only its heading.
+10. A pair never frees more than dropping its second field everywhere does. It frees the same if the
+    table isn't the root type and no other field can hold it.
 
 ## Other rules
 - The format is FlatBuffers, with a `.fbs` schema as the layout.
@@ -50,7 +52,14 @@
 - A struct is one value, so its members have no rows and can't be dropped. A union's tag and offset
   are one field, and the offset isn't followed if the tag is 0.
 - A vector of unions takes two ids, as a union does, and a message that has either is refused at the
-  table that has it. `--drop` may name it, and frees 0. Its members count as held when rows fold.
+  table that has it. `--drop` may name it, and frees 0. Its members count as held, when rows fold
+  and when it's the first of a pair.
+- A pair, `--drop A.b/C.d`, removes `C.d` from the tables that `A.b` holds: its table, those in its
+  vector, its union's member or its nested message's root, and none further down. No field holds the
+  outermost root. A table keeps `C.d` while any remaining field that isn't paired with it holds it.
+- A `--drop` is refused before any message is read if it has more than one `/`, or else if the
+  layout lacks its first field, or else its second, or else if the first can't hold the second's
+  table.
 - A vtable's entries stay with the vtable, so dropping a field doesn't free its entry.
 - Parts that overlap, such as one string that's also read as `[ubyte]`, count as one shared part,
   `(overlapping parts)`, which is freed only when none of them can be reached. It has the table
@@ -76,6 +85,9 @@
 - A comparison has each row that either sample's report would have, with 0 for a sample that lacks
   it. Rows under one parent are sorted by change, largest growth first, and then by name, and
   `(unreachable)` is last. Lines of own bytes are sorted so too, with `(unreachable)` among them.
+- Shared vectors that differ only in `force_align` have two rows with one name. In a comparison's
+  tree, each is paired with its own kind, and if their changes tie, they're in the layout's order.
+  They have one line of own bytes.
 - A field counts once for each table that has it, even if its bytes are in `(overlapping parts)`. A
   shared table is one table. A union counts once, whether the table has its tag, its offset or both.
   A shared or overlapping part counts once, and the root and `(unreachable)` once a message.
@@ -83,3 +95,5 @@
   and the rest to one, with halves away from zero. A change that prints as `0.0` has no sign.
 - If both samples would read standard input, neither is read. Only `-` and a missing FILE count as
   that, and not a path such as /dev/stdin.
+- The baseline is read first. If it has no messages, that's reported, with status 2, and the other
+  sample isn't read, even if it's damaged.
