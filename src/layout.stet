@@ -96,6 +96,18 @@ pub fn Layout.member(self, union: TypeId, tag: u8) -> TypeId? {
   members.get(tag)
 }
 
+// Whether a field can hold a table with no other field between them.
+pub fn Layout.can_hold(self, field: FieldId, table: TypeId) -> Bool {
+  field_type = @fields[field].type_id
+  held = if @types[field_type].kind is :vector(inner, _) | :nested(inner) {
+    inner
+  } else {
+    field_type
+  }
+
+  held == table or (@types[held].kind is :union(members) and members.values().has(table))
+}
+
 const scalars: List<(Text, Int)> = [
   ("bool byte ubyte int8 uint8", 1),
   ("short ushort int16 uint16", 2),

@@ -81,6 +81,30 @@ test "a nested message needs a table for its root" {
   expect mistake_in(`table T { x: [ubyte] (nested_flatbuffer); }`).starts_with("expected ")
 }
 
+test "a field holds the tables that it leads to with no other field between" {
+  made = layout_of("""
+    table Far \{} table Near \{ far: Far; } table Other \{}
+    union Either \{ Other, text: string, Near }
+    table Root \{
+      one: Near; many: [Near]; member: Either; members: [Either]; again: Root;
+      nested: [ubyte] (nested_flatbuffer: "Near"); bytes: [ubyte]; text: string; number: int;
+    }
+    root_type Root;
+    """)
+
+  var held = List<Text>()
+  for field, Field { name, .. } in made.fields {
+    for id, found in made.types {
+      if found.kind is :table(_) and made.can_hold(field, id) { held.push("{name}:{found.name}") }
+    }
+  }
+
+  expect held == [
+    "Near.far:Far", "Root.one:Near", "Root.many:Near", "Root.member:Near", "Root.member:Other",
+    "Root.members:Near", "Root.members:Other", "Root.again:Root", "Root.nested:Near",
+  ]
+}
+
 test "only a vector of ubyte can hold a nested message" {
   holder = each("table", "struct")
   type_name = each("ubyte", "string", "T", "[byte]", "[bool]", "[uint]", "[E]", "[T]")
