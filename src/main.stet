@@ -6,9 +6,9 @@ import cli
 import io
 import system
 import ./comparison
+import ./drops
 import ./layout { Layout, max_message_size }
 import ./message { Damage, Framing }
-import ./removal
 import ./report
 import ./schema { Schema }
 import ./survey { Survey }
@@ -19,9 +19,11 @@ data Options {
   // the messages, each after its 32-bit size (default: standard input)
   files: List<cli.FileOrDash>,
   baselines: List<cli.FileOrDash>,  // compare with these earlier messages
-  drops: List<Text>,                // estimate what removing this field would save
-  includes: List<cli.File>,         // a schema that the layout includes
-  bare: Bool,                       // each FILE is one message, with no size before it
+  // estimate what removing this field would save, or with TABLE.FIELD/TABLE.FIELD, removing the
+  // second only from the tables that the first holds
+  drops: List<Text>,
+  includes: List<cli.File>,  // a schema that the layout includes
+  bare: Bool,                // each FILE is one message, with no size before it
 }
 
 Options is cli.Cli {
@@ -137,7 +139,7 @@ fn main() -> u8 {
       CannotCompare(reason) => stop(2, reason.message)
       io.Error(error) => stop(2, "{error.unquoted()}")
       schema.Mistake(mistake) => stop(2, mistake.text())
-      removal.UnknownField(unknown) => stop(2, unknown.text())
+      drops.BadName(bad) => stop(2, bad.text())
       layout.NoRoot(missing) => stop(2, missing.text())
     }
   }

@@ -1,36 +1,24 @@
 // Estimates what dropping some fields from the layout would save.
 import ./billing { Bill, Charge, Cost, bytes_in }
+import ./drops { Drop, Scopes }
 import ./layout { Layout }
 import ./message { Message }
 import ./routes { Link }
 
-pub type Removal {
-  pub readonly name: Text,
-  pub readonly freed: Cost = Cost {},
-  is_dropped: List<Bool>,  // For each of the layout's fields.
-}
+pub type Removal { pub readonly name: Text, pub readonly freed: Cost = Cost {}, scopes: Scopes }
 
-pub data UnknownField { name: Text }
-
-UnknownField is Shown {
-  fn text(self) -> Text {
-    "the layout has no field named {@name} (name one as TABLE.FIELD)"
-  }
-}
-
-// Returns a removal for each field alone, and then one for all of them. That can free more than the
+// Returns a removal for each name alone, and then one for all of them. That can free more than the
 // others do between them, as the fields may share parts, or less, as one may hold another.
 pub fn plan(layout: Layout, names: [Text]) -> List<Removal> {
-  var removals = List<Removal>()
+  var removals = List<Removal>(), all_drops = List<Drop>()
   for name in Set.of(names) {
-    is_dropped = layout.fields.map(field => field.name == name)
-    if not is_dropped.has(true) { fail UnknownField { name } }
-    removals.push(Removal { name, is_dropped })
+    named = drops.parse(layout, name)
+    removals.push(Removal { name, scopes: Scopes(named, layout.fields.size) })
+    all_drops.extend(named)
   }
 
   if removals.size > 1 {
-    is_dropped = layout.fields.map(field => names.has(field.name))
-    removals.push(Removal { name: "(all of these)", is_dropped })
+    removals.push(Removal { name: "(all of these)", scopes: Scopes(all_drops, layout.fields.size) })
   }
 
   removals
@@ -39,9 +27,9 @@ pub fn plan(layout: Layout, names: [Text]) -> List<Removal> {
 pub fn Removal.add(edit self, message: Message, bill: Bill) {
   // What's freed is the charges of just those parts that are no longer reachable.
   claim bytes_in(@freed)
-    == bytes_in(old @freed) + bytes_outside(remaining_parts(message, @is_dropped), bill.charges)
+    == bytes_in(old @freed) + bytes_outside(remaining_parts(message, @scopes), bill.charges)
 
-  is_reachable = remaining_parts(message, @is_dropped)
+  is_reachable = remaining_parts(message, @scopes)
   for charge in bill.charges {
     if not is_reachable[charge.part] { @freed.add(charge.cost) }
   }
@@ -55,7 +43,36 @@ spec fn bytes_outside(is_reachable: [Bool], charges: [Charge]) -> Int {
   })
 }
 
-fn remaining_parts(message: Message, is_dropped: [Bool]) -> List<Bool> {
+fn remaining_parts(message: Message, scopes: Scopes) -> List<Bool> {
+  // Going by scope would give the same answer, but takes about twice as long.
+  if scopes.is_dropped is [everywhere] { return reach_without_pairs(message, everywhere) }
+
+  is_reached = reach_by_scope(message, scopes)
+  List.filled_by(message.routes.part_count(), part => is_reached.any(in_scope => in_scope[part]))
+}
+
+// Says, for each scope, which parts have an open route whose last field has that scope. So a shared
+// table is in the scope of each field that still holds it, and keeps what any of them leaves it.
+fn reach_by_scope(message: Message, scopes: Scopes) -> List<List<Bool>> {
+  var is_reached =
+    List.filled(scopes.is_dropped.size, List.filled(message.routes.part_count(), false))
+  is_reached[0][0] = true
+  for link in message.routes.links {
+    for scope, is_dropped in scopes.is_dropped {
+      if not is_reached[scope][link.from] { continue }
+      match message.parts[link.to].role {
+        :slot(field) => if not is_dropped[field] {
+          is_reached[scopes.of_holder[field]][link.to] = true
+        }
+        else => is_reached[scope][link.to] = true
+      }
+    }
+  }
+
+  is_reached
+}
+
+fn reach_without_pairs(message: Message, is_dropped: [Bool]) -> List<Bool> {
   claim result.size == message.routes.part_count()
 
   // A part is never freed while a route to it avoids the dropped fields.

@@ -7,7 +7,7 @@ import ./tree { Tree }
 
 pub type Survey { pub readonly tree: Tree, pub readonly removals: List<Removal> }
 
-// `dropped` has the names of the fields whose removal is to be estimated.
+// `dropped` has the names of the fields and pairs whose removal is to be estimated.
 pub fn Survey.new(take layout: Layout, dropped: [Text], is_counting: Bool = false) -> Survey {
   removals = removal.plan(layout, dropped)
   Survey { tree: Tree(layout, is_counting), removals }
