@@ -12,6 +12,10 @@ fn survey_of(layout_text: Str, messages: [List<u8>], dropped: [Text] = []) -> Su
 fn check_comparison(design: Design, seeds: [u16], cut: u8, choices: [u8]) {
   names = design.field_names()
   dropped = choices.first_items(3).map(at => names[Int(at) % names.size])
+  check_comparison_with(dropped, design, seeds, cut)
+}
+
+fn check_comparison_with(dropped: [Text], design: Design, seeds: [u16], cut: u8) {
   samples = seeds.map(seed => random_sample(design, seed, is_bare: false))
   messages = samples.map(sample => sample.bytes)
   at = 1 + Int(cut) % (seeds.size - 1)
@@ -32,6 +36,11 @@ test "a comparison matches a slow model on any layout" (
   choices: List<u8>,
 ) {
   check_comparison(random_design(design_seed), seeds, cut, choices)
+}
+
+test "a comparison with pairs matches a slow model" (design_seed: u16, seeds: [u16; 3], cut: u8) {
+  design = random_design(design_seed)
+  check_comparison_with(design.random_drops(design_seed), design, seeds, cut)
 }
 
 fn tables(before: Survey, now: Survey) -> List<Text> {

@@ -68,6 +68,32 @@ pub fn Design.field_names(self) -> List<Text> {
   @tables.flat_map(holder => holder.fields.map(field => "{holder.name}.{field.name}"))
 }
 
+// Returns the fields that can hold a table.
+pub fn Design.holders_of(self, table_name: Str) -> List<Text> {
+  var holding: List<Text> = [table_name, "[{table_name}]", "nested {table_name}"]
+  if @members.has(table_name) { holding.push("Extra") }
+  @tables.flat_map(holder => {
+    holder.fields
+      .filter(field => holding.has(field.type_name))
+      .map(field => "{holder.name}.{field.name}")
+  })
+}
+
+pub fn Design.pair_names(self) -> List<Text> {
+  @field_names().flat_map(name => @holders_of(name.cut('.').0).map(holder => "{holder}/{name}"))
+}
+
+// Returns some pairs and a few fields, in any order, and maybe with repeats.
+pub fn Design.random_drops(self, seed: u64) -> List<Text> {
+  var rng = random.new(seed), dropped = List<Text>()
+  for _ in 0..1 + rng.below(8) {
+    names = if rng.below(4) == 0 { @field_names() } else { @pair_names() }
+    if rng.choice(names) is some(name) { dropped.push(name) }
+  }
+
+  dropped
+}
+
 pub fn Design.table_named(self, name: Str) -> Table? {
   @tables.first_where(found => found.name == name)
 }

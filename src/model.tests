@@ -9,9 +9,13 @@ pub data Line { path: List<Text>, numbers: List<Int> }
 
 const overlap = "(overlapping parts)"
 
+fn header_of(pieces: [Piece]) -> Int {
+  pieces.find_where(piece => piece.name == "header") else panic("no header")
+}
+
 fn reach(pieces: [Piece], is_avoided: fn(Int) -> Bool) -> Set<Int> {
   var found = Set<Int>(), waiting = List<Int>()
-  waiting.push(pieces.find_where(piece => piece.name == "header") else panic("no header"))
+  waiting.push(header_of(pieces))
   while waiting.pop() is some(id) {
     if found.has(id) or is_avoided(id) { continue }
     found.add(id)
@@ -19,6 +23,24 @@ fn reach(pieces: [Piece], is_avoided: fn(Int) -> Bool) -> Set<Int> {
   }
 
   found
+}
+
+// What's left once these fields and pairs are dropped. A piece is visited again for each field that
+// holds it, as if each had its own copy.
+fn left_without(pieces: [Piece], dropped: [Text]) -> Set<Int> {
+  var visited = Set<(Int, Text)>(), waiting = List<(Int, Text)>()
+  waiting.push((header_of(pieces), "no field"))
+  while waiting.pop() is some((id, holder)) {
+    Piece { name, is_slot, targets, .. } = pieces[id]
+    is_dropped = dropped.has(name) or dropped.has("{holder}/{name}")
+    if is_dropped or visited.has((id, holder)) { continue }
+    visited.add((id, holder))
+    for target in targets {
+      waiting.push((target, if is_slot { name } else { holder }))
+    }
+  }
+
+  Set.of(visited.map(visit => visit.0))
 }
 
 // Finds the pieces that share bytes, even by way of others, and has them lead to a new piece that
@@ -186,10 +208,8 @@ fn Totals.add(edit self, design: Design, sample: Sample, dropped: [Text]) {
   charged = merge_overlaps(edit pieces)
   graph = Graph(pieces)
   reachable = reach(pieces, _ => false).keys()
-  var kept = Map.of(dropped, name => (name, reach(pieces, id => pieces[id].name == name)))
-  if kept.size > 1 {
-    kept["(all of these)"] = reach(pieces, id => dropped.has(pieces[id].name))
-  }
+  var kept = Map.of(dropped, name => (name, left_without(pieces, [name])))
+  if kept.size > 1 { kept["(all of these)"] = left_without(pieces, dropped) }
 
   byte_owners = owners(sample.bytes, pieces, charged)
   @unreachable += byte_owners.count(owner => owner is none)

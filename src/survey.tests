@@ -8,6 +8,10 @@ import ./samples { random_sample }
 fn check_report(design: Design, seeds: [u16], choices: [u8], framing: Framing) {
   names = design.field_names()
   dropped = choices.first_items(4).map(at => names[Int(at) % names.size])
+  check_report_with(dropped, design, seeds, framing)
+}
+
+fn check_report_with(dropped: [Text], design: Design, seeds: [u16], framing: Framing) {
   samples = seeds.map(seed => random_sample(design, seed, is_bare: framing is :bare))
   var survey = Survey(layout_of(design.schema()), dropped)
   for sample in samples { survey.add(sample.bytes, framing) }
@@ -25,6 +29,17 @@ test "the report matches a slow model on any layout" (
   framing: Framing,
 ) {
   check_report(random_design(design_seed), seeds, choices, framing)
+}
+
+test "the savings of pairs and fields together match a slow model" (
+  design_seed: u16,
+  drop_seed: u16,
+  seeds: [u16; 2],
+  framing: Framing,
+) {
+  for design in [shop_design(), random_design(design_seed)] {
+    check_report_with(design.random_drops(drop_seed), design, seeds, framing)
+  }
 }
 
 test "the random samples have the rows that are hardest to get right" {

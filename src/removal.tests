@@ -1,0 +1,61 @@
+import ./designs { Design, random_design, shop_design }
+import ./helpers { layout_of }
+import ./samples { random_sample }
+import ./survey { Survey }
+
+// Returns what each name frees, and then what they all do.
+fn savings(design: Design, seed: u64, dropped: [Text]) -> List<Cost> {
+  var survey = Survey(layout_of(design.schema()), dropped)
+  survey.add(random_sample(design, seed, is_bare: false).bytes, :size_prefixed)
+  survey.removals.map(removal => removal.freed)
+}
+
+test "a pair frees no more than its field, and the same if there's no other way to its table" (
+  design_seed: u16,
+  seed: u16,
+) {
+  for design in [shop_design(), random_design(design_seed)] {
+    for name in design.field_names() {
+      table_name = name.cut('.').0
+      pairs = design.holders_of(table_name).map(holder => "{holder}/{name}")
+      if pairs.is_empty() { continue }
+
+      everywhere = savings(design, seed, [name])[0]
+      by_pair = savings(design, seed, pairs)
+      for freed in by_pair {
+        expect freed.payload <= everywhere.payload
+        expect freed.table <= everywhere.table and freed.padding <= everywhere.padding
+      }
+
+      // The last is that of the only pair, or else of them all.
+      if table_name != design.tables[0].name { expect by_pair.last() == everywhere }
+    }
+  }
+}
+
+test "a pair is refused just if its first field can't hold the second's table" (seed: u16) {
+  design = random_design(seed)
+  (made, names, pairs) = (layout_of(design.schema()), design.field_names(), design.pair_names())
+  for holder in names {
+    for field in names {
+      pair = "{holder}/{field}"
+      if pairs.has(pair) {
+        expect plan(made, [pair]).map(removal => removal.name) == [pair]
+      } else {
+        expect plan(made, [pair]) fails drops.BadName.not_held(holder, field)
+      }
+    }
+  }
+}
+
+test "the random samples have tables that two fields hold" {
+  var count = 0
+  for seed in 0..100 {
+    // Neither pair frees such a table's flag alone.
+    dropped: List<Text> = ["Shop.first/Item.flag", "Shop.items/Item.flag"]
+    freed = savings(shop_design(), u64(seed), dropped).map(cost => cost.total())
+    if freed[0] + freed[1] < freed[2] { count += 1 }
+  }
+
+  expect count >= 10
+}
