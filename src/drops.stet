@@ -55,10 +55,42 @@ pub type Scopes {
   pub readonly of_holder: List<Size>,         // For each of the layout's fields.
   pub readonly is_dropped: List<List<Bool>>,  // For each scope, and then each field.
 }
+  claim @is_dropped.size > 0 and every scope in @of_holder { scope < @is_dropped.size }
+
+// The root has no holder.
+pub spec fn Scopes.scope_of(self, holder: FieldId?) -> Int {
+  field = holder else return 0
+  @of_holder.get(field) else 0
+}
+
+pub spec fn Scopes.drops(self, scope: Int, field: Int) -> Bool {
+  @is_dropped.get(scope)?.get(field) == true
+}
+
+spec fn is_named(drops: [Drop], holder: FieldId?, field: Int) -> Bool {
+  any drop in drops {
+    drop.field == field and (drop.holder is none or drop.holder == holder)
+  }
+}
 
 pub fn Scopes.new(drops: [Drop], field_count: Size) -> Scopes {
+  require every drop in drops { (drop.holder else 0) < field_count }
+
+  // A table loses just the fields that are dropped everywhere, or paired with its holder.
+  claim every holder: FieldId? {
+    every field: Int {
+      result.drops(result.scope_of(holder), field) == is_named(drops, holder, field)
+    }
+  }
+
   var holders: List<FieldId?> = [none]
-  for drop in drops { holders.push_unique(drop.holder) }
+  for at, drop in drops {
+    invariant holders.get(0) is some(none)
+      and every done in drops[..at] { holders.has(done.holder) }
+
+    holders.push_unique(drop.holder)
+  }
+
   Scopes {
     of_holder: List.filled_by(field_count, field => holders.find(field) else 0),
     is_dropped: holders.map(holder => dropped_under(holder, drops, field_count)),
@@ -66,6 +98,10 @@ pub fn Scopes.new(drops: [Drop], field_count: Size) -> Scopes {
 }
 
 fn dropped_under(holder: FieldId?, drops: [Drop], field_count: Size) -> List<Bool> {
+  claim every field: Int {
+    (result.get(field) == true) == is_named(drops, holder, field)
+  }
+
   var is_dropped = List.filled(field_count, false)
   for drop in drops {
     if drop.holder is none or drop.holder == holder { is_dropped[drop.field] = true }

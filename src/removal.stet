@@ -1,9 +1,11 @@
 // Estimates what dropping some fields from the layout would save.
+part proofs/open_routes
+
 import ./billing { Bill, Charge, Cost, bytes_in }
 import ./drops { Drop, Scopes }
-import ./layout { Layout }
+import ./layout { FieldId, Layout }
 import ./message { Message }
-import ./routes { Link }
+import ./routes { Link, latest_part }
 
 pub type Removal { pub readonly name: Text, pub readonly freed: Cost = Cost {}, scopes: Scopes }
 
@@ -44,21 +46,45 @@ spec fn bytes_outside(is_reachable: [Bool], charges: [Charge]) -> Int {
 }
 
 fn remaining_parts(message: Message, scopes: Scopes) -> List<Bool> {
+  claim result.size == message.routes.part_count()
+
+  // A part is never freed while a route to it is open, and every other part is.
+  claim every part in 0..result.size { result[part] == has_open_route(message, scopes, part) }
+
   // Going by scope would give the same answer, but takes about twice as long.
-  if scopes.is_dropped is [everywhere] { return reach_without_pairs(message, everywhere) }
+  if scopes.is_dropped is [everywhere] {
+    is_removed = message.parts.map(part => part.role is :slot(field) and everywhere[field])
+    is_reachable = message.routes.reachable(is_removed)
+    proof marks_open_routes(message, scopes, [is_reachable])
+    return is_reachable
+  }
 
   is_reached = reach_by_scope(message, scopes)
+  proof marks_open_routes(message, scopes, is_reached)
   List.filled_by(message.routes.part_count(), part => is_reached.any(in_scope => in_scope[part]))
 }
 
 // Says, for each scope, which parts have an open route whose last field has that scope. So a shared
 // table is in the scope of each field that still holds it, and keeps what any of them leaves it.
 fn reach_by_scope(message: Message, scopes: Scopes) -> List<List<Bool>> {
+  claim result.size == scopes.is_dropped.size
+  claim is_justified(message, scopes, result)
+  claim is_closed(message, scopes, result, message.routes.links.size)
+
   var is_reached =
     List.filled(scopes.is_dropped.size, List.filled(message.routes.part_count(), false))
   is_reached[0][0] = true
-  for link in message.routes.links {
+  for at, link in message.routes.links {
+    invariant is_reached.size == scopes.is_dropped.size
+    invariant is_justified(message, scopes, is_reached)
+      and is_closed(message, scopes, is_reached, at)
+
     for scope, is_dropped in scopes.is_dropped {
+      invariant is_reached.size == scopes.is_dropped.size
+      invariant is_justified(message, scopes, is_reached)
+        and is_closed(message, scopes, is_reached, at)
+      invariant every done in 0..scope { is_followed(message, scopes, is_reached, done, link) }
+
       if not is_reached[scope][link.from] { continue }
       match message.parts[link.to].role {
         :slot(field) => if not is_dropped[field] {
@@ -72,36 +98,31 @@ fn reach_by_scope(message: Message, scopes: Scopes) -> List<List<Bool>> {
   is_reached
 }
 
-fn reach_without_pairs(message: Message, is_dropped: [Bool]) -> List<Bool> {
-  claim result.size == message.routes.part_count()
-
-  // A part is never freed while a route to it avoids the dropped fields.
-  claim every route: [Link] {
-    if is_open(route, message, is_dropped) { result[route[route.size - 1].to] }
-  }
-
-  // A part only remains if it isn't dropped, and an earlier part that remains leads to it.
-  claim every part in 1..result.size {
-    if result[part] {
-      not is_dropped_slot(message, part, is_dropped)
-        and any link in message.routes.links { link.to == part and result[link.from] }
-    }
-  }
-
-  is_removed = message.parts.map(part => part.role is :slot(field) and is_dropped[field])
-  message.routes.reachable(is_removed)
+spec fn has_open_route(message: Message, scopes: Scopes, part: Int) -> Bool {
+  any route: [Link] { is_open(route, message, scopes) and end_of(route) == part }
 }
 
-spec fn is_dropped_slot(message: Message, part: Int, is_dropped: [Bool]) -> Bool {
-  message.parts.get(part)?.role is some(:slot(field)) and is_dropped.get(field) == true
+// Whether these links lead on from the header, one after another, without passing a field that's
+// dropped from what the field before it holds.
+spec fn is_open(route: [Link], message: Message, scopes: Scopes) -> Bool {
+  claim if result { route.size <= end_of(route) }  // So one more link still fits in a list.
+
+  link = route.last() else return true
+  before = route[..route.size - 1]
+  scope = scopes.scope_of(last_field(before, message))
+  is_open(before, message, scopes)
+    and message.routes.links.has(link)
+    and link.from == end_of(before)
+    and not (field_at(message, link.to) is some(field) and scopes.drops(scope, field))
 }
 
-// Whether these links lead on from the header, one after another, without passing a dropped field.
-spec fn is_open(route: [Link], message: Message, is_dropped: [Bool]) -> Bool {
-  route.size > 0
-    and route[0].from == 0
-    and (every at in 1..route.size { route[at].from == route[at - 1].to })
-    and every link in route {
-      message.routes.links.has(link) and not is_dropped_slot(message, link.to, is_dropped)
-    }
+spec fn end_of(route: [Link]) -> Int { latest_part(route, route.size) }
+
+spec fn last_field(route: [Link], message: Message) -> FieldId? {
+  link = try route.last()
+  field_at(message, link.to) else last_field(route[..route.size - 1], message)
+}
+
+spec fn field_at(message: Message, part: Int) -> FieldId? {
+  if message.parts.get(part)?.role is some(:slot(field)) { field } else { none }
 }
