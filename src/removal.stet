@@ -98,6 +98,27 @@ fn reach_by_scope(message: Message, scopes: Scopes) -> List<List<Bool>> {
   is_reached
 }
 
+// A pair frees no part that would remain if its second field were dropped everywhere.
+pub proof fn pair_frees_no_more(
+  message: Message,
+  pair: Drop,
+  field_count: Size,
+  paired: Scopes,
+  plain: Scopes,
+) {
+  require paired == Scopes([pair], field_count)
+  require plain == Scopes([Drop { ..pair, holder: none }], field_count)
+  claim every part: Int {
+    if has_open_route(message, plain, part) { has_open_route(message, paired, part) }
+  }
+
+  prove every route: [Link] {
+    if is_open(route, message, plain) { is_open(route, message, paired) }
+  } by {
+    keeps_open_route(message, paired, plain, route)
+  }
+}
+
 spec fn has_open_route(message: Message, scopes: Scopes, part: Int) -> Bool {
   any route: [Link] { is_open(route, message, scopes) and end_of(route) == part }
 }

@@ -154,3 +154,21 @@ proof fn marks_open_routes(message: Message, scopes: Scopes, marks: [List<Bool>]
     mark_has_route(message, scopes, marks, scope, part)
   }
 }
+
+spec fn drops_no_more(fewer: Scopes, more: Scopes) -> Bool {
+  every holder: FieldId? {
+    every field: Int {
+      if fewer.drops(fewer.scope_of(holder), field) { more.drops(more.scope_of(holder), field) }
+    }
+  }
+}
+
+proof fn keeps_open_route(message: Message, fewer: Scopes, more: Scopes, route: [Link]) {
+  require drops_no_more(fewer, more), is_open(route, message, more)
+  claim is_open(route, message, fewer)
+  decreases route.size
+
+  if route.size > 0 {
+    keeps_open_route(message, fewer, more, route[..route.size - 1])
+  }
+}
