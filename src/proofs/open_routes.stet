@@ -73,11 +73,6 @@ proof fn open_route_is_marked(
   }
 }
 
-proof fn route_reaches(message: Message, scopes: Scopes, route: [Link]) {
-  require is_open(route, message, scopes)
-  claim is_reached_in(message, scopes, scopes.scope_of(last_field(route, message)), end_of(route))
-}
-
 proof fn stays_open(message: Message, scopes: Scopes, route: [Link], link: Link, next: Int) {
   require is_open(route, message, scopes),
     message.routes.links.has(link),
@@ -100,7 +95,6 @@ proof fn extends_route(message: Message, scopes: Scopes, scope: Int, link: Link,
     }
   } by {
     stays_open(message, scopes, route, link, next)
-    route_reaches(message, scopes, route + [link])
   }
 }
 
@@ -115,7 +109,6 @@ proof fn mark_has_route(
   claim is_reached_in(message, scopes, scope, part)
   decreases part
 
-  route_reaches(message, scopes, [])
   prove every link in message.routes.links {
     every from in 0..marks.size {
       if link.to == part
