@@ -72,6 +72,15 @@ def a_longer_stream_needs_no_more_memory():
     assert long_peak < short_peak + 2000, (short_peak, long_peak)
 
 
+def a_longer_stream_needs_no_more_memory_with_pairs():
+    some = stream([])
+    options = ["--drop=Hit.site/Site.icon", "--drop=Results.top_site/Site.icon"]
+    short_rows, short_peak = run(SEARCH, [some], *options)
+    long_rows, long_peak = run(SEARCH, [some] * 500, *options)
+    assert long_rows["(all of these)"] == 500 * short_rows["(all of these)"] > 0, long_rows
+    assert long_peak < short_peak + 2000, (short_peak, long_peak)
+
+
 def a_longer_baseline_needs_no_more_memory():
     some = stream([])
     short_lines, short_peak = compare(SEARCH, [some], some)
@@ -115,6 +124,12 @@ def a_chain_of_a_million_tables():
     rows, _ = run(layout_file("chain.fbs", text), [head, *nodes, tail], "--drop", "Node.left")
     assert rows["Node"] + rows["(unreachable)"] == end + 12, rows
     assert rows["Node.left"] == 4 * count and len(rows) == 13, rows
+
+    # Both fields hold every table but the root, so it takes both pairs to free their names.
+    pairs = ["Node.left/Node.name", "Node.right/Node.name"]
+    rows, _ = run("chain.fbs", [head, *nodes, tail], *[f"--drop={pair}" for pair in pairs])
+    assert [rows[pair] for pair in pairs] == [0, 0], rows
+    assert rows["(all of these)"] == 4 * (count - 1), rows
 
 
 LADDER = "table Node { kids: [Node]; others: [Node]; } root_type Node;"
@@ -201,8 +216,14 @@ def messages_nested_a_million_deep():
         "(all of these)": 28 * count + 4 - 20,
     }, rows
 
+    # Without `left`, only `right` holds the second Box, which then loses its own `right`.
+    rows, _ = run("box.fbs", pieces, "--drop=Box.left", "--drop=Box.right/Box.right")
+    assert rows["Box.right/Box.right"] == 0, rows
+    assert rows["(all of these)"] == 28 * count + 4 - 2 * 20 - 4, rows
+
 
 a_longer_stream_needs_no_more_memory()
+a_longer_stream_needs_no_more_memory_with_pairs()
 a_longer_baseline_needs_no_more_memory()
 estimates_are_near_what_writing_again_saves()
 the_largest_message()
