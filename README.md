@@ -60,6 +60,25 @@ save. Given an earlier sample, it shows which fields grew.
 - **freed** counts the dropped fields, and the parts that no remaining field can reach. Above, the
   top site is always some hit's site too, so it's only freed when both fields go.
 
+## Dropping a field in one place
+`--drop` also takes a pair of fields, as in `Results.ads/Hit.snippet`. That removes the second field
+from the tables that the first holds, and leaves it everywhere else. A field holds its table, the
+tables in its vector, its union's member or its nested message's root, and not the tables further
+down. Pairs and plain drops may be mixed, and work with `--baseline` too.
+
+    tmp/wherebytes examples/search.fbs tmp/results.bin \
+      --drop Hit.site/Site.icon --drop Results.top_site/Site.icon
+
+```
+    freed     %    payload   table  padding  by dropping
+1,466,640  31.5  1,417,490  39,320    9,830  Hit.site/Site.icon
+        0   0.0          0       0        0  Results.top_site/Site.icon
+1,770,520  38.1  1,711,370  47,320   11,830  (all of these)
+```
+
+A shared table keeps a field while any of its holders still needs it. The top site is always some
+hit's site too, so its icon is only freed by both pairs together.
+
 ## Comparing with a baseline
 `--baseline` names an earlier sample, "before", and the usual input is "now". Both are read with the
 same layout and options. These later messages have two more hits, and each icon has 100 more bytes:
@@ -171,13 +190,16 @@ little-endian size before each, as `FinishSizePrefixed` writes them.
 |-|-|
 | `-b`, `--baseline FILE` | Compare with these earlier messages, in place of the report. Repeat it for more files. `-` is standard input. |
 | `-d`, `--drop TABLE.FIELD` | Estimate what removing this field would save. Repeat it for more. |
+| `-d`, `--drop TABLE.FIELD/TABLE.FIELD` | The same for the second field, but only in the tables that the first holds. |
 | `-i`, `--include SCHEMA` | Read a schema that LAYOUT includes. `include` lines aren't followed. |
 | `--bare` | Each FILE is one message, with no size before it. |
 
 It exits with 1 if a message is damaged, has a field that the layout lacks or has a vector of
 unions, with 2 for a wrong option or layout or a file that can't be read, and with 3 if output was
 lost. A layout with a union that names its tag's type, or with 64-bit offsets, is refused. A
-comparison also exits with 2 if a sample has no messages, or if both would read standard input.
+comparison also exits with 2 if a sample has no messages, or if both would read standard input. A
+`--drop` is wrong if it has more than two fields, one that the layout lacks, or a first field that
+can't hold the second's table.
 
 Where the layout gives a message a file identifier, one that shows another is refused as damaged.
 But a message needn't have one, so that's only done if the four bytes after its root offset are all
@@ -191,7 +213,8 @@ On one core it reads about 300 MB a second of messages like the example's. Memor
 largest message, and by how many values it has: one of 130 MB, with half a million hits, takes
 500 MB, but one of 96 MB that's all one-byte fields takes 5.7 GB. It also keeps a row for each path
 of fields that it has met. Most layouts have few paths, but they double with each level at which two
-fields hold the same kind of table.
+fields hold the same kind of table. With pairs, each different first field takes one more byte for
+each of a message's values and fields.
 
 ## What's proved
 These start from the parts and links that were found in each message. Each part is proved to lie
@@ -222,8 +245,12 @@ together is only tested.
   plan by.
 - **A reachable part is never freed.** A part isn't counted as freed while some route of links from
   the header reaches it without passing a dropped field. Every other part is, and a message's saving
-  is the sum of their charges. Parts that overlap share one charge, so none of their bytes are freed
-  while any of them can be reached.
+  is the sum of their charges. A pair's second field is dropped on just the routes where the field
+  before it is the pair's first. Parts that overlap share one charge, so none of their bytes are
+  freed while any of them can be reached.
+- **A pair frees no more than its second field.** Each part that it frees is also freed by dropping
+  that field everywhere. That they free the same if the table isn't the root type, and no other
+  field can hold it, is only tested.
 - **A comparison's changes add up.** The lines of own bytes add up to each sample's size, and before
   rounding, their changes add up to the change in the average message. That each row's bytes go to
   the line of its name, and that each line is printed, are only tested.
@@ -249,10 +276,11 @@ report.
   - which tables hold each other, the `via` names and the **shared** column
   - that each charge is added to the row that was chosen for its part, adding up the rows below the
     first, and their order
-  - the fields that `--drop` names, that each message counts once toward each saving, and how a
-    saving splits into payload, table and padding
+  - the fields and pairs that `--drop` names, that each message counts once toward each saving, and
+    how a saving splits into payload, table and padding
 - The whole comparison, against the same model. It's the check on pairing the rows, their order, the
   counts and which line a row's bytes go to.
+- Which tables a field can hold, and so which pairs are refused.
 - That repeating a sample or reordering its messages changes only its heading.
 - That a message gets the same rows, or is damaged at the same byte, when it's nested.
 - Reading schemas, cutting the stream into messages, and printing the numbers.
@@ -261,7 +289,7 @@ report.
 - That the program's real memory doesn't grow with the stream, and that a 2 GiB message, a chain of
   a million tables, one of half a million shared vectors and messages nested a million deep work.
 - The example's report and its table of savings, by writing its messages again without each field,
-  and that the comparison above runs as shown.
+  and that the pairs and the comparison above give what's shown.
 
 The tests' messages were written by hand or by this project's own writers. None came from the
 FlatBuffers libraries.

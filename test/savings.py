@@ -30,6 +30,8 @@ with open(os.path.join(TOP, "README.md"), encoding="utf-8") as file:
 
 whole = samples()
 assert report(whole, "--drop", "Hit.site", "--drop", "Results.top_site") in readme
+with_pairs = report(whole, "--drop", "Hit.site/Site.icon", "--drop", "Results.top_site/Site.icon")
+assert with_pairs.split("\n\n")[-1] in readme
 
 whole_report = report(whole)
 _, whole_payload = total_and_payload(whole_report.splitlines()[3])
