@@ -217,49 +217,45 @@ fields hold the same kind of table. With pairs, each different first field takes
 each of a message's values and fields.
 
 ## What's proved
-These start from the parts and links that were found in each message. Each part is proved to lie
-inside the message and to have a route from the header, but that they're the right parts and links
-is only tested. A nested message's parts are among them, so each rule covers those too. That they
-lie inside its vector is only tested.
+A message is first split into **parts**: its header, tables, fields, vtables, strings and vectors,
+and those of its nested messages. A **route** is a way from the header to a part. Each part is
+proved to lie inside the message and to have a route. That the right parts and routes are found, and
+that a nested message's parts stay inside its vector, is only tested. The rules below start from
+what was found.
 
-The report's first row and `(unreachable)` are proved from there to their totals. For the other
-rows, for **freed** and for a comparison, the steps below are proved one by one, and putting them
-together is only tested.
+The **bytes** of the report's first row and of `(unreachable)` are proved all the way to their
+totals. For the other rows and columns, for **freed** and for a comparison, each step below is
+proved by itself, and putting the steps together is only tested. So is printing the results.
 
-- **The bytes add up.** The bytes that are charged and the unreachable ones add up to the size of
-  the messages that were read, and so do the totals for the report's first row and `(unreachable)`.
-  No charge is negative, and nor is what's kept for any row, in any column.
-- **Each part is charged once,** for its own bytes and for padding of at most twice its alignment.
-  The header may also get the padding at the message's end, and a nested message's header that on
-  each side of its vector's end. Parts that overlap all lead to one part that holds their bytes, and
-  that is charged instead.
-- **Unreachable bytes are in no part.** A message adds no more to `(unreachable)` than it has bytes
-  outside all its parts, and no fewer than those of them that aren't zeros.
-- **A shared part goes under its dominator.** Every route to a part passes through its dominator,
-  and through no nearer part. A part with several links is charged to a shared row under its
-  dominator's row, or higher up on that row's path if tables hold each other. Any other part goes
-  with the part that leads to it, in its field's row if it's a field.
-- **The layout limits what's kept.** No two rows have the same path, and a path has at most two rows
-  for each type or its fields. So the rows have a limit that depends only on the layout, and each
-  has just one lookup. That limit is exponential: it rules out endless growth, and isn't a figure to
-  plan by.
-- **A reachable part is never freed.** A part isn't counted as freed while some route of links from
-  the header reaches it without passing a dropped field. Every other part is, and a message's saving
-  is the sum of their charges. A pair's second field is dropped on just the routes where the field
-  before it is the pair's first. Parts that overlap share one charge, so none of their bytes are
-  freed while any of them can be reached.
+- **The bytes add up.** The report's first row and `(unreachable)` add up to the size of the
+  messages that were read. No part or row is charged a negative amount, in any column.
+- **Each part is charged once,** for its own bytes and for padding of at most twice its alignment. A
+  header may also get the padding at its message's end, which for a nested message is on both sides
+  of that end. Parts that overlap are charged together, as one part.
+- **Unreachable bytes are in no part.** `(unreachable)` counts at most the bytes that are outside
+  every part, and at least the nonzero ones among them. Which zeros are padding is only tested.
+- **A shared part goes under its dominator,** the nearest part that every route to it passes
+  through. It's put in a shared row under that part's row, or higher up if tables hold each other.
+  A field goes in its own row, and any other unshared part goes with the part that leads to it.
+- **The layout limits the rows.** However long the stream is, the number of rows has a limit that
+  depends only on the layout. That limit is exponential: it rules out endless growth, and isn't a
+  figure to plan by.
+- **A reachable part is never freed, and every other part is.** A part is reachable while some route
+  to it avoids the dropped fields. With a pair, a route is cut only where the second field comes
+  right after the first. A message's saving is the sum of what its freed parts were charged. Parts
+  that overlap aren't freed while any of them is reachable.
 - **A pair frees no more than its second field.** Each part that it frees is also freed by dropping
-  that field everywhere. That they free the same if the table isn't the root type, and no other
-  field can hold it, is only tested.
+  that field everywhere. The two should free the same if the table isn't the root type and no other
+  field can hold it, but that's only tested.
 - **A comparison's changes add up.** The lines of own bytes add up to each sample's size, and before
   rounding, their changes add up to the change in the average message. That each row's bytes go to
-  the line of its name, and that each line is printed, are only tested.
+  the line of its name is only tested.
 - **A change is split exactly.** Given a line's bytes and counts, **by count** follows the formula
   above, and it and **by size** add up to the change. Nothing is by size if the average size is the
   same, and nothing is by count if the count per message is the same and isn't 0. The counting is
   only tested.
-- **A figure is rounded to the nearest,** with halves away from zero, however large the samples.
-  Writing its digits, sign and commas is only tested.
+- **A comparison's figures are rounded to the nearest,** with halves away from zero, however large
+  the samples. This doesn't cover a report's **%** columns, where a half may go either way.
 
 ## What's checked at run time
 Indexes and sums that the compiler couldn't prove safe, that a value has no more padding than bytes,
@@ -270,7 +266,7 @@ report.
 - The whole report, against a slow model. That uses random layouts and messages, with tables that
   hold each other, nested messages, overlapping parts, unreachable bytes, `--bare` and several
   `--drop`s. It's the check on what the proofs leave out:
-  - finding a message's parts and links, and which of a part's bytes are payload, table or padding
+  - finding a message's parts and routes, and which of a part's bytes are payload, table or padding
   - which zeros are padding and whose, that a gap stops at a nested message's edge, and that only
     parts which share a byte count as overlapping
   - which tables hold each other, the `via` names and the **shared** column
