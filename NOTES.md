@@ -8,6 +8,9 @@
   copy that the ads would need to have a `Hit` without one.
 - **Which error is reported if several `--drop`s are wrong?** That of the first wrong one, in the
   order given. The ticket's order of errors is applied to each `--drop` in turn.
+- **Does rule 11 cover an unrelated `force_align`?** No. A header is aligned as widely as anything
+  in the layout, so such a type still changes which zeros at a message's end are padding. That's one
+  of the gaps in REVIEWS.md that are to stay as they are.
 
 ## Rules that must always hold
 1. The bytes in the report add up to the size of my input, exactly, and no byte of a nested message
@@ -27,6 +30,8 @@
    reordering its messages changes only its heading.
 10. A pair never frees more than dropping its second field everywhere does. It frees the same if the
     table isn't the root type and no other field can hold it.
+11. If an included schema and those that it includes declare all that it names, no other type
+    changes how it's read.
 
 ## Other rules
 - The format is FlatBuffers, with a `.fbs` schema as the layout.
@@ -79,6 +84,9 @@
 - A layout's comments may be in any encoding that extends ASCII.
 - A `deprecated` field that's still in a message is charged like any other.
 - A type is named with its namespace only if another has the same name. `--drop` takes that name.
+- An `include` line may stand for LAYOUT too, and a `native_include` line stands for nothing. Both `/`
+  and `\` end a folder. The scalars and `string` are among every schema's own types. Two types with
+  the same full name are refused, even if neither's schema includes the other's.
 - A struct has to be declared before a struct that holds it, so give `--include` files in that
   order. Only LAYOUT's own `root_type` and `file_identifier` count for the outermost message.
 - A report's rows are sorted by size, and then by name. A field that no message has gets no row.

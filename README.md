@@ -191,8 +191,13 @@ little-endian size before each, as `FinishSizePrefixed` writes them.
 | `-b`, `--baseline FILE` | Compare with these earlier messages, in place of the report. Repeat it for more files. `-` is standard input. |
 | `-d`, `--drop TABLE.FIELD` | Estimate what removing this field would save. Repeat it for more. |
 | `-d`, `--drop TABLE.FIELD/TABLE.FIELD` | The same for the second field, but only in the tables that the first holds. |
-| `-i`, `--include SCHEMA` | Read a schema that LAYOUT includes. `include` lines aren't followed. |
+| `-i`, `--include SCHEMA` | Read a schema that LAYOUT includes. An `include` line alone reads no file. |
 | `--bare` | Each FILE is one message, with no size before it. |
+
+A name in an `--include` schema is looked up first among that schema's own types and those of the
+schemas that it includes, directly or not. An `include` line stands for each given schema with that
+file name, ignoring folders on both sides. If nothing fits, the name is looked up among all the
+types, as LAYOUT's names are. No file is read unless you name it.
 
 It exits with 1 if a message is damaged, has a field that the layout lacks or has a vector of
 unions, with 2 for a wrong option or layout or a file that can't be read, and with 3 if output was
@@ -279,6 +284,7 @@ report.
 - Which tables a field can hold, and so which pairs are refused.
 - That repeating a sample or reordering its messages changes only its heading.
 - That a message gets the same rows, or is damaged at the same byte, when it's nested.
+- Which type a name means, in random sets of schemas that include each other.
 - Reading schemas, cutting the stream into messages, and printing the numbers.
 - That a damaged message or layout is refused without a crash or a hang, and so is a message that
   shows another identifier or has a vector of unions.

@@ -1,7 +1,7 @@
 // What a schema means for a message's bytes: the size of each value, and what each slot of a table
 // holds.
 import graph
-import ./schema { Declaration, Name, Schema }
+import ./schema { Declaration, FileId, Name, Schema }
 
 // FlatBuffers' signed 32-bit offsets allow no more than this in a message.
 pub const max_message_size = (1 << 31) - 1
@@ -55,7 +55,7 @@ NoRoot is Shown {
 }
 
 pub fn Layout.new(source: Schema) -> Layout {
-  var builder = Builder {}
+  var builder = Builder { includes: include_graph(source.files), file_count: source.files.size }
   for (names, size) in scalars {
     for name in names.words() {
       builder.ids[name] = builder.add_type(name, :inline(Inline { size, alignment: size }))
@@ -126,9 +126,22 @@ fn find_recursion_groups(types: [Type], fields: [Field]) -> List<Int> {
   holds.strongly_connected_components().labels.map(label => Int(label))
 }
 
+// The first nodes are the files, and the rest are their names. A file leads to the names that it
+// includes, and a name to each file that has it.
+fn include_graph(files: [schema.File]) -> graph.Graph {
+  var by_name = Map<Text, List<Int>>()
+  for id, file in files { by_name.get_or_insert(file.name, []).push(id) }
+  included =
+    files.map(file => file.included.filter_map(name => files.size + try by_name.position(name)))
+  graph.Graph.of_lists(included + by_name.values())
+}
+
 type Builder {
+  includes: graph.Graph,
+  file_count: Size,  // The last file is LAYOUT.
   types: List<Type> = [],
   fields: List<Field> = [],
+  declared_in: Map<TypeId, FileId> = Map(),        // A built-in type has no file.
   ids: Map<Text, TypeId> = Map(),                  // By full name, with its namespace.
   vector_ids: Map<(TypeId, Int), TypeId> = Map(),  // By element and alignment.
   nested_ids: Map<TypeId, TypeId> = Map(),         // By root.
@@ -144,12 +157,23 @@ fn qualified(namespace: Str, name: Str) -> Text {
   if namespace.is_empty() { name } else { "{namespace}.{name}" }
 }
 
-// Looks in the name's namespace, and then in each one around that.
+// An included schema was written without the rest of the layout. So it looks first among the
+// built-in types, its own and those that it includes.
 fn Builder.find(self, name: Name) -> TypeId {
-  var namespace = name.namespace[..]
+  fitting = @fitting_types(name)
+  nearest = fitting.first() else fail name.mistake("no type is named {name.text}")
+  if fitting.size == 1 or name.file == @file_count - 1 { return nearest }
+  is_included = @includes.reached([name.file])
+  fitting.first_where(id => @declared_in.get(id) is not some(file) or is_included[file])
+    else nearest
+}
+
+// Looks in the name's namespace, and then in each one around that.
+fn Builder.fitting_types(self, name: Name) -> List<TypeId> {
+  var found = List<TypeId>(), namespace = name.namespace[..]
   loop {
-    if @ids.get(qualified(namespace, name.text)) is some(id) { return id }
-    if namespace.is_empty() { fail name.mistake("no type is named {name.text}") }
+    if @ids.get(qualified(namespace, name.text)) is some(id) { found.push(id) }
+    if namespace.is_empty() { return found }
     namespace = namespace[..namespace.find_last('.') else 0]
   }
 }
@@ -164,7 +188,9 @@ fn Builder.define_all(edit self, declarations: [Declaration]) {
     full_name = qualified(name.namespace, name.text)
     if @ids.has(full_name) { fail name.mistake("{full_name} is already a type") }
     shown_name = if uses.get(name.text) == 1 { name.text } else { full_name }
-    @ids[full_name] = @add_type(shown_name, :table([]))
+    id = @add_type(shown_name, :table([]))
+    @ids[full_name] = id
+    @declared_in[id] = name.file
   }
 
   // Each pass needs the kinds that the ones before it have filled in.

@@ -3,6 +3,7 @@
 import scan
 
 pub data Schema {
+  files: List<File> = [],
   declarations: List<Declaration> = [],
   root: Name? = none,
   identifier: List<u8>? = none,
@@ -10,8 +11,14 @@ pub data Schema {
   included_roots: List<(Name, List<u8>)> = [],
 }
 
-// A name as it's written, with the namespace that it's written in and a place such as "a.fbs:3".
-pub data Name { text: Text, namespace: Text, place: Text }
+// A file's name and those in its `include` lines, all without their folders.
+pub data File { name: Text, included: List<Text> = [] }
+
+pub type FileId = Size  // An index into Schema.files.
+
+// A name as it's written, with the namespace and the file that it's written in, and a place such as
+// "a.fbs:3".
+pub data Name { text: Text, namespace: Text, file: FileId, place: Text }
 
 pub data Declaration { name: Name, body: Body }
 
@@ -40,11 +47,13 @@ pub fn Schema.add_file(edit self, file_name: Str, text: Str) {
     @included_roots.push((root, identifier))
   }
 
+  @files.push(File { name: without_folders(file_name) })
   comments = scan.Comments { line: "//", open: "/*", close: "*/" }
   source = text.trim_prefix("\u{feff}")
   var parser = Parser {
     scanner: scan.new(source, comments),
     lines: scan.LineIndex.new(source),
+    file: @files.size - 1,
     file_name,
   }
 
@@ -55,10 +64,22 @@ pub fn Schema.add_file(edit self, file_name: Str, text: Str) {
   }
 }
 
+// A schema that was written on Windows may have backslashes in its `include` lines.
+fn without_folders(path: Str) -> Text {
+  before = path.bytes.find_last_where(byte => byte is '/' | '\\') else return path
+  path[before + 1..]
+}
+
 const name_bytes = ascii_set_where(c => c is 'a'..='z' | 'A'..='Z' | '0'..='9' | '_' | '.')
 const value_bytes = ascii_set_where(c => name_bytes.has(c) or c is '+' | '-')
 
-type Parser { scanner: scan.Scanner, lines: scan.LineIndex, file_name: Str, namespace: Text = "" }
+type Parser {
+  scanner: scan.Scanner,
+  lines: scan.LineIndex,
+  file: FileId,
+  file_name: Str,
+  namespace: Text = "",
+}
 
 fn Parser.statement(edit self, edit schema: Schema) {
   keyword = @name("a declaration")
@@ -84,7 +105,8 @@ fn Parser.statement(edit self, edit schema: Schema) {
     }
 
     // An included file is named on the command line, so that a layout can't choose what's read.
-    "include" | "native_include" | "attribute" | "file_extension" => _ = @value()
+    "include" => schema.files[@file].included.push(without_folders(@unescaped_value()))
+    "native_include" | "attribute" | "file_extension" => _ = @value()
     else => fail @scanner.error("expected a declaration, but found {keyword.text}")
   }
 
@@ -169,8 +191,8 @@ fn Parser.attributes(edit self) -> Attributes {
     if key is "offset64" | "vector64" { fail @scanner.error("64-bit offsets aren't supported") }
     if key == "nested_flatbuffer" {
       @scanner.expect_token(":")
-      written = @value()
-      attributes.nested_root = @placed(unescape(written)?.into_text() else written)
+      written = @unescaped_value()
+      attributes.nested_root = @placed(written)
     } else if @scanner.eat_token(":") {
       match key {
         "id" => attributes.id = @number()
@@ -210,7 +232,7 @@ fn Parser.name(edit self, expected: Str) -> Name {
 
 fn Parser.placed(self, text: Str) -> Name {
   line = @lines.line_at(@scanner.offset())
-  Name { text, namespace: @namespace, place: "{@file_name}:{line}" }
+  Name { text, namespace: @namespace, file: @file, place: "{@file_name}:{line}" }
 }
 
 // Reads a number, a name or a string. A string comes without its quotes, and with its escapes as
@@ -231,6 +253,12 @@ fn Parser.value(edit self) -> Text {
     text.push_char(char)
     if char == '\\' and @scanner.next() is some(escaped) { text.push_char(escaped) }
   }
+}
+
+// A string that doesn't stand for any text is left as it's written.
+fn Parser.unescaped_value(edit self) -> Text {
+  written = @value()
+  unescape(written)?.into_text() else written
 }
 
 // Returns the bytes that a string stands for.

@@ -13,7 +13,7 @@ const every_statement: Str = embed "../test/layouts/every_statement.fbs"
 
 test "every kind of statement is read" {
   schema = parse(every_statement)
-  expect schema.root == Name { text: "Monster", namespace: "My.Game", place: "a.fbs:15" }
+  expect schema.root == Name { text: "Monster", namespace: "My.Game", file: 0, place: "a.fbs:15" }
   expect schema.identifier == "MONS"
   expect schema.declarations.map(each_one => each_one.name.text)
     == ["Color", "Any", "Grid", "Monster"]
@@ -32,6 +32,11 @@ test "only the last file's root and identifier count" {
   var schema = parse(`table A {} root_type A; file_identifier "AAAA";`)
   schema.add_file("b.fbs", "\u{feff}table B \{}")
   expect schema.declarations.size == 2 and schema.root is none and schema.identifier is none
+}
+
+test "an include line is kept without its folders" {
+  path = each("b.fbs", "/s/b.fbs", `..\\s\\b.fbs`, `s\/b.fbs`, `\x62.fbs`)
+  expect parse("include '{path}';").files == [File { name: "a.fbs", included: ["b.fbs"] }]
 }
 
 test "a mistake says where it is" {
