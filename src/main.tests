@@ -354,7 +354,86 @@ test "a nested message has its own identifier and unreachable bytes, or is empty
           8   7.7                                   (unreachable)
 
       freed     %  payload  table  padding  by dropping
-         48  46.2        3     43        2  Hit.doc
+         56  53.8       11     43        2  Hit.doc
+      """)
+  })
+}
+
+test "unreachable bytes are freed with the innermost nested message that they're in"
+    with scenarios {
+  text = """
+    table Note \{ text: string; }
+    table Doc \{ note: [ubyte] (nested_flatbuffer: "Note"); }
+    table Hit \{ doc: [ubyte] (nested_flatbuffer: "Doc"); }
+    root_type Hit;
+    """
+
+  sample = hex([
+    "0c000000 00000600 08000400 06000000 04000000 4c000000 0c000000 00000600 08000400 06000000",
+    "04000000 24000000 0c000000 00000600 08000400 06000000 04000000 03000000 6e657700 03000000",
+    "6f6c6400 0b000000 7374616c 65206472 61667400 04000000 676f6e65 00000000",
+  ])
+
+  with_tool(() => {
+    expect run_on(text, sample, "--bare -d Note.text -d Doc.note -d Hit.doc") == printed("""
+      1 message, 112 bytes
+
+      bytes     %  payload  table  padding  shared
+         76  67.9        3     67        6       0  Hit
+         60  53.6        3     53        4       0  └─ Hit.doc
+         36  32.1        3     31        2       0     └─ Doc.note
+         12  10.7        3      9        0       0        └─ Note.text
+         36  32.1                                   (unreachable)
+
+      freed     %  payload  table  padding  by dropping
+         12  10.7        3      9        0  Note.text
+         44  39.3       11     31        2  Doc.note
+         84  75.0       27     53        4  Hit.doc
+         84  75.0       27     53        4  (all of these)
+      """)
+  })
+}
+
+test "a shared nested message keeps its unreachable bytes while a field holds it" with scenarios {
+  text = "table Doc \{ title: string; }"
+    + "table Page \{ first: {doc_vector}; second: {doc_vector}; } root_type Page;"
+  before = hex([
+    "38000000 0c000000 08000c00 04000800 08000000 08000000 04000000 1c000000 0c000000 00000600",
+    "08000400 06000000 04000000 03000000 61626300",
+  ])
+
+  now = hex([
+    "50000000 0c000000 08000c00 04000800 08000000 08000000 04000000 34000000 0c000000 00000600",
+    "08000400 06000000 04000000 03000000 61626300 13000000 616e2061 62616e64 6f6e6564 20647261",
+    "66742e00",
+  ])
+
+  with_tool(() => {
+    write_file("old.bin", before)
+    expect run_on(text, now, "-b old.bin --drop Page.first --drop Page.second") == printed("""
+      before: 1 message, 60 bytes
+      now: 1 message, 84 bytes
+
+      before   now  change  bytes per message
+        60.0  60.0     0.0  Page
+        32.0  32.0     0.0  ├─ (shared nested Doc)
+        12.0  12.0     0.0  │  └─ Doc.title
+         4.0   4.0     0.0  ├─ Page.first
+         4.0   4.0     0.0  └─ Page.second
+         0.0  24.0   +24.0  (unreachable)
+
+      before   now  change  by count  by size  count before  count now  own bytes per message
+         0.0  24.0   +24.0       0.0    +24.0          1.00       1.00  (unreachable)
+        20.0  20.0     0.0       0.0      0.0          1.00       1.00  (shared nested Doc)
+        12.0  12.0     0.0       0.0      0.0          1.00       1.00  Doc.title
+        20.0  20.0     0.0       0.0      0.0          1.00       1.00  Page
+         4.0   4.0     0.0       0.0      0.0          1.00       1.00  Page.first
+         4.0   4.0     0.0       0.0      0.0          1.00       1.00  Page.second
+
+      before   now  change  freed per message by dropping
+         4.0   4.0     0.0  Page.first
+         4.0   4.0     0.0  Page.second
+        40.0  64.0   +24.0  (all of these)
       """)
   })
 }
