@@ -191,6 +191,20 @@ fn neighbor(pieces: [Piece], owned: [Int?], header: Int?, beside: Int) -> Neighb
   Neighbor { id, alignment: if header is none { pieces[id].alignment } else { 8 } }
 }
 
+// For each unreachable byte in a nested message, returns what has the innermost one's header.
+fn headers_of_dead_bytes(pieces: [Piece], byte_owners: [Int?]) -> List<Int> {
+  nested = extents(pieces, byte_owners.size)[1..]
+  var headers = List<Int>()
+  for at, owner in byte_owners {
+    if owner is none
+        and nested.last_where(message => message.0 <= at < message.1) is some((start, _)) {
+      headers.push(byte_owners[start] else panic("a header is charged"))
+    }
+  }
+
+  headers
+}
+
 type Totals {
   rows: Map<List<Text>, List<Int>> = Map(),
   unreachable: Int = 0,
@@ -213,6 +227,12 @@ fn Totals.add(edit self, design: Design, sample: Sample, dropped: [Text]) {
 
   byte_owners = owners(sample.bytes, pieces, charged)
   @unreachable += byte_owners.count(owner => owner is none)
+  dead_bytes = headers_of_dead_bytes(pieces, byte_owners)
+  for name, left in kept {
+    count = dead_bytes.count(header => not left.has(header))
+    add_to(edit @freed.get_or_insert(name, []), [count, count])
+  }
+
   for name in [design.tables[0].name[..], "(unreachable)"] { @counts.increment(name) }
   for id in reachable {
     (payload, table) = if charged.has(id) { (pieces[id].payload, pieces[id].table) } else { (0, 0) }

@@ -90,6 +90,13 @@ fn outcome_of(take layout: Layout, bytes: [u8], dropped: [Text]) -> Outcome {
   :report(parse_report(report.text(survey)))
 }
 
+// An Outer is these bytes and then its vector.
+const outer_layout = `table Outer { inner: [ubyte] (nested_flatbuffer: "T0"); } root_type Outer;`
+
+fn outer_head() -> List<u8> {
+  hex(["00000000 0c000000 0600 0800 0400 0000 08000000 04000000"])
+}
+
 test "a message with any bytes changed is read or refused when it's nested, just as it is alone" (
   seed: u8,
   changes: List<(u16, u8)>,
@@ -99,10 +106,9 @@ test "a message with any bytes changed is read or refused when it's nested, just
   for (at, byte) in changes.first_items(2) { inner[4 + Int(at) % (inner.size - 4)] = byte }
 
   // Whatever leaves the vector at its end finds more bytes that look like its own.
-  head = hex(["00000000 0c000000 0600 0800 0400 0000 08000000 04000000"])
-  wrapper = `table Outer { inner: [ubyte] (nested_flatbuffer: "T0"); } root_type Outer;`
+  head = outer_head()
   dropped = design.field_names()
-  nested = outcome_of(layout_of(wrapper, [design.schema()]), head + inner + inner, dropped)
+  nested = outcome_of(layout_of(outer_layout, [design.schema()]), head + inner + inner, dropped)
   match outcome_of(layout_of(design.schema()), inner, dropped) {
     :damaged(at) => expect nested == :damaged(head.size + at)
     :report(alone) => {
@@ -117,6 +123,23 @@ test "a message with any bytes changed is read or refused when it's nested, just
 
       expect nested is :report(found) and found[2..] == lines
     }
+  }
+}
+
+test "dropping a nested message frees its offset and its whole vector, whatever is in it" (
+  seed: u16,
+  changes: List<(u16, u8)>,
+) {
+  design = random_design(seed)
+  var inner = random_sample(design, seed, is_bare: false).bytes
+  for (at, byte) in changes.first_items(2) { inner[4 + Int(at) % (inner.size - 4)] = byte }
+
+  // Dropping the fields inside it too frees no byte twice, and what follows it is never freed.
+  dropped = design.field_names() + ["Outer.inner"]
+  var survey = Survey(layout_of(outer_layout, [design.schema()]), dropped)
+  survey.add(outer_head() + inner + "junk".bytes, :size_prefixed) catch _ { return }
+  for each_removal in survey.removals.last_items(2) {
+    expect each_removal.freed.total() == 4 + inner.size
   }
 }
 
