@@ -17,7 +17,7 @@
    is counted twice.
 2. A part that several fields share is counted once. It's listed as shared, under the nearest part
    that every route to it passes through, and never as one field's own.
-3. Bytes that nothing leads to are listed apart, and no field is blamed for them.
+3. Bytes that nothing leads to are listed apart, and no field's row has them.
 4. I'm never told that a removal frees a part that a remaining field can still reach, and every part
    that none can reach is counted as freed, inside nested messages as well as outside. Parts that
    overlap count as one part, and are freed together.
@@ -32,6 +32,7 @@
     table isn't the root type and no other field can hold it.
 11. If an included schema and those that it includes declare all that it names, no other type
     changes how it's read.
+12. No drop frees a byte twice, or a byte of a part that a remaining field can reach.
 
 ## Other rules
 - The format is FlatBuffers, with a `.fbs` schema as the layout.
@@ -48,6 +49,8 @@
 - A nested message is read by the same rules. Its header is its vector's length, its root offset and
   any identifier. A gap stops at the vector's edge, and to the gaps outside, the vector is one part
   that's aligned as widely as a header. Their padding is charged to its header.
+- A nested message whose header is in `(overlapping parts)` keeps its unreachable bytes until that
+  part is freed. If two nested messages cross, the one that starts last counts as the innermost.
 - An empty `nested_flatbuffer` vector holds no message, so it's a plain vector: it gets no wider
   padding, and is `(shared [ubyte])` if it's shared.
 - An offset may lead into a nested message from outside. The part is then shared like any other, and

@@ -50,15 +50,17 @@ save. Given an earlier sample, it shows which fields grew.
   same one. The **shared** column says how many of a row's bytes are in such parts.
 - A vector with `nested_flatbuffer: "Doc"` is read as a message of its own, to any depth, unless
   it's empty. Its header and root table are in the vector's row, which is `(shared nested Doc)` if
-  it's shared, and its fields are below that. Its unreachable bytes are in `(unreachable)`, so no
-  drop frees them. It isn't in the count of messages, and an offset or a part that leaves it is
-  damage.
+  it's shared, and its fields are below that. Its unreachable bytes are in `(unreachable)`. It isn't
+  in the count of messages, and an offset or a part that leaves it is damage.
 - Tables that hold each other have endless paths, so their fields and shared parts are listed side
   by side, where the first of them is met. That goes by the layout, whatever the messages hold.
   Where rows fold like this, a field's row leaves out the fields beside it that it leads to, and
   `--drop` gives the field's whole cost.
 - **freed** counts the dropped fields, and the parts that no remaining field can reach. Above, the
   top site is always some hit's site too, so it's only freed when both fields go.
+- A drop that frees a nested message's header also frees the unreachable bytes in that message, as
+  payload, so it can free more than its row has. Each goes with the innermost message that it's in,
+  and the outermost message's are never freed.
 
 ## Dropping a field in one place
 `--drop` also takes a pair of fields, as in `Results.ads/Hit.snippet`. That removes the second field
@@ -247,8 +249,10 @@ proved by itself, and putting the steps together is only tested. So is printing 
   figure to plan by.
 - **A reachable part is never freed, and every other part is.** A part is reachable while some route
   to it avoids the dropped fields. With a pair, a route is cut only where the second field comes
-  right after the first. A message's saving is the sum of what its freed parts were charged. Parts
-  that overlap aren't freed while any of them is reachable.
+  right after the first. A message's saving is the sum of what its freed parts were charged, and of
+  the unreachable bytes that go with them. It's never more than the message has. Which part those
+  bytes go with is only tested. Parts that
+  overlap aren't freed while any of them is reachable.
 - **A pair frees no more than its second field.** Each part that it frees is also freed by dropping
   that field everywhere. The two should free the same if the table isn't the root type and no other
   field can hold it, but that's only tested.
@@ -274,6 +278,7 @@ report.
   - finding a message's parts and routes, and which of a part's bytes are payload, table or padding
   - which zeros are padding and whose, that a gap stops at a nested message's edge, and that only
     parts which share a byte count as overlapping
+  - which nested message an unreachable byte is freed with
   - which tables hold each other, the `via` names and the **shared** column
   - that each charge is added to the row that was chosen for its part, adding up the rows below the
     first, and their order

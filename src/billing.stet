@@ -25,7 +25,12 @@ pub fn Cost.add(edit self, other: Cost) {
 }
 
 pub data Charge { part: PartId, cost: Cost }
-pub data Bill { charges: List<Charge>, unreachable: Int }
+
+// A run of unreachable bytes. If it's in a nested message, it's freed with the part that's charged
+// for that message's header.
+pub data DeadGap { start: Size, size: Size, freed_with: PartId? = none }
+
+pub data Bill { charges: List<Charge>, unreachable: Int, dead_gaps: List<DeadGap> = [] }
 
 pub spec fn has_no_negative(cost: Cost) -> Bool {
   min(cost.payload, min(cost.table, cost.padding)) >= 0
@@ -35,6 +40,7 @@ pub spec fn has_no_negative(cost: Cost) -> Bool {
 pub spec fn Bill.adds_up_to(self, size: Int) -> Bool {
   @charges.sum(charge => bytes_in(charge.cost)) + @unreachable == size
     and @unreachable >= 0
+    and @dead_gaps.sum(gap => gap.size) == @unreachable
     and every charge in @charges { has_no_negative(charge.cost) }
 }
 
@@ -71,7 +77,29 @@ pub fn Bill.new(edit message: Message, bytes: [u8]) -> Bill {
   claim only_adds_overlaps(old message, message)
 
   order = separate(edit message, proof_only(bytes.size))
-  charge_in_order(message.parts, message.edges, order, bytes)
+  var bill = charge_in_order(message.parts, message.edges, order, bytes)
+  place_dead_gaps(edit bill.dead_gaps, message.parts, message.edges, order)
+  bill
+}
+
+// Finds the innermost nested message that each gap is in, which is the one that starts last. The
+// gaps are in order, and none crosses a message's start or end.
+fn place_dead_gaps(edit gaps: [DeadGap], parts: [Part], edges: [Edge], order: [PartId]) {
+  proved require holds_all(parts, order)
+  claim gaps.sum(gap => gap.size) == (old gaps).sum(gap => gap.size)
+
+  if gaps.is_empty() { return }
+  by_start = edges.sorted_by(edge => parts[edge.header].start)
+  var entered = List<Edge>(), next = 0
+  for edit gap in gaps {
+    while by_start.get(next) is some(edge) and parts[edge.header].start < gap.start {
+      entered.push(edge)
+      next += 1
+    }
+
+    while entered.last() is some(edge) and edge.at <= gap.start { entered.pop() }
+    if entered.last() is some(edge) { gap.freed_with = order[holder_of(parts, order, edge.header)] }
+  }
 }
 
 // How many of the bytes before `end` are in no part.
@@ -103,17 +131,22 @@ pub spec fn edge_gaps(parts: [Part], edges: [Edge], part: Int) -> Int {
 }
 
 // Whether the parts in this order are apart, and hold all the parts.
-spec fn covers(parts: [Part], order: [PartId], size: Int) -> Bool {
+spec fn holds_all(parts: [Part], order: [PartId]) -> Bool {
   are_apart(parts, order)
-    and (every part in parts { fits(part, size) })
+    and (every part in parts { part.start <= part.end })
     and every id in 0..parts.size {
       any outer in order { holds(parts, outer, id) }
     }
 }
 
+spec fn covers(parts: [Part], order: [PartId], size: Int) -> Bool {
+  holds_all(parts, order) and every part in parts { fits(part, size) }
+}
+
 fn charge_in_order(parts: [Part], edges: [Edge], order: [PartId], bytes: [u8]) -> Bill {
   proved require covers(parts, order, bytes.size)
   claim result.charges.sum(charge => bytes_in(charge.cost)) + result.unreachable == bytes.size
+  claim result.dead_gaps.sum(gap => gap.size) == result.unreachable
   claim result.charges.size == order.size
   claim every at, charge in result.charges {
     charge.part == order[at]
@@ -142,7 +175,7 @@ fn charge_in_order(parts: [Part], edges: [Edge], order: [PartId], bytes: [u8]) -
 
   // Some writers round the whole message up to the header's alignment.
   var bill = take biller.bill
-  bill.add_gap(bytes[biller.done..], biller.latest, Side {
+  bill.add_gap(bytes[biller.done..], biller.done, biller.latest, Side {
     charge: 0,
     alignment: parts[0].alignment,
   })
@@ -167,6 +200,7 @@ type Biller {
   claim covers(@parts, @order, @bytes.size) and @edges_done <= @edges.size
   claim is_gap(@parts, @order, @bill.charges.size, @done, @done) and @done <= @bytes.size
   claim @bill.charges.sum(charge => bytes_in(charge.cost)) + @bill.unreachable == @done
+  claim @bill.dead_gaps.sum(gap => gap.size) == @bill.unreachable
   claim stray_count(@parts, @bytes, @done) <= @bill.unreachable <= unused_count(@parts, @done)
   claim @latest.charge < @bill.charges.size or @latest.alignment == 0
   claim every at, charge in @bill.charges {
@@ -189,7 +223,7 @@ fn Biller.pass_part(edit self, id: PartId) {
   proof counts_gap(@parts, @order, @bytes, side.charge, @done, part.start)
   proof counts_part(@parts, @bytes, id, part.end)
   @bill.charges.push(Charge { part: id, cost })
-  @bill.add_gap(@bytes[@done..part.start], @latest, side)
+  @bill.add_gap(@bytes[@done..part.start], @done, @latest, side)
   @done = part.end
   @latest = side
 }
@@ -201,9 +235,13 @@ fn Biller.pass_edges(edit self, end: Size) {
 
   while @edges.get(@edges_done) is some(edge) and edge.at <= end {
     if edge.at >= @done {  // Else it's inside a part that overlaps the vector.
-      side = Side { charge: @holder_of(edge.header), alignment: @parts[edge.header].alignment }
+      side = Side {
+        charge: holder_of(@parts, @order, edge.header),
+        alignment: @parts[edge.header].alignment,
+      }
+
       proof counts_gap(@parts, @order, @bytes, @bill.charges.size, @done, edge.at)
-      @bill.add_gap(@bytes[@done..edge.at], @latest, side)
+      @bill.add_gap(@bytes[@done..edge.at], @done, @latest, side)
       @done = edge.at
       @latest = side
     }
@@ -213,16 +251,17 @@ fn Biller.pass_edges(edit self, end: Size) {
 }
 
 // Returns the place in the order of a part, or of the overlap that's charged for it.
-fn Biller.holder_of(self, id: PartId) -> Size {
-  require id < @parts.size and @parts[id].start < @parts[id].end
-  claim result < @order.size and holds(@parts, @order[result], id)
+fn holder_of(parts: [Part], order: [PartId], id: PartId) -> Size {
+  proved require holds_all(parts, order)
+  require id < parts.size and parts[id].start < parts[id].end
+  claim result < order.size and holds(parts, order[result], id)
 
-  @order.partition_point(other => @parts[other].end <= @parts[id].start)
+  order.partition_point(other => parts[other].end <= parts[id].start)
 }
 
 // FlatBuffers are usually written back to front, which puts the padding that aligns a part after
 // it. So a gap goes to the part before it if that could explain it, and else to the part after it.
-fn Bill.add_gap(edit self, gap: [u8], before: Side, after: Side) {
+fn Bill.add_gap(edit self, gap: [u8], start: Size, before: Side, after: Side) {
   require after.charge < @charges.size
 
   if gap.is_empty() { return }
@@ -232,6 +271,7 @@ fn Bill.add_gap(edit self, gap: [u8], before: Side, after: Side) {
     @charges[after.charge].cost.padding += gap.size
   } else {
     @unreachable += gap.size
+    @dead_gaps.push(DeadGap { start, size: gap.size })
   }
 }
 

@@ -95,6 +95,26 @@ test "a nested message that's also read in another way is charged once" {
     == (Cost { table: 8, padding: 4 }, 8)
 }
 
+// Returns each dead gap's start and size, and where the part starts that it's freed with.
+fn dead_gaps(layout_text: Str, bytes: [u8]) -> List<(Int, Int, Int?)> {
+  var message = Message.read(layout_of(layout_text), bytes, :size_prefixed)
+  Bill(edit message, bytes).dead_gaps.map(gap => {
+    (Int(gap.start), Int(gap.size), gap.freed_with.map(id => Int(message.parts[id].start)))
+  })
+}
+
+test "where nested messages cross, a dead gap goes with the one that starts last" {
+  text = "table E \{} table T \{ x: {nested_e}; y: {nested_e}; } root_type T;"
+  bytes = hex([
+    "00000000 10000000 00000000 0800 0c00 0400 0800 08000000 08000000 18000000",
+    "24000000 08000000 0400 0400 04000000 ffffffff",           // 32: ends at 72
+    "14000000 08000000 0400 0400 04000000 ffffffff ffffffff",  // 52: ends at 76
+    "ffffffff",
+  ])
+
+  expect dead_gaps(text, bytes) == [(48, 4, 32), (68, 4, 52), (72, 4, 52), (76, 4, none)]
+}
+
 test "a message whose parts overlap too much is refused" {
   // The vector's 50 strings start 4 bytes apart, and each is 256 bytes long.
   var bytes = twice("32000000")

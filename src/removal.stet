@@ -1,7 +1,7 @@
 // Estimates what dropping some fields from the layout would save.
 part proofs/open_routes
 
-import ./billing { Bill, Charge, Cost, bytes_in }
+import ./billing { Bill, Charge, Cost, DeadGap, bytes_in }
 import ./drops { Drop, Scopes }
 import ./layout { FieldId, Layout }
 import ./message { Message }
@@ -27,13 +27,25 @@ pub fn plan(layout: Layout, names: [Text]) -> List<Removal> {
 }
 
 pub fn Removal.add(edit self, message: Message, bill: Bill) {
-  // What's freed is the charges of just those parts that are no longer reachable.
+  // What's freed is the charges of just those parts that are no longer reachable, and the dead gaps
+  // that go with them.
   claim bytes_in(@freed)
-    == bytes_in(old @freed) + bytes_outside(remaining_parts(message, @scopes), bill.charges)
+    == bytes_in(old @freed)
+      + bytes_outside(remaining_parts(message, @scopes), bill.charges)
+      + dead_bytes_outside(remaining_parts(message, @scopes), bill.dead_gaps)
+
+  // A drop never frees more than the message has.
+  claim every size: Int {
+    if bill.adds_up_to(size) { 0 <= bytes_in(@freed) - bytes_in(old @freed) <= size }
+  }
 
   is_reachable = remaining_parts(message, @scopes)
   for charge in bill.charges {
     if not is_reachable[charge.part] { @freed.add(charge.cost) }
+  }
+
+  for gap in bill.dead_gaps {
+    if gap.freed_with is some(part) and not is_reachable[part] { @freed.payload += gap.size }
   }
 }
 
@@ -42,6 +54,14 @@ spec fn bytes_outside(is_reachable: [Bool], charges: [Charge]) -> Int {
     0
   } else {
     bytes_in(charge.cost)
+  })
+}
+
+spec fn dead_bytes_outside(is_reachable: [Bool], gaps: [DeadGap]) -> Int {
+  gaps.sum(gap => if gap.freed_with is some(part) and is_reachable.get(part) != true {
+    gap.size
+  } else {
+    0
   })
 }
 

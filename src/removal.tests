@@ -1,5 +1,5 @@
 import ./designs { Design, random_design, shop_design }
-import ./helpers { layout_of }
+import ./helpers { hex, layout_of }
 import ./samples { random_sample }
 import ./survey { Survey }
 
@@ -58,4 +58,19 @@ test "the random samples have tables that two fields hold" {
   }
 
   expect count >= 10
+}
+
+test "a vector that nests two kinds of message frees its dead bytes once, and only with both" {
+  text = `table E {} table F {} root_type T; table T {`
+    + `x: [ubyte] (nested_flatbuffer: "E"); y: [ubyte] (nested_flatbuffer: "F"); }`
+  var survey = Survey(layout_of(text), ["T.x", "T.y"])
+  survey.add(
+    hex([
+      "30000000 0c000000 0800 0c00 0400 0800 08000000 08000000 04000000",
+      "14000000 08000000 0400 0400 04000000 ffffffff ffffffff",
+    ]),
+    :size_prefixed,
+  )
+  expect survey.removals.map(removal => removal.freed)
+    == [Cost { table: 4 }, Cost { table: 4 }, Cost { payload: 8, table: 24 }]
 }

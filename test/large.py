@@ -213,13 +213,13 @@ def messages_nested_a_million_deep():
         "(unreachable)": 4 * count,
         "Box.left": 4 * count,
         "Box.right": 4 * count,
-        "(all of these)": 28 * count + 4 - 20,
+        "(all of these)": 28 * count + 4 - 20 + 4 * (count - 1),  # All but the outermost junk.
     }, rows
 
     # Without `left`, only `right` holds the second Box, which then loses its own `right`.
     rows, _ = run("box.fbs", pieces, "--drop=Box.left", "--drop=Box.right/Box.right")
     assert rows["Box.right/Box.right"] == 0, rows
-    assert rows["(all of these)"] == 28 * count + 4 - 2 * 20 - 4, rows
+    assert rows["(all of these)"] == 28 * count + 4 - 2 * 20 - 4 + 4 * (count - 2), rows
 
 
 a_longer_stream_needs_no_more_memory()
