@@ -709,6 +709,25 @@ test "damage in either sample stops a comparison, and the baseline's comes first
   })
 }
 
+test "a baseline in which a field was narrower gets no report" with scenarios {
+  text = `table Hit { id: ulong; rank: uint; title: string; } root_type Hit;`
+  before = hex([
+    "2c000000 10000000 00000a00 10000400 08000c00 0a000000 07000000 01000000 04000000 05000000",
+    "68656c6c 6f000000",
+  ])
+
+  now = hex([
+    "34000000 10000000 00000a00 18000c00 04000800 0a000000 01000000 10000000 07000000 00000000",
+    "00000000 05000000 68656c6c 6f000000",
+  ])
+
+  with_tool(() => {
+    write_file("old.bin", before)
+    expect run_on(text, now, "-b old.bin")
+      == refusal(1, "old.bin: message 1, byte 28 of the file: Hit.id and Hit.rank overlap")
+  })
+}
+
 test "a sample with no messages can't be compared" with scenarios {
   with_samples(() => {
     write_file("empty", "")
