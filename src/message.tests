@@ -1,3 +1,4 @@
+import random
 import ./helpers { hex, layout_of, results_layout, results_message }
 
 // Each part is like "string 88..98 from 9".
@@ -170,6 +171,67 @@ test "a field that the layout lacks is refused, unless it's absent" {
     == "56: Hit has a field with id 2, which the layout lacks"
   bytes[54] = 0
   expect damage_in(older, bytes, :size_prefixed) == "no damage"
+}
+
+// The name and size of each slot of a field.
+fn slots_of(name: Str, type_name: Str) -> List<(Text, Int)> {
+  match type_name {
+    "U" => [("{name}'s tag", 1), ("{name}'s offset", 4)]
+    "bool" => [(name, 1)]
+    "short" => [(name, 2)]
+    "long" => [(name, 8)]
+    "Wide" => [(name, 70)]
+    else => [(name, 4)]
+  }
+}
+
+test "two fields of a table may overlap only if they start at the same byte" (seed: u32) {
+  var rng = random.new(seed)
+  types: List<Text> = ["bool", "short", "int", "long", "Wide", "U", "string"]
+  for _ in 0..20 {
+    fields = List.filled_by(2 + rng.below(5), _ => types[rng.below(types.size)])
+    var text = `struct Wide { x: [byte:70]; } union U { T } root_type T; table T {`
+    var slots = List<(Text, Int)>()
+    for at, type_name in fields {
+      text.add("f{at}: {type_name};")
+      slots.extend(slots_of("T.f{at}", type_name))
+    }
+
+    // The table is at 4, and its vtable at 304. Its fields are all zeros.
+    room = [8, 24, 70, 200][rng.below(4)]
+    entries = slots.map(_ => if rng.below(5) == 0 { 0 } else { 4 + rng.below(room) })
+    var bytes = hex(["04000000 d4feffff"]) + List.filled(296, u8(0))
+    for number in [4 + 2 * slots.size, 300] + entries { bytes.put_le16(u16(number)) }
+
+    var overlaps = List<Text>()
+    for a, (first, size) in slots {
+      for b, (second, _) in slots {
+        if 0 < entries[a] < entries[b] < entries[a] + size {
+          overlaps.push("{4 + entries[b]}: {first} and {second} overlap")
+        }
+      }
+    }
+
+    // An overlap comes before the bad offset that it may have caused.
+    outcome = damage_in(text + "}", bytes, :bare)
+    if overlaps.is_empty() {
+      expect outcome == "no damage"
+        or (fields.has("string") and outcome.ends_with("points to itself"))
+    } else {
+      expect overlaps.has(outcome)
+    }
+  }
+}
+
+test "the fields of two tables may overlap" {
+  text = `table T { n: long; } table R { a: T; b: T; } root_type R;`
+  bytes = hex([
+    "0c000000 0800 0c00 0400 0800 08000000 10000000 10000000",
+    "0600 1000 0800 0000 08000000 0c000000 01010101 01010101 01010101",
+  ])
+
+  parts = parts_of(text, bytes, :bare)
+  expect parts.has("T.n 40..48 from [4]") and parts.has("T.n 44..52 from [6]")
 }
 
 const nested_layout = `table T { text: string; inner: [ubyte] (nested_flatbuffer: "T"); }`
