@@ -69,7 +69,11 @@
   layout lacks its first field, or else its second, or else if the first can't hold the second's
   table.
 - A vtable's entries stay with the vtable, so dropping a field doesn't free its entry.
-- Parts that overlap, such as one string that's also read as `[ubyte]`, count as one shared part,
+- Two fields of one table that overlap and start at different bytes are damage, at the first byte
+  that they share. The error has the earlier field first, and a union's are `T.u's tag` and
+  `T.u's offset`. It's given in place of other damage, such as a bad offset, that's found once the
+  table's first field has been read.
+- Other parts that overlap, such as one string that's also read as `[ubyte]`, count as one shared part,
   `(overlapping parts)`, which is freed only when none of them can be reached. It has the table
   bytes and padding of the first of them, and the rest is payload. A string comes before a vector
   that starts at the same byte. One vector also counts as two that overlap if its fields spell its

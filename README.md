@@ -208,6 +208,11 @@ comparison also exits with 2 if a sample has no messages, or if both would read 
 `--drop` is wrong if it has more than two fields, one that the layout lacks, or a first field that
 can't hold the second's table.
 
+A message is damaged if two fields of one table overlap and start at different bytes. A union's tag
+and offset each count as a field here. That's how an old message often looks after a field's type
+has been widened, but it doesn't catch every changed type. A field that's narrower, that's the same
+size, or that only grows over padding or another part is read as its new type, and may get a report.
+
 Where the layout gives a message a file identifier, one that shows another is refused as damaged.
 But a message needn't have one, so that's only done if the four bytes after its root offset are all
 printable ASCII (32 to 126). A message of another kind that has no identifier, or one with any other
@@ -241,6 +246,9 @@ proved by itself, and putting the steps together is only tested. So is printing 
   of that end. Parts that overlap are charged together, as one part.
 - **Unreachable bytes are in no part.** `(unreachable)` counts at most the bytes that are outside
   every part, and at least the nonzero ones among them. Which zeros are padding is only tested.
+- **No overlap among a table's fields is missed,** once their places are listed: a pair is found just
+  if two of them overlap and start at different bytes. Listing them, and that every table with such
+  a pair is looked at, is only tested.
 - **A shared part goes under its dominator,** the nearest part that every route to it passes
   through. It's put in a shared row under that part's row, or higher up if tables hold each other.
   A field goes in its own row, and any other unshared part goes with the part that leads to it.
@@ -292,7 +300,7 @@ report.
 - Which type a name means, in random sets of schemas that include each other.
 - Reading schemas, cutting the stream into messages, and printing the numbers.
 - That a damaged message or layout is refused without a crash or a hang, and so is a message that
-  shows another identifier or has a vector of unions.
+  shows another identifier, has a vector of unions or has fields that overlap from different starts.
 - That the program's real memory doesn't grow with the stream, and that a 2 GiB message, a chain of
   a million tables, one of half a million shared vectors and messages nested a million deep work.
 - The example's report and its table of savings, by writing its messages again without each field,

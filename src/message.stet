@@ -9,7 +9,8 @@
 //
 // A nested message is split in the same way, and its vector's length is its size prefix. The vector
 // isn't a part itself, so that each of its bytes is in just one.
-import ./layout { Inline, Layout, Slot, TypeId, max_message_size }
+import ./clashes
+import ./layout { Content, Inline, Layout, Slot, TypeId, max_message_size }
 import ./routes { PartId, Routes }
 
 // Parts may overlap, but a small message whose vectors all overlap could take quadratic time.
@@ -59,8 +60,7 @@ pub fn Message.read(layout: Layout, bytes: [u8], framing: Framing) -> Message {
 
   var reader = Reader(bytes, read_header(layout, bytes, framing))
   reader.add_offset(0, framing.prefix_size, layout.root)
-  reader.read_values(layout)
-  reader.read_vtables(layout)
+  reader.read_parts(layout)
   reader.edges.sort_by(edge => (edge.at, -Int(edge.header)))
   Message { parts: reader.parts, routes: reader.routes, edges: reader.edges }
 }
@@ -211,6 +211,17 @@ fn quoted(identifier: [u8]) -> Text {
   "\"{shown.join("")}\""
 }
 
+fn Reader.read_parts(edit self, layout: Layout) {
+  {
+    @read_values(layout)
+    @read_vtables(layout)
+  } catch damage {
+    // Fields that overlap are the likelier cause, as an offset may have been read from the two.
+    clashes.check(layout, @parts, @bytes)
+    fail damage
+  }
+}
+
 // Offsets only point forward, so taking their targets in order brings together all the offsets to
 // one value, and comes to it after everything that leads to it.
 fn Reader.read_values(edit self, layout: Layout) {
@@ -301,7 +312,20 @@ fn Reader.measure(self, layout: Layout, start: Int, value_type: layout.Type) -> 
 }
 
 const word = Inline { size: 4, alignment: 4 }
-const tag_byte = Inline { size: 1, alignment: 1 }
+const one_byte = Inline { size: 1, alignment: 1 }
+
+// Returns the shape of a slot, and how much of it is overhead.
+pub fn shape_of(content: Content) -> (Inline, Int) {
+  match content {
+    :inline(value) => (value, 0)
+    :offset(_) | :nested(_, _) | :member(_) => (word, 4)
+    :tag | :union_vector => (one_byte, 1)  // A vector of unions is refused, and never read.
+  }
+}
+
+pub fn vtable_of(table_start: Int, bytes: [u8]) -> Int {
+  table_start - Int(i32.wrap(bytes.load_le32(table_start)))
+}
 
 // The table's size in the vtable is ignored, as some writers share a vtable between tables whose
 // sizes differ.
@@ -313,7 +337,7 @@ fn Reader.read_table(
   type_id: TypeId,
   slots: [Slot],
 ) {
-  vtable = start - Int(i32.wrap(@bytes.load_le32(start)))
+  vtable = vtable_of(start, @bytes)
   if not @bounds.start <= vtable <= Int(@bounds.end) - 2 {
     fail Damage { at: start, problem: "a table's vtable is outside {@bounds.name()}" }
   }
@@ -332,17 +356,15 @@ fn Reader.read_table(
     entry = @bytes.load_le16(vtable + 4 + 2 * index)
     if entry == 0 { continue }
 
-    at = start + entry
-    (shape, overhead) = match slot.content {
-      :inline(value) => (value, 0)
-      :tag => (tag_byte, 1)
-      :offset(_) | :nested(_, _) | :member(_) => (word, 4)
-      :union_vector => fail Damage {
+    if slot.content is :union_vector {
+      fail Damage {
         at: start,
         problem: "{layout.fields[slot.field].name} is present, but vectors of unions aren't supported",
       }
     }
 
+    at = start + entry
+    (shape, overhead) = shape_of(slot.content)
     if shape.size > @bounds.end - at { fail @bounds.overrun(at, layout.fields[slot.field].name) }
     part = @add_part(id, :slot(u32(slot.field)), at, shape, overhead)
     match slot.content {

@@ -1,5 +1,6 @@
 import random
 import ./helpers { hex, layout_of, results_layout, results_message }
+import ./survey { Survey }
 
 // Each part is like "string 88..98 from 9".
 fn parts_of(layout_text: Str, bytes: [u8], framing: Framing) -> List<Text> {
@@ -19,7 +20,10 @@ fn parts_of(layout_text: Str, bytes: [u8], framing: Framing) -> List<Text> {
 }
 
 fn damage_in(layout_text: Str, bytes: [u8], framing: Framing) -> Text {
-  _ = parts_of(layout_text, bytes, framing) catch e {
+  {
+    var survey = Survey(layout_of(layout_text), [])
+    survey.add(bytes, framing)
+  } catch e {
     return if e is Damage(damage) { "{damage.at}: {damage.problem}" } else { "{e}" }
   }
 
@@ -232,6 +236,7 @@ test "the fields of two tables may overlap" {
 
   parts = parts_of(text, bytes, :bare)
   expect parts.has("T.n 40..48 from [4]") and parts.has("T.n 44..52 from [6]")
+  expect damage_in(text, bytes, :bare) == "no damage"
 }
 
 const nested_layout = `table T { text: string; inner: [ubyte] (nested_flatbuffer: "T"); }`

@@ -36,6 +36,16 @@ pub fn separate(edit message: Message, size: ProofOnly<Size>) -> List<PartId> {
   order
 }
 
+// Whether a slot is in any overlap of a message that has been separated. Their links come last.
+pub fn has_overlapping_slot(message: Message) -> Bool {
+  for _, link in reverse message.routes.links {
+    if message.parts[link.to].role is not :overlap { break }
+    if message.parts[link.from].role is :slot(_) { return true }
+  }
+
+  false
+}
+
 // A part's start and then its id, which sorts faster than the two apart.
 fn key_of(start: u32, id: PartId) -> u64 {
   claim start_in(result) == start and id_in(result) == id

@@ -1,7 +1,9 @@
 // Everything that's learned from a stream of messages. Nothing but totals is kept between them.
 import ./billing { Bill, stray_count, unused_count }
+import ./clashes
 import ./layout { Layout }
 import ./message { Framing, Message }
+import ./overlaps { has_overlapping_slot }
 import ./removal { Removal }
 import ./tree { Tree }
 
@@ -19,14 +21,27 @@ pub fn Survey.add(edit self, bytes: [u8], framing: Framing) {
 
   // No byte of a part is listed as unreachable, and any other byte is, unless it's a zero.
   claim if Message.read(old @tree.layout, bytes, framing) returns read_message {
-    succeeds
-      and stray_count(read_message.parts, bytes, bytes.size)
+    fails
+      or stray_count(read_message.parts, bytes, bytes.size)
         <= @tree.unreachable - old @tree.unreachable
         <= unused_count(read_message.parts, bytes.size)
   }
 
+  // A message that can be read is refused only for fields that overlap.
+  claim if Message.read(old @tree.layout, bytes, framing) returns read_message
+      and clashes.check(old @tree.layout, read_message.parts, bytes) returns _ {
+    succeeds
+  }
+
   var message = Message.read(@tree.layout, bytes, framing)
+  part_count = message.parts.size
   bill = Bill(edit message, bytes)
+
+  // The bill has found every overlap, so few messages need this slow check.
+  if message.parts.size > part_count and has_overlapping_slot(message) {
+    clashes.check(@tree.layout, message.parts[..part_count], bytes)
+  }
+
   @tree.add(message, bill, bytes.size)
   for edit each_removal in @removals { each_removal.add(message, bill) }
 }
