@@ -271,6 +271,52 @@ test "a vector of unions refuses only a message that has it" with scenarios {
   })
 }
 
+const ad_flag_layout = `table Hit { id: ulong; title: string; is_ad: bool; } root_type Hit;`
+
+test "the zeros that round a table up to its widest field are padding" with scenarios {
+  sample = hex([
+    "34000000 10000000 0a001c00 04000c00 10000000 0c000000 07000000 00000000 0c000000 01000000",
+    "00000000 07000000 666c6967 68747300",
+  ])
+
+  with_tool(() => {
+    expect run_on(ad_flag_layout, sample, "--drop Hit.is_ad") == printed("""
+      1 message, 56 bytes
+
+      bytes      %  payload  table  padding  shared
+         56  100.0       16     31        9       0  Hit
+         16   28.6        7      9        0       0  ├─ Hit.title
+          8   14.3        8      0        0       0  ├─ Hit.id
+          8   14.3        1      0        7       0  └─ Hit.is_ad
+          0    0.0                                   (unreachable)
+
+      freed     %  payload  table  padding  by dropping
+          8  14.3        1      0        7  Hit.is_ad
+      """)
+  })
+}
+
+test "zeros that are as long as the widest field that's present are unreachable" with scenarios {
+  sample = hex([
+    "2c000000 10000000 0a001400 00000400 08000000 0c000000 0c000000 01000000 00000000 07000000",
+    "666c6967 68747300 34000000 10000000 00000000 08001000 04000c00 08000000 07000000 00000000",
+    "0c000000 00000000 00000000 07000000 666c6967 68747300",
+  ])
+
+  with_tool(() => {
+    expect run_on(ad_flag_layout, sample) == printed("""
+      2 messages, 104 bytes
+
+      bytes     %  payload  table  padding  shared
+         89  85.6       23     60        6       0  Hit
+         32  30.8       14     18        0       0  ├─ Hit.title
+          8   7.7        8      0        0       0  ├─ Hit.id
+          1   1.0        1      0        0       0  └─ Hit.is_ad
+         15  14.4                                   (unreachable)
+      """)
+  })
+}
+
 const doc_table = "table Doc \{ title: string; body: string; }\n"
 const doc_vector = `[ubyte] (nested_flatbuffer: "Doc")`
 const hit_layout = doc_table + "table Hit \{ id: uint; doc: {doc_vector}; }\nroot_type Hit;\n"
