@@ -38,6 +38,29 @@ test "the zeros that a writer adds go to the piece that it was aligning" (seed: 
   }
 }
 
+test "a table that's rounded up to its widest field has no unreachable bytes" (choices: List<u8>) {
+  kinds: List<(Text, Int)> = [("bool", 1), ("short", 2), ("int", 4), ("long", 8), ("Wide", 32)]
+  fields = choices.first_items(6).map(choice => kinds[Int(choice) % kinds.size])
+
+  // The table is at 28, and is followed by its vtable, which needs little alignment.
+  var text = `struct Wide (force_align: 32) { x: [byte:32]; } root_type T; table T {`
+  var bytes = hex(["00000000 18000000"]) + List.filled(24, u8(0)), entries = List<Int>()
+  for at, (type_name, size) in fields {
+    text.add("f{at}: {type_name};")
+    bytes.grow_to(bytes.size.round_up(size), 0)
+    entries.push(bytes.size - 28)
+    bytes.grow_by(size, 1)
+  }
+
+  bytes.grow_to(bytes.size.round_up(fields.map(field => max(field.1, 2)).max() else 2), 0)
+  bytes.store_le32(28, u32.wrap(28 - bytes.size))
+  for number in [4 + 2 * entries.size, bytes.size - 28] + entries { bytes.put_le16(u16(number)) }
+
+  // Only the 20 bytes between the header and the table aren't there to align anything.
+  bytes[8] = 1
+  expect billed(text + "}", bytes, 0).1 == 20
+}
+
 test "a string's length and terminator are overhead" {
   expect billed(results_layout, results_message(), 108)
     == (Cost { payload: 2, table: 5, padding: 1 }, 0)

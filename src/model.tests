@@ -155,7 +155,8 @@ fn extents(pieces: [Piece], size: Int) -> List<(Int, Int)> {
 
 // Says which piece each byte is charged to, if any. A gap stops where a message ends. It's padding
 // if it's all zeros, and shorter than the alignment of what's before it, or else of what's after
-// it. If a message ends there, that's its header.
+// it. If a message ends there, that's its header. Failing those, it's the padding of a field before
+// it, if it's shorter than the widest alignment among the fields of that one's table.
 fn owners(bytes: [u8], pieces: [Piece], charged: [Int]) -> List<Int?> {
   var owned = List<Int?>.filled(bytes.size, none)
   for id in charged {
@@ -174,7 +175,8 @@ fn owners(bytes: [u8], pieces: [Piece], charged: [Int]) -> List<Int?> {
       before =
         neighbor(pieces, owned, messages.first_where(message => message.1 == start)?.0, start - 1)
       after = neighbor(pieces, owned, messages.last_where(message => message.1 == end)?.0, end)
-      owner = [before, after].first_where(side => run.size < side.alignment)?.id
+      rounding = table_alignments(pieces, owned[start - 1])
+      owner = ([before, after] + rounding).first_where(side => run.size < side.alignment)?.id
     }
 
     padded.grow_by(run.size, owner)
@@ -189,6 +191,16 @@ data Neighbor { id: Int, alignment: Int }
 fn neighbor(pieces: [Piece], owned: [Int?], header: Int?, beside: Int) -> Neighbor {
   id = owned[header else beside] else panic("a gap has a piece or an edge on each side")
   Neighbor { id, alignment: if header is none { pieces[id].alignment } else { 8 } }
+}
+
+// If a piece is a field, returns it with the alignment of each field of its table.
+fn table_alignments(pieces: [Piece], field: Int?) -> List<Neighbor> {
+  id = field else return []
+  if not pieces[id].is_slot { return [] }
+  holder = pieces.first_where(piece => piece.targets.has(id)) else panic("a field has a table")
+  holder.targets
+    .filter(other => pieces[other].is_slot)
+    .map(other => Neighbor { id, alignment: pieces[other].alignment })
 }
 
 // For each unreachable byte in a nested message, returns what has the innermost one's header.

@@ -209,8 +209,10 @@ fn Writer.table(edit self, holder: Table, depth: Int) -> Int {
     }
   }
 
+  // An untidy table may have any number of zeros after each field.
   var slots = List<Int?>()
   for plan in planned {
+    if plan is not none and @is_untidy(4) { @bytes = List.filled(@rng.below(10), u8(0)) + @bytes }
     slots.push(if plan is some((piece, bytes)) { @slot(piece, bytes, slots) } else { none })
   }
 
