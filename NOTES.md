@@ -43,7 +43,10 @@
   layout, even if no message has one of the tables inside another.
 - A gap is padding if it's all zeros and shorter than the alignment of the part before it, or else
   of the part after it, and is charged to that part. At a message's end, the header stands for the
-  part after it. Any other gap is unreachable as a whole, with whatever padding is in it.
+  part after it. Failing those, zeros right after a field are its padding if they're shorter than
+  the widest alignment among the fields that its table has in the message, unless that field is in
+  `(overlapping parts)`. An offset's alignment is 4, whatever it leads to. Any other gap is
+  unreachable as a whole, with whatever padding is in it.
 - The header (size, root offset and file identifier) is charged to the root's row. A message needn't
   have the layout's file identifier.
 - A nested message is read by the same rules. Its header is its vector's length, its root offset and

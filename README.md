@@ -45,6 +45,7 @@ save. Given an earlier sample, it shows which fields grew.
 - Each row includes the rows under it. The first row and `(unreachable)` add up to the input.
 - **payload** is the values themselves. **table** is the format's bookkeeping: the header, vtables,
   offsets, lengths, union tags and the zeros that end strings. **padding** is there for alignment.
+  Zeros that round a table up to its widest field's alignment go to the field before them.
 - A part that several offsets lead to is in a `(shared …)` row, under its dominator: the nearest
   part that every route to it passes through. `via` names the field, if all the routes end in the
   same one. The **shared** column says how many of a row's bytes are in such parts.
@@ -223,7 +224,7 @@ table as `root_type` and declares one.
 
 On one core it reads about 300 MB a second of messages like the example's. Memory goes by the
 largest message, and by how many values it has: one of 130 MB, with half a million hits, takes
-500 MB, but one of 96 MB that's all one-byte fields takes 5.7 GB. It also keeps a row for each path
+530 MB, but one of 96 MB that's all one-byte fields takes 7.5 GB. It also keeps a row for each path
 of fields that it has met. Most layouts have few paths, but they double with each level at which two
 fields hold the same kind of table. With pairs, each different first field takes one more byte for
 each of a message's values and fields.
@@ -241,7 +242,8 @@ proved by itself, and putting the steps together is only tested. So is printing 
 
 - **The bytes add up.** The report's first row and `(unreachable)` add up to the size of the
   messages that were read. No part or row is charged a negative amount, in any column.
-- **Each part is charged once,** for its own bytes and for padding of at most twice its alignment. A
+- **Each part is charged once,** for its own bytes and for padding of at most its alignment on each
+  side. The padding after a field may be as long as the alignment of its table's widest field. A
   header may also get the padding at its message's end, which for a nested message is on both sides
   of that end. Parts that overlap are charged together, as one part.
 - **Unreachable bytes are in no part.** `(unreachable)` counts at most the bytes that are outside

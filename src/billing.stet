@@ -118,7 +118,12 @@ pub spec fn is_fair(parts: [Part], edges: [Edge], charge: Charge, extra: Int) ->
   gaps = charge.cost.padding - part.padding
   charge.cost.table == part.overhead
     and bytes_in(charge.cost) == part.end - part.start + gaps
-    and 0 <= gaps <= 2 * part.alignment + edge_gaps(parts, edges, charge.part) + extra
+    and 0
+      <= gaps
+      <= Int(part.alignment)
+        + max(part.alignment, part.table_alignment)
+        + edge_gaps(parts, edges, charge.part)
+        + extra
 }
 
 // A part that holds a nested message's header may also get a gap on each side of that one's end.
@@ -184,7 +189,7 @@ fn charge_in_order(parts: [Part], edges: [Edge], order: [PartId], bytes: [u8]) -
 }
 
 // What's on one side of a gap, by its index in the bill.
-data Side { charge: Size, alignment: u32 }
+data Side { charge: Size, alignment: u32, table_alignment: u32 = 0 }
 
 // Goes through a message's parts and edges by position.
 type Biller {
@@ -202,7 +207,7 @@ type Biller {
   claim @bill.charges.sum(charge => bytes_in(charge.cost)) + @bill.unreachable == @done
   claim @bill.dead_gaps.sum(gap => gap.size) == @bill.unreachable
   claim stray_count(@parts, @bytes, @done) <= @bill.unreachable <= unused_count(@parts, @done)
-  claim @latest.charge < @bill.charges.size or @latest.alignment == 0
+  claim @latest.charge < @bill.charges.size or max(@latest.alignment, @latest.table_alignment) == 0
   claim every at, charge in @bill.charges {
     charge.part == @order[at]
       and has_no_negative(charge.cost)
@@ -219,7 +224,12 @@ fn Biller.pass_part(edit self, id: PartId) {
     padding: part.padding,
   }
 
-  side = Side { charge: @bill.charges.size, alignment: part.alignment }
+  side = Side {
+    charge: @bill.charges.size,
+    alignment: part.alignment,
+    table_alignment: part.table_alignment,
+  }
+
   proof counts_gap(@parts, @order, @bytes, side.charge, @done, part.start)
   proof counts_part(@parts, @bytes, id, part.end)
   @bill.charges.push(Charge { part: id, cost })
@@ -261,7 +271,8 @@ fn holder_of(parts: [Part], order: [PartId], id: PartId) -> Size {
 
 // FlatBuffers are usually written back to front, which puts the padding that aligns a part after
 // it. So a gap goes to the part before it if that could explain it, and else to the part after it.
-fn Bill.add_gap(edit self, gap: [u8], start: Size, before: Side, after: Side) {
+// Failing those, a writer may have rounded a table up to its widest field's alignment.
+inline fn Bill.add_gap(edit self, gap: [u8], start: Size, before: Side, after: Side) {
   require after.charge < @charges.size
 
   if gap.is_empty() { return }
@@ -269,6 +280,8 @@ fn Bill.add_gap(edit self, gap: [u8], start: Size, before: Side, after: Side) {
     @charges[before.charge].cost.padding += gap.size
   } else if is_padding(gap, after.alignment) {
     @charges[after.charge].cost.padding += gap.size
+  } else if is_padding(gap, before.table_alignment) {
+    @charges[before.charge].cost.padding += gap.size
   } else {
     @unreachable += gap.size
     @dead_gaps.push(DeadGap { start, size: gap.size })
@@ -277,7 +290,7 @@ fn Bill.add_gap(edit self, gap: [u8], start: Size, before: Side, after: Side) {
 
 // The most that a charge can get of the gap on this side.
 spec fn share_of(side: Side, charge: Int) -> Int {
-  if side.charge == charge { side.alignment } else { 0 }
+  if side.charge == charge { max(side.alignment, side.table_alignment) } else { 0 }
 }
 
 // Whether a writer could have left this gap just to align a part beside it.

@@ -61,6 +61,18 @@ test "a table that's rounded up to its widest field has no unreachable bytes" (c
   expect billed(text + "}", bytes, 0).1 == 20
 }
 
+test "a field that overlaps another part gets no padding for its table" {
+  text = `table T { id: long; flag: bool; twin: bool; } root_type T;`
+  (twin, cost, unreachable) =
+    each(("0000", Cost { payload: 1, padding: 7 }, 0), ("0c00", Cost { payload: 1 }, 7))
+  bytes = hex([
+    "00000000 08000000 00000000 ecffffff 07000000 00000000 01000000 00000000",
+    "0a00 1400 0400 0c00 {twin}",
+  ])
+
+  expect billed(text, bytes, 24) == (cost, unreachable)
+}
+
 test "a string's length and terminator are overhead" {
   expect billed(results_layout, results_message(), 108)
     == (Cost { payload: 2, table: 5, padding: 1 }, 0)

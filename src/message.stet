@@ -17,7 +17,7 @@ import ./routes { PartId, Routes }
 const max_overlap_factor = 8
 
 // Starting with room for this many saves a small message from regrowing its lists.
-const usual_part_count = 128
+const usual_part_count = 64
 const usual_value_count = 32
 
 pub table Framing | prefix_size: Int {
@@ -28,7 +28,15 @@ pub table Framing | prefix_size: Int {
 pub type Role = header | vtable | slot(field: u32) | value(type_id: u32) | overlap
 
 // A run of bytes. Those that are neither overhead nor padding are payload.
-pub data Part { role: Role, start: u32, end: u32, overhead: u32, padding: u32, alignment: u32 }
+pub data Part {
+  role: Role,
+  start: u32,
+  end: u32,
+  overhead: u32,
+  padding: u32,
+  alignment: u32,
+  table_alignment: u32 = 0,  // For a slot, the widest alignment among the slots that its table has.
+}
 
 // Where a nested message ends.
 pub data Edge { at: u32, header: PartId }
@@ -383,6 +391,14 @@ fn Reader.read_table(
       }
     }
   }
+
+  set_table_alignment(edit @parts[id + 1..])
+}
+
+fn set_table_alignment(edit slots: [Part]) {
+  var widest: u32 = 0
+  for slot in slots { widest = max(widest, slot.alignment) }
+  for edit slot in slots { slot.table_alignment = widest }
 }
 
 // A vtable may be on either side of its tables, so vtables are numbered after all of them.

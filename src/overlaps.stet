@@ -91,14 +91,19 @@ fn add_overlap(edit message: Message, run: [u64], end: u32) -> PartId {
   proved require is_run(message.parts, run, end)
   claim result == (old message).parts.size and result == message.routes.last_part
   claim message.parts
-    == (old message).parts + [Part { ..(old message).parts[id_in(run[0])], role: :overlap, end }]
+    == (old message).parts + [overlap_from((old message).parts[id_in(run[0])], end)]
   claim only_adds_overlaps(old message, message)
   claim every key in run { stands_for(message, result, id_in(key)) }
 
-  message.parts.push(Part { ..message.parts[id_in(run[0])], role: :overlap, end })
+  message.parts.push(overlap_from(message.parts[id_in(run[0])], end))
   id = message.routes.add_part(id_in(run[0]))
   for at in 1..run.size { message.routes.add_link(id_in(run[at])) }
   id
+}
+
+// An overlap isn't a slot, even if it starts with one, so it gets no padding for a table.
+fn overlap_from(first: Part, end: u32) -> Part {
+  Part { ..first, role: :overlap, end, table_alignment: 0 }
 }
 
 // The rest is for the claims.
