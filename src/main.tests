@@ -271,6 +271,39 @@ test "a vector of unions refuses only a message that has it" with scenarios {
   })
 }
 
+test "a vector is shared, however its fields spell its type" with scenarios {
+  text = """
+    table Site \{ icon: [ubyte]; thumb: [uint8]; ranks: [int32]; old_ranks: [int32]; }
+    root_type Site;
+    """
+
+  sample = hex([
+    "4c000000 10000000 0c001400 04000800 0c001000 0c000000 20000000 1c000000 08000000 04000000",
+    "03000000 01000000 02000000 03000000 14000000 30313233 34353637 38396162 63646566 6768696a",
+  ])
+
+  with_tool(() => {
+    expect run_on(text, sample, "--drop Site.icon --drop Site.thumb") == printed("""
+      1 message, 80 bytes
+
+      bytes      %  payload  table  padding  shared
+         80  100.0       32     48        0      40  Site
+         24   30.0       20      4        0      24  ├─ (shared [ubyte])
+         16   20.0       12      4        0      16  ├─ (shared [int])
+          4    5.0        0      4        0       0  ├─ Site.icon
+          4    5.0        0      4        0       0  ├─ Site.old_ranks
+          4    5.0        0      4        0       0  ├─ Site.ranks
+          4    5.0        0      4        0       0  └─ Site.thumb
+          0    0.0                                   (unreachable)
+
+      freed     %  payload  table  padding  by dropping
+          4   5.0        0      4        0  Site.icon
+          4   5.0        0      4        0  Site.thumb
+         32  40.0       20     12        0  (all of these)
+      """)
+  })
+}
+
 const ad_flag_layout = `table Hit { id: ulong; title: string; is_ad: bool; } root_type Hit;`
 
 test "the zeros that round a table up to its widest field are padding" with scenarios {
