@@ -19,6 +19,41 @@ test "a struct's padding includes that of the structs in it" {
   expect kind_of("B", text) == :inline(Inline { size: 48, alignment: 16, padding: 26 })
 }
 
+// Each scalar without digits, with them, and its size.
+const spellings: List<(Text, Text, Int)> = [
+  ("bool", "bool", 1),
+  ("byte", "int8", 1),
+  ("ubyte", "uint8", 1),
+  ("short", "int16", 2),
+  ("ushort", "uint16", 2),
+  ("int", "int32", 4),
+  ("uint", "uint32", 4),
+  ("float", "float32", 4),
+  ("long", "int64", 8),
+  ("ulong", "uint64", 8),
+  ("double", "float64", 8),
+]
+
+test "a scalar's two spellings are one type, named without digits, and no other is that type" {
+  for (plain, with_digits, size) in spellings {
+    for (other, other_with_digits, _) in spellings {
+      for (first, second) in [
+        (plain, other_with_digits),
+        (with_digits, other),
+        (with_digits, other_with_digits),
+      ] {
+        made = layout_of(
+          "table T \{ a: {first}; b: {second}; c: [{first}]; d: [{second}]; } root_type T;"
+        )
+        ids = made.fields.map(field => field.type_id)
+        expect ids.map(id => made.types[id].name) == [plain, other, "[{plain}]", "[{other}]"]
+        expect (ids[0] == ids[1]) == (plain == other) and (ids[2] == ids[3]) == (plain == other)
+        expect made.types[ids[0]].kind == :inline(Inline { size, alignment: size })
+      }
+    }
+  }
+}
+
 test "slots follow the ids, and a union takes two" {
   made = layout_of(
     `table T { u: U (id: 2); n: long (id: 0); } union U { T, s: string = 5, T } root_type T;`
