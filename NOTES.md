@@ -79,9 +79,9 @@
 - Other parts that overlap, such as one string that's also read as `[ubyte]`, count as one shared part,
   `(overlapping parts)`, which is freed only when none of them can be reached. It has the table
   bytes and padding of the first of them, and the rest is payload. A string comes before a vector
-  that starts at the same byte. One vector also counts as two that overlap if its fields spell its
-  type differently, as `[ubyte]` and `[uint8]`, or differ in `force_align`, unless both nest the
-  same table. If one field reads a nested message as plain bytes, all of it is such a part.
+  that starts at the same byte. One vector also counts as two that overlap if its fields differ in
+  its type, as `[byte]` and `[ubyte]` do, or in `force_align`, unless both nest the same table.
+  If one field reads a nested message as plain bytes, all of it is such a part.
 - A message is refused if its parts overlap so much that their sizes add up to over 8 times its own,
   since it could take quadratic time. The parts of its nested messages count toward that, and have
   no limit of their own. So a message that's nested about 16 deep is refused if another field also
@@ -93,6 +93,8 @@
   it.
 - A layout's comments may be in any encoding that extends ASCII.
 - A `deprecated` field that's still in a message is charged like any other.
+- The two spellings of a scalar are one type. Rows and errors use the one without digits, so
+  `[int32]` shows as `[int]`.
 - A type is named with its namespace only if another has the same name. `--drop` takes that name.
 - An `include` line may stand for LAYOUT too, and a `native_include` line stands for nothing. Both `/`
   and `\` end a folder. The scalars and `string` are among every schema's own types. Two types with

@@ -56,10 +56,10 @@ NoRoot is Shown {
 
 pub fn Layout.new(source: Schema) -> Layout {
   var builder = Builder { includes: include_graph(source.files), file_count: source.files.size }
-  for (names, size) in scalars {
-    for name in names.words() {
-      builder.ids[name] = builder.add_type(name, :inline(Inline { size, alignment: size }))
-    }
+  for (name, alias, size) in scalars {
+    id = builder.add_type(name, :inline(Inline { size, alignment: size }))
+    builder.ids[name] = id
+    if alias is some(spelling) { builder.ids[spelling] = id }
   }
 
   builder.ids["string"] = builder.add_type("string", :string)
@@ -108,11 +108,19 @@ pub fn Layout.can_hold(self, field: FieldId, table: TypeId) -> Bool {
   held == table or (@types[held].kind is :union(members) and members.values().has(table))
 }
 
-const scalars: List<(Text, Int)> = [
-  ("bool byte ubyte int8 uint8", 1),
-  ("short ushort int16 uint16", 2),
-  ("int uint float int32 uint32 float32", 4),
-  ("long ulong double int64 uint64 float64", 8),
+// Each has the name that rows use, any other spelling, and a size.
+const scalars: List<(Text, Text?, Int)> = [
+  ("bool", none, 1),
+  ("byte", "int8", 1),
+  ("ubyte", "uint8", 1),
+  ("short", "int16", 2),
+  ("ushort", "uint16", 2),
+  ("int", "int32", 4),
+  ("uint", "uint32", 4),
+  ("float", "float32", 4),
+  ("long", "int64", 8),
+  ("ulong", "uint64", 8),
+  ("double", "float64", 8),
 ]
 
 fn find_recursion_groups(types: [Type], fields: [Field]) -> List<Int> {
@@ -338,10 +346,7 @@ fn Builder.field_type(edit self, field: schema.Field) -> TypeId {
 fn Builder.nested_type(edit self, field: schema.Field) -> TypeId? {
   name = try field.attributes.nested_root
   element = @find(field.type_name)
-  if field.repeat is not :vector
-      or (element != @ids.get("ubyte") and element != @ids.get("uint8")) {
-    fail cannot_nest(field, name)
-  }
+  if field.repeat is not :vector or element != @ids.get("ubyte") { fail cannot_nest(field, name) }
 
   root = @find(name)
   if @types[root].kind is not :table(_) {
