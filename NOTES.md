@@ -1,13 +1,6 @@
 # Notes
 
 ## Open questions about the spec
-- **Does a pair remove its second field from a table that another field holds too,** as when one
-  `Hit` is both an ad and an ordinary result? No, since the other field still needs it (rule 4). So
-  `Results.ads/Hit.snippet` frees nothing of that `Hit`, and `(all of these)` frees its snippet only
-  if the other drops take `Results.hits` away, or the snippet from it. Nothing is subtracted for the
-  copy that the ads would need to have a `Hit` without one.
-- **Which error is reported if several `--drop`s are wrong?** That of the first wrong one, in the
-  order given. The ticket's order of errors is applied to each `--drop` in turn.
 - **Does rule 11 cover an unrelated `force_align`?** No. A header is aligned as widely as anything
   in the layout, so such a type still changes which zeros at a message's end are padding. That's one
   of the gaps in REVIEWS.md that are to stay as they are.
@@ -68,20 +61,24 @@
 - A pair, `--drop A.b/C.d`, removes `C.d` from the tables that `A.b` holds: its table, those in its
   vector, its union's member or its nested message's root, and none further down. No field holds the
   outermost root. A table keeps `C.d` while any remaining field that isn't paired with it holds it.
+- So a pair frees nothing of a table that another field holds too, as when one `Hit` is both an ad
+  and an ordinary result. `(all of these)` frees that `Hit`'s snippet only if the other drops take
+  `Results.hits` away, or the snippet from it. Nothing is subtracted for the copy that the ads would
+  need to have a `Hit` without one.
 - A `--drop` is refused before any message is read if it has more than one `/`, or else if the
   layout lacks its first field, or else its second, or else if the first can't hold the second's
-  table.
+  table. If several are wrong, the error is that of the first, in the order given.
 - A vtable's entries stay with the vtable, so dropping a field doesn't free its entry.
 - Two fields of one table that overlap and start at different bytes are damage, at the first byte
   that they share. The error has the earlier field first, and a union's are `T.u's tag` and
   `T.u's offset`. It's given in place of other damage, such as a bad offset, that's found once the
   table's first field has been read.
-- Other parts that overlap, such as one string that's also read as `[ubyte]`, count as one shared part,
-  `(overlapping parts)`, which is freed only when none of them can be reached. It has the table
-  bytes and padding of the first of them, and the rest is payload. A string comes before a vector
-  that starts at the same byte. One vector also counts as two that overlap if its fields differ in
-  its type, as `[byte]` and `[ubyte]` do, or in `force_align`, unless both nest the same table.
-  If one field reads a nested message as plain bytes, all of it is such a part.
+- Other parts that overlap, such as one string that's also read as `[ubyte]`, count as one shared
+  part, `(overlapping parts)`, which is freed only when none of them can be reached. It has the
+  table bytes and padding of the first of them, and the rest is payload. A string comes before a
+  vector that starts at the same byte. One vector also counts as two that overlap if its fields
+  differ in its type, as `[byte]` and `[ubyte]` do, or in `force_align`, unless both nest the same
+  table. If one field reads a nested message as plain bytes, all of it is such a part.
 - A message is refused if its parts overlap so much that their sizes add up to over 8 times its own,
   since it could take quadratic time. The parts of its nested messages count toward that, and have
   no limit of their own. So a message that's nested about 16 deep is refused if another field also
@@ -96,9 +93,9 @@
 - The two spellings of a scalar are one type. Rows and errors use the one without digits, so
   `[int32]` shows as `[int]`.
 - A type is named with its namespace only if another has the same name. `--drop` takes that name.
-- An `include` line may stand for LAYOUT too, and a `native_include` line stands for nothing. Both `/`
-  and `\` end a folder. The scalars and `string` are among every schema's own types. Two types with
-  the same full name are refused, even if neither's schema includes the other's.
+- An `include` line may stand for LAYOUT too, and a `native_include` line stands for nothing. Both
+  `/` and `\` end a folder. The scalars and `string` are among every schema's own types. Two types
+  with the same full name are refused, even if neither's schema includes the other's.
 - A struct has to be declared before a struct that holds it, so give `--include` files in that
   order. Only LAYOUT's own `root_type` and `file_identifier` count for the outermost message.
 - A report's rows are sorted by size, and then by name. A field that no message has gets no row.

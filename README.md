@@ -248,9 +248,9 @@ proved by itself, and putting the steps together is only tested. So is printing 
   of that end. Parts that overlap are charged together, as one part.
 - **Unreachable bytes are in no part.** `(unreachable)` counts at most the bytes that are outside
   every part, and at least the nonzero ones among them. Which zeros are padding is only tested.
-- **No overlap among a table's fields is missed,** once their places are listed: a pair is found just
-  if two of them overlap and start at different bytes. Listing them, and that every table with such
-  a pair is looked at, is only tested.
+- **No overlap among a table's fields is missed,** once their places are listed: a pair is found
+  just if two of them overlap and start at different bytes. Listing them, and that every table with
+  such a pair is looked at, is only tested.
 - **A shared part goes under its dominator,** the nearest part that every route to it passes
   through. It's put in a shared row under that part's row, or higher up if tables hold each other.
   A field goes in its own row, and any other unshared part goes with the part that leads to it.
