@@ -222,6 +222,39 @@ def messages_nested_a_million_deep():
     assert rows["(all of these)"] == 28 * count + 4 - 2 * 20 - 4 + 4 * (count - 2), rows
 
 
+def a_chain_of_thousands_of_schemas():
+    """Each names the Meta at the chain's far end, though LAYOUT has a nearer one."""
+    count = 3000
+    names = [layout_file("s0.fbs", "table Meta { n: int; }")]
+    for n in range(1, count):
+        text = f'include "s{n - 1}.fbs"; namespace A; table T{n} {{ meta: Meta; }}'
+        names.append(layout_file(f"s{n}.fbs", text))
+    layout = layout_file("top.fbs", f"namespace A; table Meta {{}} root_type T{count - 1};")
+    message = struct.pack("<II4HiIiI", 28, 12, 6, 8, 4, 0, 8, 4, 16, 7)
+    rows, _ = run(layout, [message], *[f"--include={name}" for name in names])
+    assert rows["│  └─ Meta.n"] == 4 and rows["(unreachable)"] == 0, rows
+
+
+def the_widest_tables():
+    """Each has 7 zeros after most of its fields. Two fields start together, so all are checked."""
+    flags, count = 8000, 100
+    fields = "".join(f"f{n}: bool;" for n in range(flags))
+    text = f"table T {{ {fields} id: long; twin: long; next: T; }} root_type T;"
+    size = 16 + 8 * flags
+    entries = [*range(16, size, 8), 8, 8]
+    vtables = [struct.pack(f"<{flags + 6}H", 2 * flags + 10, 0, *entries, n, 0) for n in (4, 0)]
+    start = 8 + 2 * len(vtables[0])
+    to_vtables = [start + size * n - 8 for n in range(count)]
+    to_vtables[-1] -= len(vtables[0])
+    values = struct.pack("<Q", 1) * (flags + 1)
+    tables = [struct.pack("<iI", back, size - 4) + values for back in to_vtables]
+    head = struct.pack("<II", start + size * count - 4, start - 4)
+    rows, _ = run(layout_file("wide.fbs", text), [head, *vtables, *tables])
+    labels = ["├─ T.f1", "├─ (overlapping parts)", "│  └─ (overlapping parts)"]
+    found = [rows[label] for label in labels]
+    assert found == [8 * count, 8, 8 * (count - 1)], found
+
+
 a_longer_stream_needs_no_more_memory()
 a_longer_stream_needs_no_more_memory_with_pairs()
 a_longer_baseline_needs_no_more_memory()
@@ -232,3 +265,5 @@ a_chain_of_shared_vectors()
 messages_nested_a_million_deep()
 a_stream_of_ever_new_routes_needs_no_more_memory()
 a_stream_that_adds_no_rows_needs_no_more_memory()
+a_chain_of_thousands_of_schemas()
+the_widest_tables()
