@@ -171,6 +171,8 @@ fn Builder.find(self, name: Name) -> TypeId {
   fitting = @fitting_types(name)
   nearest = fitting.first() else fail name.mistake("no type is named {name.text}")
   if fitting.size == 1 or name.file == @file_count - 1 { return nearest }
+
+  // allow(slow-guard): there's only one start to test.
   is_included = @includes.reached([name.file])
   fitting.first_where(id => @declared_in.get(id) is not some(file) or is_included[file])
     else nearest
