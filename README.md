@@ -242,10 +242,10 @@ proved by itself, and putting the steps together is only tested. So is printing 
 
 - **The bytes add up.** The report's first row and `(unreachable)` add up to the size of the
   messages that were read. No part or row is charged a negative amount, in any column.
-- **Each part is charged once,** for its own bytes and for padding of at most its alignment on each
-  side. The padding after a field may be as long as the alignment of its table's widest field. A
-  header may also get the padding at its message's end, which for a nested message is on both sides
-  of that end. Parts that overlap are charged together, as one part.
+- **Each part is charged once,** for its own bytes and for padding of at most twice its alignment.
+  For a field, the limit is its own alignment plus the widest in its table, and finding that widest
+  is only tested. A header may also get the padding at its message's end, which for a nested message
+  is on both sides of that end. Parts that overlap are charged together, as one part.
 - **Unreachable bytes are in no part.** `(unreachable)` counts at most the bytes that are outside
   every part, and at least the nonzero ones among them. Which zeros are padding is only tested.
 - **No overlap among a table's fields is missed,** once their places are listed: a pair is found
@@ -260,9 +260,9 @@ proved by itself, and putting the steps together is only tested. So is printing 
 - **A reachable part is never freed, and every other part is.** A part is reachable while some route
   to it avoids the dropped fields. With a pair, a route is cut only where the second field comes
   right after the first. A message's saving is the sum of what its freed parts were charged, and of
-  the unreachable bytes that go with them. It's never more than the message has. Which part those
-  bytes go with is only tested. Parts that
-  overlap aren't freed while any of them is reachable.
+  the unreachable bytes that go with them, and is never more than the message's size. Which part
+  those bytes go with is only tested. Parts that overlap aren't freed while any of them is
+  reachable.
 - **A pair frees no more than its second field.** Each part that it frees is also freed by dropping
   that field everywhere. The two should free the same if the table isn't the root type and no other
   field can hold it, but that's only tested.
@@ -304,7 +304,8 @@ report.
 - That a damaged message or layout is refused without a crash or a hang, and so is a message that
   shows another identifier, has a vector of unions or has fields that overlap from different starts.
 - That the program's real memory doesn't grow with the stream, and that a 2 GiB message, a chain of
-  a million tables, one of half a million shared vectors and messages nested a million deep work.
+  a million tables, one of half a million shared vectors, messages nested a million deep, tables of
+  8,000 fields and a chain of 3,000 schemas work.
 - The example's report and its table of savings, by writing its messages again without each field,
   and that the pairs and the comparison above give what's shown.
 
