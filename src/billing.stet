@@ -116,14 +116,10 @@ pub spec fn stray_count(parts: [Part], bytes: [u8], end: Int) -> Int {
 pub spec fn is_fair(parts: [Part], edges: [Edge], charge: Charge, extra: Int) -> Bool {
   part = parts.get(charge.part) else return false
   gaps = charge.cost.padding - part.padding
+  on_both_sides = Int(part.alignment) + max(part.alignment, part.table_alignment)
   charge.cost.table == part.overhead
     and bytes_in(charge.cost) == part.end - part.start + gaps
-    and 0
-      <= gaps
-      <= Int(part.alignment)
-        + max(part.alignment, part.table_alignment)
-        + edge_gaps(parts, edges, charge.part)
-        + extra
+    and 0 <= gaps <= on_both_sides + edge_gaps(parts, edges, charge.part) + extra
 }
 
 // A part that holds a nested message's header may also get a gap on each side of that one's end.
