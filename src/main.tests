@@ -5,23 +5,43 @@ import ./helpers { hex, results_layout, results_message }
 import ./model { expected_lines, parse_report }
 import ./samples { random_sample }
 
-fn with_tool(scene: fn()) {
-  scenarios.run(main, autostart: false, files: [("r.fbs", results_layout)], () => {
+// Runs a scene on a machine that has the tool, and no files.
+pub fn with_tool(scene: fn()) { scenarios.run(main, autostart: false, scene: scene) }
+
+// The machine also has the layout "r.fbs", and "two", which is two of its messages.
+pub fn with_results(scene: fn()) {
+  with_tool(() => {
+    write_file("r.fbs", results_layout)
     write_file("two", results_message() + results_message())
     scene()
   })
 }
 
-fn heading(result: CommandResult) -> Text { result.stdout.cut('\n').0 + result.stderr }
+pub fn run_on(layout_text: Str, sample: [u8], options: Str = "") -> CommandResult {
+  write_file("layout.fbs", layout_text)
+  write_file("sample.bin", sample)
+  run_command("{options} layout.fbs sample.bin")
+}
 
-fn printed(report: Str) -> CommandResult { CommandResult { exit_code: 0, stdout: "{report}\n" } }
+pub fn printed(report: Str) -> CommandResult {
+  CommandResult { exit_code: 0, stdout: "{report}\n" }
+}
 
-fn refusal(exit_code: u8, message: Str) -> CommandResult {
+pub fn refusal(exit_code: u8, message: Str) -> CommandResult {
   CommandResult { exit_code, stderr: "wherebytes: {message}\n" }
 }
 
+// Returns the first figure in each line of savings.
+pub fn freed(result: CommandResult) -> List<Int> {
+  lines = parse_report(result.stdout)
+  last_row = lines.find_where(line => line.path == ["(unreachable)"]) else panic("no report")
+  lines[last_row + 1..].map(line => line.numbers[0])
+}
+
+fn heading(result: CommandResult) -> Text { result.stdout.cut('\n').0 + result.stderr }
+
 test "messages come from files or standard input" with scenarios {
-  with_tool(() => {
+  with_results(() => {
     expect heading(run_command("r.fbs two")) == "2 messages, 232 bytes"
     expect heading(run_command("r.fbs", input: results_message())) == "1 message, 116 bytes"
     expect heading(run_command("r.fbs two - two", input: results_message()))
@@ -32,6 +52,7 @@ test "messages come from files or standard input" with scenarios {
 
 test "a bare message is a whole file" with scenarios {
   with_tool(() => {
+    write_file("r.fbs", results_layout)
     write_file("one", results_message()[4..])
     expect heading(run_command("--bare r.fbs one one")) == "2 messages, 224 bytes"
     write_file("empty", "")
@@ -57,7 +78,7 @@ test "the command matches the slow model, with or without --bare" with scenarios
 }
 
 test "a layout can be in several files" with scenarios {
-  with_tool(() => {
+  with_results(() => {
     write_file("top.fbs", `include "r.fbs"; file_identifier "RSLT"; root_type Results;`)
     expect run_command("top.fbs -i r.fbs two") == run_command("r.fbs two")
     expect run_command("top.fbs two") == refusal(2, "top.fbs:1: no type is named Results")
@@ -147,7 +168,7 @@ test "an included schema looks in what it includes, in any folder, and then in a
 }
 
 test "a layout's strings can have escapes, and single quotes" with scenarios {
-  with_tool(() => {
+  with_results(() => {
     identifier = each(`"RS\x4c\u0054"`, `'RSLT'`)
     write_file("other.fbs", results_layout.replace(`"RSLT"`, identifier))
     expect run_command("other.fbs two") == run_command("r.fbs two")
@@ -156,7 +177,7 @@ test "a layout's strings can have escapes, and single quotes" with scenarios {
 
 test "a byte that isn't UTF-8 is skipped in a comment, and else refused by line" with scenarios {
   byte: u8 = each(0x80, 0xa9, 0xc3, 0xe9, 0xf0, 0xff)
-  with_tool(() => {
+  with_results(() => {
     write_file("latin1.fbs", concat(["/* ", [byte], "*/ // ", [byte], "\n", results_layout]))
     expect run_command("latin1.fbs two") == run_command("r.fbs two")
     write_file("damaged.fbs", concat([results_layout, [byte]]))
@@ -168,7 +189,7 @@ test "a byte that isn't UTF-8 is skipped in a comment, and else refused by line"
 }
 
 test "a shared string is freed only when all its fields are dropped" with scenarios {
-  with_tool(() => {
+  with_results(() => {
     report = run_command("r.fbs two -d Hit.language --drop Results.language -d Hit.language").stdout
     expect report.lines().last_items(5) == [
       "",
@@ -181,7 +202,7 @@ test "a shared string is freed only when all its fields are dropped" with scenar
 }
 
 test "dropping a field frees all that only it leads to" with scenarios {
-  with_tool(() => {
+  with_results(() => {
     expect run_command("r.fbs two -d Results.hits").stdout.lines().last_items(2) == [
       "freed     %  payload  table  padding  by dropping",
       "  160  69.0       20    120       20  Results.hits",
@@ -192,7 +213,7 @@ test "dropping a field frees all that only it leads to" with scenarios {
 }
 
 test "a damaged stream gets no report" with scenarios {
-  with_tool(() => {
+  with_results(() => {
     var damaged = results_message()
     damaged[24] = 0
     for (second, problem) in [
@@ -208,12 +229,6 @@ test "a damaged stream gets no report" with scenarios {
       expect run_command("r.fbs two bad") == refusal(1, "bad: message 2, {problem}")
     }
   })
-}
-
-fn run_on(layout_text: Str, sample: [u8], options: Str = "") -> CommandResult {
-  write_file("layout.fbs", layout_text)
-  write_file("sample.bin", sample)
-  run_command("{options} layout.fbs sample.bin")
 }
 
 test "a message of another kind gets no report" with scenarios {
@@ -351,7 +366,9 @@ test "zeros that are as long as the widest field that's present are unreachable"
 }
 
 const doc_table = "table Doc \{ title: string; body: string; }\n"
+
 const doc_vector = `[ubyte] (nested_flatbuffer: "Doc")`
+
 const hit_layout = doc_table + "table Hit \{ id: uint; doc: {doc_vector}; }\nroot_type Hit;\n"
 
 // The root has two slots, and the vector at 28 holds a Doc.
@@ -1016,13 +1033,6 @@ test "a comparison has a line for a pair" with scenarios {
   })
 }
 
-// Returns the first figure in each line of savings.
-fn freed(result: CommandResult) -> List<Int> {
-  lines = parse_report(result.stdout)
-  last_row = lines.find_where(line => line.path == ["(unreachable)"]) else panic("no report")
-  lines[last_row + 1..].map(line => line.numbers[0])
-}
-
 test "a table that two fields hold keeps what either of them still needs" with scenarios {
   // The ads are the vector at 28, which is also the hits, or else the one at 36.
   (to_ads, hits_cost) = each(("04000000", 4), ("0c000000", 12))
@@ -1076,13 +1086,13 @@ test "the help shows how to name a pair" with scenarios {
 }
 
 test "a file that can't be read" with scenarios {
-  with_tool(() => {
+  with_results(() => {
     expect run_command(each("x two", "r.fbs x")) == refusal(2, "x: no such file or folder")
   })
 }
 
 test "a wrong option, or a layout with no root" with scenarios {
-  with_tool(() => {
+  with_results(() => {
     result = run_command("r.fbs two --drop")
     expect result.exit_code == 2 and result.stdout == "" and result.stderr.contains("--drop")
     write_file("rootless.fbs", `table T {}`)
@@ -1091,7 +1101,7 @@ test "a wrong option, or a layout with no root" with scenarios {
 }
 
 test "a reader that goes away ends the tool with 141" with scenarios {
-  with_tool(() => {
+  with_results(() => {
     process = start_command("r.fbs two")
     process.close_output()
     expect process.wait_for_exit(1m) == 141
