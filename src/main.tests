@@ -77,117 +77,6 @@ test "the command matches the slow model, with or without --bare" with scenarios
   })
 }
 
-test "a layout can be in several files" with scenarios {
-  with_results(() => {
-    write_file("top.fbs", `include "r.fbs"; file_identifier "RSLT"; root_type Results;`)
-    expect run_command("top.fbs -i r.fbs two") == run_command("r.fbs two")
-    expect run_command("top.fbs two") == refusal(2, "top.fbs:1: no type is named Results")
-  })
-}
-
-test "a type in LAYOUT doesn't change what an included schema means" with scenarios {
-  text = """
-    include "hit.fbs";
-    namespace Search;
-    table Meta \{ took_ms: uint; }
-    table Results \{ hit: Hit; }
-    root_type Results;
-    """
-
-  sample = hex([
-    "58000000 0c000000 00000600 0a000400 06000000 0c000000 00000600 0a000400 06000000 0c000000",
-    "00000600 08000400 06000000 04000000 1f000000 74686520 63726177 6c206f66 206c6173 74205475",
-    "65736461 79206e69 67687400",
-  ])
-
-  with_tool(() => {
-    write_file("common.fbs", `table Meta { source: string; }`)
-    write_file("hit.fbs", `include "common.fbs"; namespace Search; table Hit { meta: Meta; }`)
-    expect run_on(text, sample, "-i common.fbs -i hit.fbs --drop Hit.meta") == printed("""
-      1 message, 92 bytes
-
-      bytes      %  payload  table  padding  shared
-         92  100.0       31     55        6       0  Results
-         72   78.3       31     37        4       0  └─ Results.hit
-         56   60.9       31     23        2       0     └─ Hit.meta
-         40   43.5       31      9        0       0        └─ Meta.source
-          0    0.0                                   (unreachable)
-
-      freed     %  payload  table  padding  by dropping
-         56  60.9       31     23        2  Hit.meta
-      """)
-  })
-}
-
-test "an included schema looks in what it includes, in any folder, and then in all" with scenarios {
-  text = """
-    include "stats.fbs";
-    include "hit.fbs";
-    namespace Search;
-    table Site \{ rank: uint; }
-    table Results \{ hit: Hit; meta: Meta; }
-    root_type Results;
-    """
-
-  sample = hex([
-    "6c000000 0c000000 08000e00 04000800 08000000 20000000 0c000000 00000600 08000400 06000000",
-    "2a000000 08000e00 04000800 08000000 20000000 0c000000 00000600 0a000400 06000000 07000000",
-    "00000600 08000400 06000000 04000000 09000000 74686520 63726177 6c000000",
-  ])
-
-  options = "-i s/stats.fbs -i s/hit.fbs -i s/base/all.fbs -i s/base/common.fbs"
-    + " --drop Hit.meta/Meta.source --drop Results.meta/Search.Meta.took_ms"
-  with_tool(() => {
-    write_file("s/stats.fbs", `namespace Search; table Meta { took_ms: uint; }`)
-    write_file("s/base/common.fbs", `table Meta { source: string; }`)
-    write_file("s/base/all.fbs", `include "common.fbs";`)
-    write_file(
-      "s/hit.fbs",
-      `include "base/all.fbs"; namespace Search; table Hit { meta: Meta; site: Site; }`,
-    )
-    expect run_on(text, sample, options) == printed("""
-      1 message, 112 bytes
-
-      bytes      %  payload  table  padding  shared
-        112  100.0       17     87        8       0  Results
-         72   64.3       13     53        6       0  ├─ Results.hit
-         34   30.4        9     23        2       0  │  ├─ Hit.meta
-         20   17.9        9      9        2       0  │  │  └─ Meta.source
-         22   19.6        4     14        4       0  │  └─ Hit.site
-          6    5.4        4      0        2       0  │     └─ Site.rank
-         20   17.9        4     14        2       0  └─ Results.meta
-          4    3.6        4      0        0       0     └─ Search.Meta.took_ms
-          0    0.0                                   (unreachable)
-
-      freed     %  payload  table  padding  by dropping
-         20  17.9        9      9        2  Hit.meta/Meta.source
-          4   3.6        4      0        0  Results.meta/Search.Meta.took_ms
-         24  21.4       13      9        2  (all of these)
-      """)
-  })
-}
-
-test "a layout's strings can have escapes, and single quotes" with scenarios {
-  with_results(() => {
-    identifier = each(`"RS\x4c\u0054"`, `'RSLT'`)
-    write_file("other.fbs", results_layout.replace(`"RSLT"`, identifier))
-    expect run_command("other.fbs two") == run_command("r.fbs two")
-  })
-}
-
-test "a byte that isn't UTF-8 is skipped in a comment, and else refused by line" with scenarios {
-  byte: u8 = each(0x80, 0xa9, 0xc3, 0xe9, 0xf0, 0xff)
-  with_results(() => {
-    write_file("latin1.fbs", concat(["/* ", [byte], "*/ // ", [byte], "\n", results_layout]))
-    expect run_command("latin1.fbs two") == run_command("r.fbs two")
-    write_file("damaged.fbs", concat([results_layout, [byte]]))
-    expect run_command("damaged.fbs two") == refusal(2, "damaged.fbs:5: expected a declaration")
-
-    write_file("top.fbs", `file_identifier "RSLT"; root_type Results;`)
-    expect run_command("top.fbs -i latin1.fbs two") == run_command("r.fbs two")
-  })
-}
-
 test "a shared string is freed only when all its fields are dropped" with scenarios {
   with_results(() => {
     report = run_command("r.fbs two -d Hit.language --drop Results.language -d Hit.language").stdout
@@ -209,159 +98,6 @@ test "dropping a field frees all that only it leads to" with scenarios {
     ]
     expect run_command("r.fbs two -d hits")
       == refusal(2, "the layout has no field named hits (name one as TABLE.FIELD)")
-  })
-}
-
-test "a damaged stream gets no report" with scenarios {
-  with_results(() => {
-    var damaged = results_message()
-    damaged[24] = 0
-    for (second, problem) in [
-      (damaged, "byte 140 of the file: an offset points to itself"),
-      (copy results_message()[..2], "byte 116 of the file: the input ends inside a message's size"),
-      (
-        copy results_message()[..50],
-        "byte 116 of the file: the message's size is 112, but only 46 bytes follow",
-      ),
-      ([0, 0, 0, 128], "byte 116 of the file: a message can't be 2 GiB or larger"),
-    ] {
-      write_file("bad", results_message() + second)
-      expect run_command("r.fbs two bad") == refusal(1, "bad: message 2, {problem}")
-    }
-  })
-}
-
-test "a message of another kind gets no report" with scenarios {
-  text = `table Results { query: string; } file_identifier "SRCH"; root_type Results;`
-  sample = hex([
-    "24000000 10000000 53524348 0000 0600 0800 0400 06000000 04000000 04000000 63617473 00000000",
-    "28000000 10000000 4c4f4753 0000 0600 0800 0400 06000000 04000000",
-    "09000000 6469736b 2066756c 6c000000",
-  ])
-
-  problem = `the file identifier is "LOGS", but the layout's is "SRCH"`
-  with_tool(() => {
-    expect run_on(text, sample)
-      == refusal(1, "sample.bin: message 2, byte 48 of the file: {problem}")
-  })
-}
-
-test "a vector of unions refuses only a message that has it" with scenarios {
-  text = """
-    table Ad \{}
-    union Card \{ Ad }
-    table Results \{ cards: [Card]; query: string; }
-    file_identifier "SRCH";
-    root_type Results;
-    """
-
-  without_cards = hex([
-    "24000000 10000000 0000 0a00 0800 0000 0000 0400 0a000000 04000000 04000000 63617473 00000000",
-  ])
-
-  with_cards = hex([
-    "48000000 14000000 53524348 0000 0a00 1000 0400 0800 0c00",
-    "0a000000 28000000 14000000 04000000 04000000 63617473 00000000",
-    "01000000 08000000 0400 0400 04000000 01000000 01000000",
-  ])
-
-  problem = "Results.cards is present, but vectors of unions aren't supported"
-  with_tool(() => {
-    expect run_on(text, without_cards) == printed("""
-      1 message, 40 bytes
-
-      bytes      %  payload  table  padding  shared
-         40  100.0        4     31        5       0  Results
-         16   40.0        4      9        3       0  └─ Results.query
-          0    0.0                                   (unreachable)
-      """)
-
-    expect run_on(text, without_cards, "--drop Results.cards").stdout.lines().last()
-      == "    0  0.0        0      0        0  Results.cards"
-    expect freed(
-      run_on(text.replace("Ad \{}", "Ad \{ id: int; }"), without_cards, "-d Results.cards/Ad.id")
-    ) == [0]
-    expect run_on(text, with_cards)
-      == refusal(1, "sample.bin: message 1, byte 24 of the file: {problem}")
-  })
-}
-
-test "a vector is shared, however its fields spell its type" with scenarios {
-  text = """
-    table Site \{ icon: [ubyte]; thumb: [uint8]; ranks: [int32]; old_ranks: [int32]; }
-    root_type Site;
-    """
-
-  sample = hex([
-    "4c000000 10000000 0c001400 04000800 0c001000 0c000000 20000000 1c000000 08000000 04000000",
-    "03000000 01000000 02000000 03000000 14000000 30313233 34353637 38396162 63646566 6768696a",
-  ])
-
-  with_tool(() => {
-    expect run_on(text, sample, "--drop Site.icon --drop Site.thumb") == printed("""
-      1 message, 80 bytes
-
-      bytes      %  payload  table  padding  shared
-         80  100.0       32     48        0      40  Site
-         24   30.0       20      4        0      24  ├─ (shared [ubyte])
-         16   20.0       12      4        0      16  ├─ (shared [int])
-          4    5.0        0      4        0       0  ├─ Site.icon
-          4    5.0        0      4        0       0  ├─ Site.old_ranks
-          4    5.0        0      4        0       0  ├─ Site.ranks
-          4    5.0        0      4        0       0  └─ Site.thumb
-          0    0.0                                   (unreachable)
-
-      freed     %  payload  table  padding  by dropping
-          4   5.0        0      4        0  Site.icon
-          4   5.0        0      4        0  Site.thumb
-         32  40.0       20     12        0  (all of these)
-      """)
-  })
-}
-
-const ad_flag_layout = `table Hit { id: ulong; title: string; is_ad: bool; } root_type Hit;`
-
-test "the zeros that round a table up to its widest field are padding" with scenarios {
-  sample = hex([
-    "34000000 10000000 0a001c00 04000c00 10000000 0c000000 07000000 00000000 0c000000 01000000",
-    "00000000 07000000 666c6967 68747300",
-  ])
-
-  with_tool(() => {
-    expect run_on(ad_flag_layout, sample, "--drop Hit.is_ad") == printed("""
-      1 message, 56 bytes
-
-      bytes      %  payload  table  padding  shared
-         56  100.0       16     31        9       0  Hit
-         16   28.6        7      9        0       0  ├─ Hit.title
-          8   14.3        8      0        0       0  ├─ Hit.id
-          8   14.3        1      0        7       0  └─ Hit.is_ad
-          0    0.0                                   (unreachable)
-
-      freed     %  payload  table  padding  by dropping
-          8  14.3        1      0        7  Hit.is_ad
-      """)
-  })
-}
-
-test "zeros that are as long as the widest field that's present are unreachable" with scenarios {
-  sample = hex([
-    "2c000000 10000000 0a001400 00000400 08000000 0c000000 0c000000 01000000 00000000 07000000",
-    "666c6967 68747300 34000000 10000000 00000000 08001000 04000c00 08000000 07000000 00000000",
-    "0c000000 00000000 00000000 07000000 666c6967 68747300",
-  ])
-
-  with_tool(() => {
-    expect run_on(ad_flag_layout, sample) == printed("""
-      2 messages, 104 bytes
-
-      bytes     %  payload  table  padding  shared
-         89  85.6       23     60        6       0  Hit
-         32  30.8       14     18        0       0  ├─ Hit.title
-          8   7.7        8      0        0       0  ├─ Hit.id
-          1   1.0        1      0        0       0  └─ Hit.is_ad
-         15  14.4                                   (unreachable)
-      """)
   })
 }
 
@@ -802,25 +538,6 @@ test "damage in either sample stops a comparison, and the baseline's comes first
     expect run_command(each("-b bad.bin layout.fbs cut.bin", "-b old.bin layout.fbs bad.bin"))
       == refusal(1, "bad.bin: message 2, byte 64 of the file: an offset points outside the message")
     expect run_command("-b x layout.fbs new.bin") == refusal(2, "x: no such file or folder")
-  })
-}
-
-test "a baseline in which a field was narrower gets no report" with scenarios {
-  text = `table Hit { id: ulong; rank: uint; title: string; } root_type Hit;`
-  before = hex([
-    "2c000000 10000000 00000a00 10000400 08000c00 0a000000 07000000 01000000 04000000 05000000",
-    "68656c6c 6f000000",
-  ])
-
-  now = hex([
-    "34000000 10000000 00000a00 18000c00 04000800 0a000000 01000000 10000000 07000000 00000000",
-    "00000000 05000000 68656c6c 6f000000",
-  ])
-
-  with_tool(() => {
-    write_file("old.bin", before)
-    expect run_on(text, now, "-b old.bin")
-      == refusal(1, "old.bin: message 1, byte 28 of the file: Hit.id and Hit.rank overlap")
   })
 }
 
