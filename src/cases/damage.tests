@@ -95,3 +95,38 @@ test "a baseline in which a field was narrower gets no report" with scenarios {
       == refusal(1, "old.bin: message 1, byte 28 of the file: Hit.id and Hit.rank overlap")
   })
 }
+
+test "a union's tag may not be inside its offset" with scenarios {
+  text = """
+    table Ad \{}
+    union Card \{ Ad }
+    table Hit \{ card: Card; }
+    root_type Hit;
+    """
+
+  sample = hex(["1c000000 0c000000 08000800 07000400 08000000 08000001 04000400 04000000"])
+
+  problem = "Hit.card's offset and Hit.card's tag overlap"
+  with_tool(() => {
+    expect run_on(text, sample)
+      == refusal(1, "sample.bin: message 1, byte 23 of the file: {problem}")
+  })
+}
+
+test "a later message with a field that the layout lacks stops the run" with scenarios {
+  text = """
+    table Hit \{ id: uint; }
+    root_type Hit;
+    """
+
+  sample = hex([
+    "14000000 0c000000 00000600 08000400 06000000 01000000 24000000 0c000000 08000c00 04000800",
+    "08000000 02000000 04000000 04000000 68617473 00000000",
+  ])
+
+  problem = "Hit has a field with id 1, which the layout lacks"
+  with_tool(() => {
+    expect run_on(text, sample)
+      == refusal(1, "sample.bin: message 2, byte 40 of the file: {problem}")
+  })
+}

@@ -81,3 +81,60 @@ test "zeros that are as long as the widest field that's present are unreachable"
       """)
   })
 }
+
+test "a struct is one value with its own padding, alone or in a vector" with scenarios {
+  text = """
+    enum Kind: short \{ Page, Image }
+    struct Score \{ relevance: float; tier: ubyte; }
+    table Hit \{ history: [Score] (id: 2); kind: Kind (id: 0); score: Score (id: 1); }
+    root_type Hit;
+    """
+
+  sample = hex([
+    "40000000 10000000 00000a00 14000600 08001000 0a000000 00000100 0000003f 01000000 04000000",
+    "03000000 0000003e 01000000 0000003d 01000000 0000003c 01000000",
+  ])
+
+  with_tool(() => {
+    expect run_on(text, sample, "--drop Hit.history --drop Hit.score") == printed("""
+      1 message, 68 bytes
+
+      bytes      %  payload  table  padding  shared
+         68  100.0       22     30       16       0  Hit
+         32   47.1       15      8        9       0  ├─ Hit.history
+          8   11.8        5      0        3       0  ├─ Hit.score
+          2    2.9        2      0        0       0  └─ Hit.kind
+          0    0.0                                   (unreachable)
+
+      freed     %  payload  table  padding  by dropping
+         32  47.1       15      8        9  Hit.history
+          8  11.8        5      0        3  Hit.score
+         40  58.8       20      8       12  (all of these)
+      """)
+  })
+}
+
+test "an undeclared identifier is unreachable, and an unused force_align widens padding"
+    with scenarios {
+  text = """
+    table Unused \{ data: [ubyte] (force_align: 32); }
+    table Results \{ query: string; }
+    root_type Results;
+    """
+
+  sample = hex([
+    "38000000 10000000 53524348 00000600 08000400 06000000 04000000 04000000 63617473 00000000",
+    "00000000 00000000 00000000 00000000 00000000",
+  ])
+
+  with_tool(() => {
+    expect run_on(text, sample) == printed("""
+      1 message, 60 bytes
+
+      bytes     %  payload  table  padding  shared
+         54  90.0        4     27       23       0  Results
+         13  21.7        4      9        0       0  └─ Results.query
+          6  10.0                                   (unreachable)
+      """)
+  })
+}

@@ -260,3 +260,126 @@ test "a wrong pair is refused before any message is read" with scenarios {
     }
   })
 }
+
+test "a string that's shared through one field is freed with that field" with scenarios {
+  text = """
+    table Hit \{ id: uint; language: string; }
+    table Results \{ hits: [Hit]; }
+    root_type Results;
+    """
+
+  sample = hex([
+    "48000000 0c000000 00000600 08000400 06000000 04000000 02000000 10000000 18000000 08000c00",
+    "04000800 08000000 01000000 10000000 14000000 02000000 04000000 02000000 656e0000",
+  ])
+
+  with_tool(() => {
+    expect run_on(text, sample, "--drop Hit.language --drop Hit.id") == printed("""
+      1 message, 76 bytes
+
+      bytes      %  payload  table  padding  shared
+         76  100.0       10     63        3      16  Results
+         56   73.7       10     45        1      16  └─ Results.hits
+          8   10.5        2      5        1       8     ├─ (shared string, via Hit.language)
+          8   10.5        0      8        0       8     ├─ (shared vtables)
+          8   10.5        8      0        0       0     ├─ Hit.id
+          8   10.5        0      8        0       0     └─ Hit.language
+          0    0.0                                   (unreachable)
+
+      freed     %  payload  table  padding  by dropping
+         16  21.1        2     13        1  Hit.language
+          8  10.5        8      0        0  Hit.id
+         24  31.6       10     13        1  (all of these)
+      """)
+  })
+}
+
+test "parts that overlap are freed only with all their fields" with scenarios {
+  text = """
+    table Doc \{ text: string; raw: [ubyte]; size: uint; length: uint; }
+    root_type Doc;
+    """
+
+  sample = hex([
+    "2c000000 10000000 0c001000 04000800 0c000c00 0c000000 0c000000 08000000 05000000 05000000",
+    "68656c6c 6f000000",
+  ])
+
+  options = "--drop Doc.text --drop Doc.raw --drop Doc.size"
+  with_tool(() => {
+    expect run_on(text, sample, options) == printed("""
+      1 message, 48 bytes
+
+      bytes      %  payload  table  padding  shared
+         48  100.0        9     37        2      16  Doc
+         16   33.3        9      5        2      16  ├─ (overlapping parts)
+          4    8.3        0      4        0       0  ├─ Doc.raw
+          4    8.3        0      4        0       0  ├─ Doc.text
+          0    0.0        0      0        0       0  ├─ Doc.length
+          0    0.0        0      0        0       0  └─ Doc.size
+          0    0.0                                   (unreachable)
+
+      freed     %  payload  table  padding  by dropping
+          4   8.3        0      4        0  Doc.text
+          4   8.3        0      4        0  Doc.raw
+          0   0.0        0      0        0  Doc.size
+         20  41.7        5     13        2  (all of these)
+      """)
+  })
+}
+
+test "a pair frees nothing of a hit that's also an ad" with scenarios {
+  text = """
+    table Hit \{ snippet: string; }
+    table Results \{ hits: [Hit]; ads: [Hit]; }
+    root_type Results;
+    """
+
+  sample = hex([
+    "64000000 0c000000 08000c00 04000800 08000000 2c000000 04000000 02000000 30000000 0c000000",
+    "00000600 08000400 06000000 04000000 03000000 62757900 01000000 0c000000 00000600 08000400",
+    "06000000 04000000 09000000 72656420 73686f65 73000000",
+  ])
+
+  options = "--drop Results.ads/Hit.snippet --drop Results.hits/Hit.snippet"
+  with_tool(() => {
+    expect run_on(text, sample, options) == printed("""
+      1 message, 104 bytes
+
+      bytes      %  payload  table  padding  shared
+        104  100.0       12     86        6      30  Results
+         40   38.5        3     35        2       0  ├─ Results.ads
+         12   11.5        3      9        0       0  │  └─ Hit.snippet
+         30   28.8        9     19        2      30  ├─ (shared Hit)
+         20   19.2        9      9        2      20  │  └─ Hit.snippet
+         14   13.5        0     12        2       0  └─ Results.hits
+          0    0.0                                   (unreachable)
+
+      freed     %  payload  table  padding  by dropping
+         12  11.5        3      9        0  Results.ads/Hit.snippet
+          0   0.0        0      0        0  Results.hits/Hit.snippet
+         32  30.8       12     18        2  (all of these)
+      """)
+  })
+}
+
+test "a drop frees nothing of an empty stream" with scenarios {
+  text = """
+    table Results \{ query: string; }
+    root_type Results;
+    """
+
+  with_tool(() => {
+    write_file("layout.fbs", text)
+    expect run_command("layout.fbs --drop Results.query") == printed("""
+      0 messages, 0 bytes
+
+      bytes    %  payload  table  padding  shared
+          0  0.0        0      0        0       0  Results
+          0  0.0                                   (unreachable)
+
+      freed    %  payload  table  padding  by dropping
+          0  0.0        0      0        0  Results.query
+      """)
+  })
+}
