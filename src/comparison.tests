@@ -1,12 +1,10 @@
 import ./designs { Design, random_design, shop_design }
-import ./helpers { hex, layout_of }
+import ./helpers { hex, layout_of, survey_of }
 import ./model { expected_comparison, parse_comparison }
 import ./samples { random_sample }
 
-fn survey_of(layout_text: Str, messages: [List<u8>], dropped: [Text] = []) -> Survey {
-  var survey = Survey(layout_of(layout_text), dropped, is_counting: true)
-  for bytes in messages { survey.add(bytes, :size_prefixed) }
-  survey
+fn counted(layout_text: Str, messages: [List<u8>], dropped: [Text] = []) -> Survey {
+  survey_of(layout_of(layout_text), messages, dropped, is_counting: true)
 }
 
 fn check_comparison(design: Design, seeds: [u16], cut: u8, choices: [u8]) {
@@ -19,8 +17,8 @@ fn check_comparison_with(dropped: [Text], design: Design, seeds: [u16], cut: u8)
   samples = seeds.map(seed => random_sample(design, seed, is_bare: false))
   messages = samples.map(sample => sample.bytes)
   at = 1 + Int(cut) % (seeds.size - 1)
-  before = survey_of(design.schema(), messages[..at], dropped)
-  now = survey_of(design.schema(), messages[at..], dropped)
+  before = counted(design.schema(), messages[..at], dropped)
+  now = counted(design.schema(), messages[at..], dropped)
   expect parse_comparison(text(before, now))
     == expected_comparison(design, samples[..at], samples[at..], dropped)
 }
@@ -55,11 +53,10 @@ test "repeating a sample or reordering its messages changes only its heading" (
   (schema, dropped) = (design.schema(), design.field_names())
   messages = seeds.map(seed => random_sample(design, seed, is_bare: false).bytes)
   [a, b, c, d, e] = messages else panic("each seed gives a message")
-  expect tables(survey_of(schema, [a, b], dropped), survey_of(schema, [c, d, e], dropped))
-    == tables(
-      survey_of(schema, [b, a, a, b, b, a], dropped),
-      survey_of(schema, [e, d, c, c, d, e], dropped),
-    )
+  expect tables(counted(schema, [a, b], dropped), counted(schema, [c, d, e], dropped)) == tables(
+    counted(schema, [b, a, a, b, b, a], dropped),
+    counted(schema, [e, d, c, c, d, e], dropped),
+  )
 }
 
 test "two rows with one label stay apart, in the layout's order if their changes tie" {
@@ -77,7 +74,7 @@ test "two rows with one label stay apart, in the layout's order if their changes
     "08000000 61616161 61616161",
   ])
 
-  survey = survey_of(layout_text, each([plain, aligned], [aligned, plain]))
+  survey = counted(layout_text, each([plain, aligned], [aligned, plain]))
   expect tables(survey, survey)[2..4]
     == ["   4.0   4.0     0.0  ├─ (shared [ubyte])", "   6.0   6.0     0.0  ├─ (shared [ubyte])"]
   expect own_cells(survey, "(shared [ubyte])") == "10.0 10.0 0.0 0.0 0.0 1.00 1.00"
@@ -93,13 +90,13 @@ fn own_cells(survey: Survey, name: Str) -> Text {
 test "a union counts once, whether a table has its tag, its offset or both" {
   entries = each("0400 0000", "0000 0800", "0400 0800")
   bytes = hex(["18000000 0c000000 0800 0c00 {entries} 08000000 00000000 04000000"])
-  survey = survey_of(`table A {} union U { A } table T { u: U; } root_type T;`, [bytes])
+  survey = counted(`table A {} union U { A } table T { u: U; } root_type T;`, [bytes])
   expect own_cells(survey, "T.u").ends_with(" 1.00 1.00")
 }
 
 test "fields whose slots overlap still count, and their bytes are one part" {
   bytes = hex(["14000000 0c000000 0800 0800 0400 0400 08000000 07000000"])
-  survey = survey_of(`table T { a: int; b: int; } root_type T;`, [bytes])
+  survey = counted(`table T { a: int; b: int; } root_type T;`, [bytes])
   expect own_cells(survey, each("T.a", "T.b")) == "0.0 0.0 0.0 0.0 0.0 1.00 1.00"
   expect own_cells(survey, "(overlapping parts)") == "4.0 4.0 0.0 0.0 0.0 1.00 1.00"
 }

@@ -1,6 +1,8 @@
 import codec
 import ./layout { Layout }
+import ./message { Framing }
 import ./schema { Schema }
+import ./survey { Survey }
 
 pub fn layout_of(text: Str, included: [Str] = []) -> Layout {
   var source = Schema {}
@@ -9,8 +11,29 @@ pub fn layout_of(text: Str, included: [Str] = []) -> Layout {
   Layout(source)
 }
 
+pub fn survey_of(
+  take layout: Layout,
+  messages: [List<u8>],
+  dropped: [Text] = [],
+  framing: Framing = :size_prefixed,
+  is_counting: Bool = false,
+) -> Survey {
+  var survey = Survey(layout, dropped, is_counting)
+  for bytes in messages { survey.add(bytes, framing) }
+  survey
+}
+
 pub fn hex(lines: [Str]) -> List<u8> {
   codec.from_hex(lines.join("").replace(" ", "")) else panic("bad hex in a test")
+}
+
+// Each patch is a place, and the hex to write there.
+pub fn patched(take bytes: List<u8>, patches: [(Int, Str)]) -> List<u8> {
+  for (at, patch) in patches {
+    for i, byte in hex([patch]) { bytes[at + i] = byte }
+  }
+
+  bytes
 }
 
 pub const results_layout: Str = embed "../test/layouts/results.fbs"

@@ -1,6 +1,5 @@
 import random
-import ./helpers { hex, layout_of, results_layout, results_message }
-import ./survey { Survey }
+import ./helpers { hex, layout_of, patched, results_layout, results_message, survey_of }
 
 // Each part is like "string 88..98 from 9".
 fn parts_of(layout_text: Str, bytes: [u8], framing: Framing) -> List<Text> {
@@ -20,10 +19,7 @@ fn parts_of(layout_text: Str, bytes: [u8], framing: Framing) -> List<Text> {
 }
 
 fn damage_in(layout_text: Str, bytes: [u8], framing: Framing) -> Text {
-  {
-    var survey = Survey(layout_of(layout_text), [])
-    survey.add(bytes, framing)
-  } catch e {
+  _ = survey_of(layout_of(layout_text), [copy bytes], framing: framing) catch e {
     return if e is Damage(damage) { "{damage.at}: {damage.problem}" } else { "{e}" }
   }
 
@@ -31,9 +27,7 @@ fn damage_in(layout_text: Str, bytes: [u8], framing: Framing) -> Text {
 }
 
 fn damage_after(at: Int, patch: Str) -> Text {
-  var bytes = results_message()
-  for i, byte in hex([patch]) { bytes[at + i] = byte }
-  damage_in(results_layout, bytes, :size_prefixed)
+  damage_in(results_layout, patched(results_message(), [(at, patch)]), :size_prefixed)
 }
 
 test "a shared string or vtable is one part" {
@@ -254,17 +248,8 @@ fn nested_message() -> List<u8> {
   ])
 }
 
-fn nested_with(patches: [(Int, Str)]) -> List<u8> {
-  var bytes = nested_message()
-  for (at, patch) in patches {
-    for i, byte in hex([patch]) { bytes[at + i] = byte }
-  }
-
-  bytes
-}
-
 fn nested_damage(patches: [(Int, Str)]) -> Text {
-  damage_in(nested_layout, nested_with(patches), :bare)
+  damage_in(nested_layout, patched(nested_message(), patches), :bare)
 }
 
 test "a nested message's header stands for its vector" {
@@ -275,7 +260,8 @@ test "a nested message's header stands for its vector" {
     "string 52..62 from [6]",
   ]
 
-  expect parts_of(nested_layout, nested_with([(24, "00")]), :bare)[4] == "[ubyte] 24..28 from [3]"
+  expect parts_of(nested_layout, patched(nested_message(), [(24, "00")]), :bare)[4]
+    == "[ubyte] 24..28 from [3]"
 }
 
 test "nothing in a nested message may leave its vector" {
@@ -296,7 +282,8 @@ test "nothing in a nested message may leave its vector" {
 }
 
 test "a part that the outer message shares still has to stay in the vector" {
-  expect parts_of(nested_layout, nested_with([(16, "24")]), :bare)[7] == "string 52..62 from [2, 6]"
+  expect parts_of(nested_layout, patched(nested_message(), [(16, "24")]), :bare)[7]
+    == "string 52..62 from [2, 6]"
   expect nested_damage([(16, "24"), (52, "08")])
     == "52: string runs past the end of the nested message"
 }

@@ -1,13 +1,11 @@
 import ./designs { Design, random_design, shop_design }
-import ./helpers { hex, layout_of }
+import ./helpers { hex, layout_of, survey_of }
 import ./samples { random_sample }
-import ./survey { Survey }
 
 // Returns what each name frees, and then what they all do.
 fn savings(design: Design, seed: u64, dropped: [Text]) -> List<Cost> {
-  var survey = Survey(layout_of(design.schema()), dropped)
-  survey.add(random_sample(design, seed, is_bare: false).bytes, :size_prefixed)
-  survey.removals.map(removal => removal.freed)
+  bytes = random_sample(design, seed, is_bare: false).bytes
+  survey_of(layout_of(design.schema()), [bytes], dropped).removals.map(removal => removal.freed)
 }
 
 test "a pair frees no more than its field, and the same if there's no other way to its table" (
@@ -63,14 +61,11 @@ test "the random samples have tables that two fields hold" {
 test "a vector that nests two kinds of message frees its dead bytes once, and only with both" {
   text = `table E {} table F {} root_type T; table T {`
     + `x: [ubyte] (nested_flatbuffer: "E"); y: [ubyte] (nested_flatbuffer: "F"); }`
-  var survey = Survey(layout_of(text), ["T.x", "T.y"])
-  survey.add(
-    hex([
-      "30000000 0c000000 0800 0c00 0400 0800 08000000 08000000 04000000",
-      "14000000 08000000 0400 0400 04000000 ffffffff ffffffff",
-    ]),
-    :size_prefixed,
-  )
-  expect survey.removals.map(removal => removal.freed)
+  bytes = hex([
+    "30000000 0c000000 0800 0c00 0400 0800 08000000 08000000 04000000",
+    "14000000 08000000 0400 0400 04000000 ffffffff ffffffff",
+  ])
+
+  expect survey_of(layout_of(text), [bytes], ["T.x", "T.y"]).removals.map(removal => removal.freed)
     == [Cost { table: 4 }, Cost { table: 4 }, Cost { payload: 8, table: 24 }]
 }

@@ -1,9 +1,7 @@
-import ./helpers { hex, layout_of, results_layout, results_message }
+import ./helpers { hex, layout_of, results_layout, results_message, survey_of }
 
-fn report_on(layout_text: Str, messages: [List<u8>]) -> Text {
-  var survey = Survey(layout_of(layout_text), [])
-  for bytes in messages { survey.add(bytes, :size_prefixed) }
-  text(survey)
+fn report_on(layout_text: Str, messages: [List<u8>], dropped: [Text] = []) -> Text {
+  text(survey_of(layout_of(layout_text), messages, dropped))
 }
 
 test "the report on two messages, worked by hand" {
@@ -63,12 +61,9 @@ test "an empty stream has an empty report" {
 
 test "bytes that two fields read as different types are freed only with both" {
   text_and_bytes = `table T { x: [ubyte]; y: string; } root_type T;`
-  var survey = Survey(layout_of(text_and_bytes), ["T.x", "T.y"])
-  survey.add(
-    hex(["20000000 0c000000 0800 0c00 0400 0800 08000000 08000000 04000000 02000000 68690000"]),
-    :size_prefixed,
-  )
-  expect text(survey) == """
+  bytes =
+    hex(["20000000 0c000000 0800 0c00 0400 0800 08000000 08000000 04000000 02000000 68690000"])
+  expect report_on(text_and_bytes, [bytes], ["T.x", "T.y"]) == """
     1 message, 36 bytes
 
     bytes      %  payload  table  padding  shared

@@ -1,6 +1,6 @@
 // Compares the printed report with a slow model, which works from the pieces that were written.
 import ./designs { Design, random_design, shop_design }
-import ./helpers { hex, layout_of }
+import ./helpers { hex, layout_of, survey_of }
 import ./model { Line, expected_lines, parse_report }
 import ./report
 import ./samples { random_sample }
@@ -13,8 +13,8 @@ fn check_report(design: Design, seeds: [u16], choices: [u8], framing: Framing) {
 
 fn check_report_with(dropped: [Text], design: Design, seeds: [u16], framing: Framing) {
   samples = seeds.map(seed => random_sample(design, seed, is_bare: framing is :bare))
-  var survey = Survey(layout_of(design.schema()), dropped)
-  for sample in samples { survey.add(sample.bytes, framing) }
+  messages = samples.map(sample => sample.bytes)
+  survey = survey_of(layout_of(design.schema()), messages, dropped, framing)
   expect parse_report(report.text(survey)) == expected_lines(design, samples, dropped)
 }
 
@@ -84,9 +84,11 @@ test "a message with any bytes changed is refused, or still adds up" (
 // Returns where a message is damaged, or else its report.
 type Outcome = damaged(at: Int) | report(List<Line>)
 
-fn outcome_of(take layout: Layout, bytes: [u8], dropped: [Text]) -> Outcome {
-  var survey = Survey(layout, dropped)
-  survey.add(bytes, :size_prefixed) catch damage { return :damaged(damage.at) }
+fn outcome_of(take layout: Layout, take bytes: List<u8>, dropped: [Text]) -> Outcome {
+  survey = survey_of(layout, [bytes], dropped) catch message.Damage(damage) {
+    return :damaged(damage.at)
+  }
+
   :report(parse_report(report.text(survey)))
 }
 
@@ -136,8 +138,9 @@ test "dropping a nested message frees its offset and its whole vector, whatever 
 
   // Dropping the fields inside it too frees no byte twice, and what follows it is never freed.
   dropped = design.field_names() + ["Outer.inner"]
-  var survey = Survey(layout_of(outer_layout, [design.schema()]), dropped)
-  survey.add(outer_head() + inner + "junk".bytes, :size_prefixed) catch _ { return }
+  outer = layout_of(outer_layout, [design.schema()])
+  bytes = outer_head() + inner + "junk".bytes
+  survey = survey_of(outer, [bytes], dropped) catch message.Damage(_) { return }
   for each_removal in survey.removals.last_items(2) {
     expect each_removal.freed.total() == 4 + inner.size
   }
@@ -180,8 +183,8 @@ test "vectors of unions change nothing for a message that has none, and refuse a
     })
 
     used = unions.filter(name => lines.any(line => line.path[1..].has(name)))
-    var survey = Survey(layout_of(design.schema().replace(": Extra;", ": [Extra];")), dropped)
-    survey.add(sample.bytes, framing) catch damage {
+    changed = layout_of(design.schema().replace(": Extra;", ": [Extra];"))
+    survey = survey_of(changed, [sample.bytes], dropped, framing) catch message.Damage(damage) {
       (name, problem) = damage.problem.cut(' ')
       expect used.has(name) and problem == "is present, but vectors of unions aren't supported"
       continue
