@@ -7,13 +7,7 @@ fn counted(layout_text: Str, messages: [List<u8>], dropped: [Text] = []) -> Surv
   survey_of(layout_of(layout_text), messages, dropped, is_counting: true)
 }
 
-fn check_comparison(design: Design, seeds: [u16], cut: u8, choices: [u8]) {
-  names = design.field_names()
-  dropped = choices.first_items(3).map(at => names[Int(at) % names.size])
-  check_comparison_with(dropped, design, seeds, cut)
-}
-
-fn check_comparison_with(dropped: [Text], design: Design, seeds: [u16], cut: u8) {
+fn check_comparison(design: Design, dropped: [Text], seeds: [u16], cut: u8) {
   samples = seeds.map(seed => random_sample(design, seed, is_bare: false))
   messages = samples.map(sample => sample.bytes)
   at = 1 + Int(cut) % (seeds.size - 1)
@@ -24,7 +18,8 @@ fn check_comparison_with(dropped: [Text], design: Design, seeds: [u16], cut: u8)
 }
 
 test "a comparison matches a slow model" (seeds: [u16; 3], cut: u8, choices: List<u8>) {
-  check_comparison(shop_design(), seeds, cut, choices)
+  design = shop_design()
+  check_comparison(design, design.chosen_fields(choices.first_items(3)), seeds, cut)
 }
 
 test "a comparison matches a slow model on any layout" (
@@ -33,12 +28,13 @@ test "a comparison matches a slow model on any layout" (
   cut: u8,
   choices: List<u8>,
 ) {
-  check_comparison(random_design(design_seed), seeds, cut, choices)
+  design = random_design(design_seed)
+  check_comparison(design, design.chosen_fields(choices.first_items(3)), seeds, cut)
 }
 
 test "a comparison with pairs matches a slow model" (design_seed: u16, seeds: [u16; 3], cut: u8) {
   design = random_design(design_seed)
-  check_comparison_with(design.random_drops(design_seed), design, seeds, cut)
+  check_comparison(design, design.random_drops(design_seed), seeds, cut)
 }
 
 fn tables(before: Survey, now: Survey) -> List<Text> {

@@ -68,6 +68,12 @@ pub fn Design.field_names(self) -> List<Text> {
   @tables.flat_map(holder => holder.fields.map(field => "{holder.name}.{field.name}"))
 }
 
+// Any number chooses some field.
+pub fn Design.chosen_fields(self, choices: [u8]) -> List<Text> {
+  names = @field_names()
+  choices.map(at => names[Int(at) % names.size])
+}
+
 // Returns the fields that can hold a table.
 pub fn Design.holders_of(self, table_name: Str) -> List<Text> {
   var holding: List<Text> = [table_name, "[{table_name}]", "nested {table_name}"]

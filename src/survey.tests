@@ -5,13 +5,7 @@ import ./model { Line, expected_lines, parse_report }
 import ./report
 import ./samples { random_sample }
 
-fn check_report(design: Design, seeds: [u16], choices: [u8], framing: Framing) {
-  names = design.field_names()
-  dropped = choices.first_items(4).map(at => names[Int(at) % names.size])
-  check_report_with(dropped, design, seeds, framing)
-}
-
-fn check_report_with(dropped: [Text], design: Design, seeds: [u16], framing: Framing) {
+fn check_report(design: Design, dropped: [Text], seeds: [u16], framing: Framing) {
   samples = seeds.map(seed => random_sample(design, seed, is_bare: framing is :bare))
   messages = samples.map(sample => sample.bytes)
   survey = survey_of(layout_of(design.schema()), messages, dropped, framing)
@@ -19,7 +13,8 @@ fn check_report_with(dropped: [Text], design: Design, seeds: [u16], framing: Fra
 }
 
 test "the report matches a slow model" (seeds: [u16; 2], choices: List<u8>, framing: Framing) {
-  check_report(shop_design(), seeds, choices, framing)
+  design = shop_design()
+  check_report(design, design.chosen_fields(choices.first_items(4)), seeds, framing)
 }
 
 test "the report matches a slow model on any layout" (
@@ -28,7 +23,8 @@ test "the report matches a slow model on any layout" (
   choices: List<u8>,
   framing: Framing,
 ) {
-  check_report(random_design(design_seed), seeds, choices, framing)
+  design = random_design(design_seed)
+  check_report(design, design.chosen_fields(choices.first_items(4)), seeds, framing)
 }
 
 test "the savings of pairs and fields together match a slow model" (
@@ -38,7 +34,7 @@ test "the savings of pairs and fields together match a slow model" (
   framing: Framing,
 ) {
   for design in [shop_design(), random_design(design_seed)] {
-    check_report_with(design.random_drops(drop_seed), design, seeds, framing)
+    check_report(design, design.random_drops(drop_seed), seeds, framing)
   }
 }
 
