@@ -289,24 +289,33 @@ pub fn expected_lines(design: Design, samples: [Sample], dropped: [Text]) -> Lis
 }
 
 pub fn parse_report(text: Str) -> List<Line> {
-  var lines = List<Line>(), path = List<Text>()
-  tree_column = text.lines()[2].size + 2
-  for line in text.lines()[2..] {
-    numbers = line.words().filter_map(word => word.replace(",", "").to_int())
-    if numbers.is_empty() { continue }
-    label_at = line.bytes.find_where(byte => byte.is_letter() or byte == '(') else panic("no label")
-    path.truncate(
-      if line.bytes.is_ascii() { 0 } else { (line[..label_at].char_count() - tree_column) / 3 }
-    )
-    path.push(line[label_at..])
-    lines.push(Line { path, numbers })
-  }
-
-  lines
+  lines = text.lines()[2..]
+  parse_tables(lines, tree_column: lines[0].size + 2).map(line => Line {
+    path: line.path,
+    numbers: line.figures.filter_map(figure => figure.replace(",", "").to_int()),
+  })
 }
 
-// A line of a comparison, with its figures as they're printed.
-pub data ComparedLine { path: List<Text>, figures: List<Text> }
+// A line of a table, with its figures as they're printed.
+pub data PrintedLine { path: List<Text>, figures: List<Text> }
+
+// Leaves out the titles. `tree_column` is where the root's label starts.
+fn parse_tables(lines: [Str], tree_column: Int) -> List<PrintedLine> {
+  var parsed = List<PrintedLine>(), path = List<Text>()
+  for line in lines {
+    if line.is_empty() { continue }
+    label_at = line.bytes.find_where(byte => byte.is_letter() or byte == '(') else panic("no label")
+    figures = line[..label_at].words().filter(word => word.is_ascii()).map(word => copy word)
+    if figures.is_empty() { continue }
+    path.truncate(
+      if line.is_ascii() { 0 } else { (line[..label_at].char_count() - tree_column) / 3 }
+    )
+    path.push(line[label_at..])
+    parsed.push(PrintedLine { path, figures })
+  }
+
+  parsed
+}
 
 // The tests' samples are small enough for Ints.
 data Ratio { top: Int, bottom: Int }
@@ -352,9 +361,9 @@ data Change { path: List<Text>, before: Ratio, now: Ratio }
 
 fn Change.amount(self) -> Ratio { @now.minus(@before) }
 
-fn Change.line(self, more: [Text] = []) -> ComparedLine {
+fn Change.line(self, more: [Text] = []) -> PrintedLine {
   figures: List<Text> = [@before.shown(1), @now.shown(1), @amount().shown(1, "+")]
-  ComparedLine { path: @path, figures: figures + more }
+  PrintedLine { path: @path, figures: figures + more }
 }
 
 fn by_growth(changes: [Change]) -> List<Change> {
@@ -368,7 +377,7 @@ fn changes_under(changes: [Change], path: [Text]) -> List<Change> {
     .flat_map(change => [change] + changes_under(changes, change.path))
 }
 
-fn own_line(change: Change, count_before: Ratio, count_now: Ratio) -> ComparedLine {
+fn own_line(change: Change, count_before: Ratio, count_now: Ratio) -> PrintedLine {
   by_count = if count_before.top == 0 {
     change.amount()
   } else {
@@ -389,7 +398,7 @@ pub fn expected_comparison(
   baseline: [Sample],
   samples: [Sample],
   dropped: [Text],
-) -> List<ComparedLine> {
+) -> List<PrintedLine> {
   before = Side { totals: Totals(design, baseline, dropped), message_count: baseline.size }
   now = Side { totals: Totals(design, samples, dropped), message_count: samples.size }
   paths = Set.of(before.totals.rows.keys() + now.totals.rows.keys()).keys()
@@ -408,19 +417,7 @@ pub fn expected_comparison(
     + savings.map(change => change.line())
 }
 
-pub fn parse_comparison(text: Str) -> List<ComparedLine> {
-  var lines = List<ComparedLine>(), path = List<Text>()
-  tree_column = text.lines()[3].trim_suffix("bytes per message").size
-  for line in text.lines()[3..] {
-    label_at = line.bytes.find_where(byte => byte.is_letter() or byte == '(') else continue
-    figures = line[..label_at].words().filter(word => word.is_ascii()).map(word => copy word)
-    if figures.is_empty() { continue }
-    path.truncate(
-      if line.is_ascii() { 0 } else { (line[..label_at].char_count() - tree_column) / 3 }
-    )
-    path.push(line[label_at..])
-    lines.push(ComparedLine { path, figures })
-  }
-
-  lines
+pub fn parse_comparison(text: Str) -> List<PrintedLine> {
+  lines = text.lines()[3..]
+  parse_tables(lines, tree_column: lines[0].trim_suffix("bytes per message").size)
 }
