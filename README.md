@@ -4,7 +4,10 @@ Shows where the bytes of [FlatBuffers](https://flatbuffers.dev) messages go. It 
 to a field, lists shared parts and unreachable bytes apart, and estimates what dropping fields would
 save. Given an earlier sample, it shows which fields grew.
 
+Build it, and try it on some made-up search results:
+
     stet build -o tmp/wherebytes
+
     python3 examples/samples.py 1000 > tmp/results.bin
     tmp/wherebytes examples/search.fbs tmp/results.bin --drop Hit.site --drop Results.top_site
 
@@ -70,7 +73,7 @@ tables in its vector, its union's member or its nested message's root, and not t
 down. Pairs and plain drops may be mixed, and work with `--baseline` too.
 
     tmp/wherebytes examples/search.fbs tmp/results.bin \
-      --drop Hit.site/Site.icon --drop Results.top_site/Site.icon
+      --drop Hit.site/Site.icon --drop Results.top_site/Site.icon | tail -n 4
 
 ```
     freed     %    payload   table  padding  by dropping

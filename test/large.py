@@ -53,9 +53,9 @@ def compare(layout, baseline_pieces, message):
     return {name: " ".join(figures) for *figures, name in lines}, peak
 
 
-def stream(left_out):
+def stream():
     rng = random.Random(1)
-    return b"".join(samples.results(rng, left_out) for _ in range(200))
+    return b"".join(samples.results(rng, []) for _ in range(200))
 
 
 def layout_file(name, text):
@@ -65,7 +65,7 @@ def layout_file(name, text):
 
 
 def a_longer_stream_needs_no_more_memory():
-    some = stream([])
+    some = stream()
     _, short_peak = run(SEARCH, [some])
     rows, long_peak = run(SEARCH, [some] * 500)
     assert rows["Results"] == 500 * len(some) and rows["(unreachable)"] == 0, rows
@@ -73,7 +73,7 @@ def a_longer_stream_needs_no_more_memory():
 
 
 def a_longer_stream_needs_no_more_memory_with_pairs():
-    some = stream([])
+    some = stream()
     options = ["--drop=Hit.site/Site.icon", "--drop=Results.top_site/Site.icon"]
     short_rows, short_peak = run(SEARCH, [some], *options)
     long_rows, long_peak = run(SEARCH, [some] * 500, *options)
@@ -82,20 +82,11 @@ def a_longer_stream_needs_no_more_memory_with_pairs():
 
 
 def a_longer_baseline_needs_no_more_memory():
-    some = stream([])
+    some = stream()
     short_lines, short_peak = compare(SEARCH, [some], some)
     long_lines, long_peak = compare(SEARCH, [some] * 500, some)
     assert long_lines == short_lines, long_lines
     assert long_peak < short_peak + 2000, (short_peak, long_peak)
-
-
-def estimates_are_near_what_writing_again_saves():
-    whole = stream([])
-    for fields in [["Hit.snippet"], ["Site.icon"], ["Hit.site"], ["Hit.site", "Results.top_site"]]:
-        rows, _ = run(SEARCH, [whole], *[f"--drop={field}" for field in fields])
-        estimate = rows["(all of these)" if len(fields) > 1 else fields[0]]
-        saved = len(whole) - len(stream(fields))
-        assert abs(estimate - saved) < 0.02 * saved, (fields, estimate, saved)
 
 
 def the_largest_message():
@@ -258,7 +249,6 @@ def the_widest_tables():
 a_longer_stream_needs_no_more_memory()
 a_longer_stream_needs_no_more_memory_with_pairs()
 a_longer_baseline_needs_no_more_memory()
-estimates_are_near_what_writing_again_saves()
 the_largest_message()
 a_chain_of_a_million_tables()
 a_chain_of_shared_vectors()

@@ -1,49 +1,33 @@
 #!/usr/bin/env python3
-"""Checks what README.md says of the example's savings, by writing it again without each field."""
-import os
-import re
-import subprocess
+"""Checks the example's savings, by writing its messages again without the dropped fields."""
 import sys
 
-TOP = os.path.join(os.path.dirname(os.path.abspath(__file__)), "..")
-EXAMPLES = os.path.join(TOP, "examples")
-MESSAGE_COUNT = 1000
+sys.dont_write_bytecode = True
+from example import fields_in, freed, samples, size
 
 
-def samples(*left_out):
-    command = [sys.executable, os.path.join(EXAMPLES, "samples.py"), str(MESSAGE_COUNT), *left_out]
-    return subprocess.check_output(command)
+def a_saving_has_the_exact_payload_and_is_within_16_bytes_a_message():
+    count = 1000
+    whole = samples(count)
+    _, whole_payload = size(whole)
+    for field in fields_in(whole):
+        estimate, freed_payload = freed(whole, [field])
+        rewritten = samples(count, [field])
+        saved = len(whole) - len(rewritten)
+        assert abs(estimate - saved) <= 16 * count, (field, estimate, saved)
+
+        _, payload_left = size(rewritten)
+        assert freed_payload == whole_payload - payload_left, (field, freed_payload, payload_left)
 
 
-def report(stream, *options):
-    command = [os.environ["PROGRAM"], os.path.join(EXAMPLES, "search.fbs"), *options]
-    return subprocess.check_output(command, input=stream).decode()
+def a_large_saving_is_within_2_percent():
+    count = 200
+    whole = samples(count)
+    for fields in [["Hit.snippet"], ["Site.icon"], ["Hit.site"], ["Hit.site", "Results.top_site"]]:
+        estimate, _ = freed(whole, fields)
+        saved = len(whole) - len(samples(count, fields))
+        assert abs(estimate - saved) < 0.02 * saved, (fields, estimate, saved)
 
 
-def total_and_payload(line):
-    total, _, payload = line.replace(",", "").split()[:3]
-    return int(total), int(payload)
-
-
-with open(os.path.join(TOP, "README.md"), encoding="utf-8") as file:
-    readme = file.read()
-
-whole = samples()
-assert report(whole, "--drop", "Hit.site", "--drop", "Results.top_site") in readme
-with_pairs = report(whole, "--drop", "Hit.site/Site.icon", "--drop", "Results.top_site/Site.icon")
-assert with_pairs.split("\n\n")[-1] in readme
-
-whole_report = report(whole)
-_, whole_payload = total_and_payload(whole_report.splitlines()[3])
-fields = set(re.findall(r"─ (\w+\.\w+)", whole_report))
-assert len(fields) == 11, fields
-for field in fields:
-    freed, freed_payload = total_and_payload(report(whole, "--drop", field).splitlines()[-1])
-    rewritten = samples(field)
-    saved = len(whole) - len(rewritten)
-    row = f"| `{field}` | {freed:,} | {saved:,} | {freed / saved - 1:+.1%} |"
-    assert row in readme, row
-    assert abs(freed - saved) <= 16 * MESSAGE_COUNT, row
-
-    _, payload_left = total_and_payload(report(rewritten).splitlines()[3])
-    assert freed_payload == whole_payload - payload_left, (field, freed_payload, payload_left)
+a_saving_has_the_exact_payload_and_is_within_16_bytes_a_message()
+a_large_saving_is_within_2_percent()
