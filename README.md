@@ -289,7 +289,7 @@ report.
   hold each other, nested messages, overlapping parts, unreachable bytes, `--bare` and several
   `--drop`s. It's the check on what the proofs leave out:
   - finding a message's parts and routes, and which of a part's bytes are payload, table or padding
-  - which zeros are padding and whose, that a gap stops at a nested message's edge, and that only
+  - which zeros are padding and whose, that a gap stops at a nested message's end, and that only
     parts which share a byte count as overlapping
   - which nested message an unreachable byte is freed with
   - which tables hold each other, the `via` names and the **shared** column
@@ -297,7 +297,7 @@ report.
     first, and their order
   - the fields and pairs that `--drop` names, that each message counts once toward each saving, and
     how a saving splits into payload, table and padding
-- The whole comparison, against the same model. It's the check on pairing the rows, their order, the
+- The whole comparison, against the same model. It's the check on matching the rows, their order, the
   counts and which line a row's bytes go to.
 - Which tables a field can hold, and so which pairs are refused.
 - That repeating a sample or reordering its messages changes only its heading.

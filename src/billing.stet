@@ -1,7 +1,7 @@
 // Charges each byte of a message to one part, or else lists it as unreachable.
 part proofs/gaps
 
-import ./message { Edge, Message, Part, are_sound, fits }
+import ./message { NestedEnd, Message, Part, are_sound, fits }
 import ./overlaps {
   are_apart, holds, is_used, only_adds_overlaps, separate, stands_for, uses_no_more,
 }
@@ -60,7 +60,7 @@ pub fn Bill.new(edit message: Message, bytes: [u8]) -> Bill {
   claim every at, charge in result.charges {
     is_fair(
       message.parts,
-      message.edges,
+      message.nested_ends,
       charge,
       if at == 0 { message.parts[0].alignment } else { 0 },
     )
@@ -77,28 +77,30 @@ pub fn Bill.new(edit message: Message, bytes: [u8]) -> Bill {
   claim only_adds_overlaps(old message, message)
 
   order = separate(edit message, proof_only(bytes.size))
-  var bill = charge_in_order(message.parts, message.edges, order, bytes)
-  place_dead_gaps(edit bill.dead_gaps, message.parts, message.edges, order)
+  var bill = charge_in_order(message.parts, message.nested_ends, order, bytes)
+  place_dead_gaps(edit bill.dead_gaps, message.parts, message.nested_ends, order)
   bill
 }
 
 // Finds the innermost nested message that each gap is in, which is the one that starts last. The
 // gaps are in order, and none crosses a message's start or end.
-fn place_dead_gaps(edit gaps: [DeadGap], parts: [Part], edges: [Edge], order: [PartId]) {
+fn place_dead_gaps(edit gaps: [DeadGap], parts: [Part], nested_ends: [NestedEnd], order: [PartId]) {
   proved require holds_all(parts, order)
   claim gaps.sum(gap => gap.size) == (old gaps).sum(gap => gap.size)
 
   if gaps.is_empty() { return }
-  by_start = edges.sorted_by(edge => parts[edge.header].start)
-  var entered = List<Edge>(), next = 0
+  by_start = nested_ends.sorted_by(nested_end => parts[nested_end.header].start)
+  var entered = List<NestedEnd>(), next = 0
   for edit gap in gaps {
-    while by_start.get(next) is some(edge) and parts[edge.header].start < gap.start {
-      entered.push(edge)
+    while by_start.get(next) is some(nested_end) and parts[nested_end.header].start < gap.start {
+      entered.push(nested_end)
       next += 1
     }
 
-    while entered.last() is some(edge) and edge.at <= gap.start { entered.pop() }
-    if entered.last() is some(edge) { gap.freed_with = order[holder_of(parts, order, edge.header)] }
+    while entered.last() is some(nested_end) and nested_end.at <= gap.start { entered.pop() }
+    if entered.last() is some(nested_end) {
+      gap.freed_with = order[holder_of(parts, order, nested_end.header)]
+    }
   }
 }
 
@@ -113,19 +115,19 @@ pub spec fn stray_count(parts: [Part], bytes: [u8], end: Int) -> Int {
 }
 
 // A part may get a gap on each side, and `extra` more bytes.
-pub spec fn is_fair(parts: [Part], edges: [Edge], charge: Charge, extra: Int) -> Bool {
+pub spec fn is_fair(parts: [Part], nested_ends: [NestedEnd], charge: Charge, extra: Int) -> Bool {
   part = parts.get(charge.part) else return false
   gaps = charge.cost.padding - part.padding
   on_both_sides = Int(part.alignment) + max(part.alignment, part.table_alignment)
   charge.cost.table == part.overhead
     and bytes_in(charge.cost) == part.end - part.start + gaps
-    and 0 <= gaps <= on_both_sides + edge_gaps(parts, edges, charge.part) + extra
+    and 0 <= gaps <= on_both_sides + nested_end_gaps(parts, nested_ends, charge.part) + extra
 }
 
 // A part that holds a nested message's header may also get a gap on each side of that one's end.
-pub spec fn edge_gaps(parts: [Part], edges: [Edge], part: Int) -> Int {
-  edges.sum(edge => if holds(parts, part, edge.header) {
-    2 * Int(parts[edge.header].alignment)
+pub spec fn nested_end_gaps(parts: [Part], nested_ends: [NestedEnd], part: Int) -> Int {
+  nested_ends.sum(nested_end => if holds(parts, part, nested_end.header) {
+    2 * Int(parts[nested_end.header].alignment)
   } else {
     0
   })
@@ -144,7 +146,7 @@ spec fn covers(parts: [Part], order: [PartId], size: Int) -> Bool {
   holds_all(parts, order) and every part in parts { fits(part, size) }
 }
 
-fn charge_in_order(parts: [Part], edges: [Edge], order: [PartId], bytes: [u8]) -> Bill {
+fn charge_in_order(parts: [Part], nested_ends: [NestedEnd], order: [PartId], bytes: [u8]) -> Bill {
   proved require covers(parts, order, bytes.size)
   claim result.charges.sum(charge => bytes_in(charge.cost)) + result.unreachable == bytes.size
   claim result.dead_gaps.sum(gap => gap.size) == result.unreachable
@@ -152,26 +154,27 @@ fn charge_in_order(parts: [Part], edges: [Edge], order: [PartId], bytes: [u8]) -
   claim every at, charge in result.charges {
     charge.part == order[at]
       and has_no_negative(charge.cost)
-      and is_fair(parts, edges, charge, if at == 0 { parts[0].alignment } else { 0 })
+      and is_fair(parts, nested_ends, charge, if at == 0 { parts[0].alignment } else { 0 })
   }
 
   claim stray_count(parts, bytes, bytes.size)
     <= result.unreachable
     <= unused_count(parts, bytes.size)
 
-  var biller = Biller { parts, edges, order, bytes }
+  var biller = Biller { parts, nested_ends, order, bytes }
   biller.bill.charges.reserve(order.size)
   for at, id in order {
     invariant biller.bill.charges.size == at
 
-    biller.pass_edges(parts[id].start)
+    biller.pass_nested_ends(parts[id].start)
     biller.pass_part(id)
   }
 
-  biller.pass_edges(bytes.size)
+  biller.pass_nested_ends(bytes.size)
   proof counts_gap(parts, order, bytes, order.size, biller.done, bytes.size)
   prove every id in order {
-    edge_gaps(parts, edges[..biller.edges_done], id) <= edge_gaps(parts, edges, id)
+    nested_end_gaps(parts, nested_ends[..biller.ends_done], id)
+      <= nested_end_gaps(parts, nested_ends, id)
   }
 
   // Some writers round the whole message up to the header's alignment.
@@ -187,18 +190,18 @@ fn charge_in_order(parts: [Part], edges: [Edge], order: [PartId], bytes: [u8]) -
 // What's on one side of a gap, by its index in the bill.
 data Side { charge: Size, alignment: u32, table_alignment: u32 = 0 }
 
-// Goes through a message's parts and edges by position.
+// Goes through a message's parts and nested ends by position.
 type Biller {
   parts: [Part],
-  edges: [Edge],
+  nested_ends: [NestedEnd],
   order: [PartId],
   bytes: [u8],
   bill: Bill = Bill { charges: [], unreachable: 0 },
   done: Size = 0,  // How many bytes the bill has.
-  edges_done: Size = 0,
+  ends_done: Size = 0,
   latest: Side = Side { charge: 0, alignment: 0 },  // What may get the gap that starts at `done`.
 }
-  claim covers(@parts, @order, @bytes.size) and @edges_done <= @edges.size
+  claim covers(@parts, @order, @bytes.size) and @ends_done <= @nested_ends.size
   claim is_gap(@parts, @order, @bill.charges.size, @done, @done) and @done <= @bytes.size
   claim @bill.charges.sum(charge => bytes_in(charge.cost)) + @bill.unreachable == @done
   claim @bill.dead_gaps.sum(gap => gap.size) == @bill.unreachable
@@ -207,7 +210,7 @@ type Biller {
   claim every at, charge in @bill.charges {
     charge.part == @order[at]
       and has_no_negative(charge.cost)
-      and is_fair(@parts, @edges[..@edges_done], charge, -share_of(@latest, at))
+      and is_fair(@parts, @nested_ends[..@ends_done], charge, -share_of(@latest, at))
   }
 
 fn Biller.pass_part(edit self, id: PartId) {
@@ -236,23 +239,23 @@ fn Biller.pass_part(edit self, id: PartId) {
 
 // A gap stops where a nested message ends. Its header stands for the part after the gap inside, and
 // for the part before the gap outside.
-fn Biller.pass_edges(edit self, end: Size) {
+fn Biller.pass_nested_ends(edit self, end: Size) {
   proved require is_gap(@parts, @order, @bill.charges.size, @done, end) and end <= @bytes.size
 
-  while @edges.get(@edges_done) is some(edge) and edge.at <= end {
-    if edge.at >= @done {  // Else it's inside a part that overlaps the vector.
+  while @nested_ends.get(@ends_done) is some(nested_end) and nested_end.at <= end {
+    if nested_end.at >= @done {  // Else it's inside a part that overlaps the vector.
       side = Side {
-        charge: holder_of(@parts, @order, edge.header),
-        alignment: @parts[edge.header].alignment,
+        charge: holder_of(@parts, @order, nested_end.header),
+        alignment: @parts[nested_end.header].alignment,
       }
 
-      proof counts_gap(@parts, @order, @bytes, @bill.charges.size, @done, edge.at)
-      @bill.add_gap(@bytes[@done..edge.at], @done, @latest, side)
-      @done = edge.at
+      proof counts_gap(@parts, @order, @bytes, @bill.charges.size, @done, nested_end.at)
+      @bill.add_gap(@bytes[@done..nested_end.at], @done, @latest, side)
+      @done = nested_end.at
       @latest = side
     }
 
-    @edges_done += 1
+    @ends_done += 1
   }
 }
 

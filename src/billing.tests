@@ -113,7 +113,7 @@ fn nested_with_zeros(inside: Int, outside: Int) -> List<u8> {
 
 const nested_e = `[ubyte] (nested_flatbuffer: "E")`
 
-test "a gap stops at a nested message's edge, and its header may get each side" {
+test "a gap stops at a nested message's end, and its header may get each side" {
   text = "table E \{} table T \{ x: {nested_e}; y: {nested_e}; } root_type T;"
   expect billed(text, nested_with_zeros(3, 7), 44) == (Cost { table: 4, padding: 3 }, 0)
   expect billed(text, nested_with_zeros(3, 7), 32) == (Cost { table: 8, padding: 7 }, 0)

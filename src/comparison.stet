@@ -1,7 +1,9 @@
 // Writes how a sample differs from a baseline, for a person to read.
 import unicode
 import ./billing { bytes_in }
-import ./figures { MessageCounts, Pair, Split, change, growth, per_message, scaled_change, split }
+import ./figures {
+  MessageCounts, BeforeAndNow, Split, change, growth, per_message, scaled_change, split,
+}
 import ./removal { Removal }
 import ./report { heading, label, outline, roll_up }
 import ./survey { Survey }
@@ -12,7 +14,7 @@ pub fn text(before: Survey, now: Survey) -> Text {
   require before.tree.message_count > 0 and now.tree.message_count > 0
   require before.tree.is_counting and now.tree.is_counting
 
-  messages = Pair { before: before.tree.message_count, now: now.tree.message_count }
+  messages = BeforeAndNow { before: before.tree.message_count, now: now.tree.message_count }
   var output = "before: {heading(before.tree)}\nnow: {heading(now.tree)}\n"
   output.add("\n{tree_table(before.tree, now.tree, messages)}")
   output.add("\n{own_table(before.tree, now.tree, messages)}")
@@ -24,37 +26,37 @@ pub fn text(before: Survey, now: Survey) -> Text {
 }
 
 // Its bytes include those of the rows under it.
-data PairedRow { parent: RowId, step: Step, bytes: Pair }
+data ComparedRow { parent: RowId, step: Step, bytes: BeforeAndNow }
 
-// Each tree numbers its rows as it meets them, so they're paired by their paths.
-fn pair_rows(before: Tree, now: Tree) -> List<PairedRow> {
-  var rows = List<PairedRow>(), ids = Map<(RowId, Step), RowId>()
+// Each tree numbers its rows as it meets them, so they're matched by their paths.
+fn match_rows(before: Tree, now: Tree) -> List<ComparedRow> {
+  var rows = List<ComparedRow>(), ids = Map<(RowId, Step), RowId>()
   for row in roll_up(before) {
     ids[(row.parent, row.step)] = u32(rows.size)
-    rows.push(PairedRow {
+    rows.push(ComparedRow {
       parent: row.parent,
       step: row.step,
-      bytes: Pair { before: row.cost.total() },
+      bytes: BeforeAndNow { before: row.cost.total() },
     })
   }
 
-  var paired_ids = List<RowId>.filled(now.rows.size, 0)
+  var matched_ids = List<RowId>.filled(now.rows.size, 0)
   for at, row in roll_up(now) {
-    parent = paired_ids[row.parent]
+    parent = matched_ids[row.parent]
     id = ids.get_or_insert((parent, row.step), u32(rows.size))
     if id == rows.size {
-      rows.push(PairedRow { parent, step: row.step, bytes: Pair {} })
+      rows.push(ComparedRow { parent, step: row.step, bytes: BeforeAndNow {} })
     }
 
     rows[id].bytes.now = row.cost.total()
-    paired_ids[at] = id
+    matched_ids[at] = id
   }
 
   rows
 }
 
 fn tree_table(before: Tree, now: Tree, messages: MessageCounts) -> Text {
-  rows = pair_rows(before, now)
+  rows = match_rows(before, now)
   labels = rows.map(row => label(now.layout, row.step))
   var cells: List<List<Text>> = [change_titles + ["bytes per message"]]
   outline(
@@ -67,7 +69,7 @@ fn tree_table(before: Tree, now: Tree, messages: MessageCounts) -> Text {
     (id, branch) => cells.push(change_cells(rows[id].bytes, messages) + ["{branch}{labels[id]}"]),
   )
 
-  unreachable = Pair { before: before.unreachable, now: now.unreachable }
+  unreachable = BeforeAndNow { before: before.unreachable, now: now.unreachable }
   cells.push(change_cells(unreachable, messages) + ["(unreachable)"])
   unicode.format_table(cells, [:right; 3])
 }
@@ -84,21 +86,21 @@ fn place_in_layout(step: Step) -> (Int, Int) {
 }
 
 // The totals for all the rows of one name, without the rows under them.
-data Own { bytes: Pair = Pair {}, count: Pair = Pair {} }
+data Own { bytes: BeforeAndNow = BeforeAndNow {}, count: BeforeAndNow = BeforeAndNow {} }
 
 fn own_totals(before: Tree, now: Tree) -> Map<Text, Own> {
   // Every byte of each sample is in just one line.
   claim bytes_before(result) == before.input_size and bytes_now(result) == now.input_size
 
   // The changes in own bytes add up to the change in the average message.
-  spec messages = Pair { before: before.message_count, now: now.message_count }
+  spec messages = BeforeAndNow { before: before.message_count, now: now.message_count }
   claim total_growth(result.values(), messages)
     == growth(before.input_size, now.input_size, messages)
 
   var totals = Map<Text, Own>()
   totals["(unreachable)"] = Own {
-    bytes: Pair { before: before.unreachable, now: now.unreachable },
-    count: Pair { before: before.message_count, now: now.message_count },
+    bytes: BeforeAndNow { before: before.unreachable, now: now.unreachable },
+    count: BeforeAndNow { before: before.message_count, now: now.message_count },
   }
 
   for at, row in before.rows {
@@ -127,11 +129,11 @@ spec fn bytes_in_rows(rows: [Row]) -> Int { rows.sum(row => bytes_in(row.cost)) 
 spec fn bytes_before(totals: Map<Text, Own>) -> Int { totals.values().sum(own => own.bytes.before) }
 spec fn bytes_now(totals: Map<Text, Own>) -> Int { totals.values().sum(own => own.bytes.now) }
 
-spec fn total_growth(lines: [Own], messages: Pair) -> Int {
+spec fn total_growth(lines: [Own], messages: BeforeAndNow) -> Int {
   lines.sum(own => growth(own.bytes.before, own.bytes.now, messages))
 }
 
-proof fn growths_add_up(lines: [Own], messages: Pair) {
+proof fn growths_add_up(lines: [Own], messages: BeforeAndNow) {
   claim total_growth(lines, messages)
     == growth(lines.sum(own => own.bytes.before), lines.sum(own => own.bytes.now), messages)
   decreases lines.size
@@ -162,7 +164,7 @@ fn own_table(before: Tree, now: Tree, messages: MessageCounts) -> Text {
 fn removals_table(before: [Removal], now: [Removal], messages: MessageCounts) -> Text {
   var cells: List<List<Text>> = [change_titles + ["freed per message by dropping"]]
   for at, Removal { name, freed, .. } in now {
-    bytes = Pair { before: before[at].freed.total(), now: freed.total() }
+    bytes = BeforeAndNow { before: before[at].freed.total(), now: freed.total() }
     cells.push(change_cells(bytes, messages) + [name])
   }
 
@@ -171,7 +173,7 @@ fn removals_table(before: [Removal], now: [Removal], messages: MessageCounts) ->
 
 const change_titles: List<Text> = ["before", "now", "change"]
 
-fn change_cells(bytes: Pair, messages: MessageCounts) -> List<Text> {
+fn change_cells(bytes: BeforeAndNow, messages: MessageCounts) -> List<Text> {
   [
     per_message(bytes.before, messages.before).text(1),
     per_message(bytes.now, messages.now).text(1),

@@ -2,10 +2,10 @@
 import big { Integer }
 
 // A total in each of the two samples.
-pub data Pair { before: Int = 0, now: Int = 0 }
+pub data BeforeAndNow { before: Int = 0, now: Int = 0 }
 
 // How many messages each sample has.
-pub type MessageCounts = Pair where it.before > 0 and it.now > 0
+pub type MessageCounts = BeforeAndNow where it.before > 0 and it.now > 0
 
 // It isn't kept in its lowest terms. Its two numbers may be products of several Ints.
 pub type Fraction { numerator: Integer, denominator: Integer } where denominator.sign() > 0
@@ -23,7 +23,7 @@ pub spec fn Fraction.is_sum_of(self, a: Fraction, b: Fraction) -> Bool {
 
 // The numerator of now / messages.now - before / messages.before. Every change has the same
 // denominator, which is messages.before * messages.now.
-pub spec fn growth(before: Int, now: Int, messages: Pair) -> Int {
+pub spec fn growth(before: Int, now: Int, messages: BeforeAndNow) -> Int {
   now * messages.before - before * messages.now
 }
 
@@ -35,13 +35,13 @@ pub fn per_message(total: Int, message_count: Int) -> Fraction {
 }
 
 // Returns the change per message, times both counts of messages. So it sorts as the change does.
-pub fn scaled_change(total: Pair, messages: MessageCounts) -> i128 {
+pub fn scaled_change(total: BeforeAndNow, messages: MessageCounts) -> i128 {
   claim result == growth(total.before, total.now, messages)
 
   i128(total.now) * messages.before - i128(total.before) * messages.now
 }
 
-pub fn change(total: Pair, messages: MessageCounts) -> Fraction {
+pub fn change(total: BeforeAndNow, messages: MessageCounts) -> Fraction {
   claim result.numerator.value() == growth(total.before, total.now, messages)
   claim result.denominator.value() == messages.before * messages.now
 
@@ -55,7 +55,7 @@ pub data Split { by_count: Fraction, by_size: Fraction }
 
 // Splits a change in bytes into what the change in count would cost at the old average size, and
 // the rest. With no old size to go by, it's all by count.
-pub fn split(bytes: Pair, count: Pair, messages: MessageCounts) -> Split {
+pub fn split(bytes: BeforeAndNow, count: BeforeAndNow, messages: MessageCounts) -> Split {
   require count.before >= 0
   claim change(bytes, messages).is_sum_of(result.by_count, result.by_size)
   claim if count.before == 0 {

@@ -1,5 +1,8 @@
 fn change_text(before: (Int, Int), now: (Int, Int)) -> Text {
-  change(Pair { before: before.0, now: now.0 }, Pair { before: before.1, now: now.1 }).signed_text()
+  change(
+    BeforeAndNow { before: before.0, now: now.0 },
+    BeforeAndNow { before: before.1, now: now.1 },
+  ).signed_text()
 }
 
 test "halves are rounded away from zero" {
@@ -31,9 +34,9 @@ test "a change is exact for the largest samples" {
 
 test "a change is split exactly where the products outgrow 128 bits" {
   Split { by_count, by_size } = split(
-    Pair { before: 9_223_372_036_854_775_807, now: 8_223_372_036_854_775_807 },
-    Pair { before: 700_000_000_000_000_003, now: 1_000_000_000_000_000_007 },
-    Pair { before: 1_000_000_000_000_001, now: 600_000_000_000_011 },
+    BeforeAndNow { before: 9_223_372_036_854_775_807, now: 8_223_372_036_854_775_807 },
+    BeforeAndNow { before: 700_000_000_000_000_003, now: 1_000_000_000_000_000_007 },
+    BeforeAndNow { before: 1_000_000_000_000_001, now: 600_000_000_000_011 },
   )
 
   // These are from Python's fractions.

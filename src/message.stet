@@ -38,11 +38,10 @@ pub data Part {
   table_alignment: u32 = 0,  // For a slot, the widest alignment among the slots that its table has.
 }
 
-// Where a nested message ends.
-pub data Edge { at: u32, header: PartId }
+pub data NestedEnd { at: u32, header: PartId }
 
-// The edges are in order. If messages end together, the innermost comes first.
-pub data Message { parts: List<Part>, routes: Routes, edges: List<Edge> }
+// The nested ends are in order. If messages end together, the innermost comes first.
+pub data Message { parts: List<Part>, routes: Routes, nested_ends: List<NestedEnd> }
 
 // Whether a part is the first slot of a field. A table's slots come right after the table, so two
 // in a row for one field are a union's tag and offset.
@@ -69,8 +68,8 @@ pub fn Message.read(layout: Layout, bytes: [u8], framing: Framing) -> Message {
   var reader = Reader(bytes, read_header(layout, bytes, framing))
   reader.add_offset(0, framing.prefix_size, layout.root)
   reader.read_parts(layout)
-  reader.edges.sort_by(edge => (edge.at, -Int(edge.header)))
-  Message { parts: reader.parts, routes: reader.routes, edges: reader.edges }
+  reader.nested_ends.sort_by(end => (end.at, -Int(end.header)))
+  Message { parts: reader.parts, routes: reader.routes, nested_ends: reader.nested_ends }
 }
 
 // Where a message lies, which may be a nested one.
@@ -107,7 +106,7 @@ type Reader {
   budget: Int,     // How many more bytes the parts may add up to.
   parts: List<Part>,
   routes: Routes,
-  edges: List<Edge> = [],
+  nested_ends: List<NestedEnd> = [],
   pending: Heap<Pending> = Heap(),
   vtable_uses: List<VtableUse> = [],
 }
@@ -255,7 +254,7 @@ fn Reader.read_values(edit self, layout: Layout) {
     match value_type.kind {
       :table(slots) => @read_table(layout, id, start, type_id, slots)
       :nested(root) => {
-        @edges.push(Edge { at: @bounds.end, header: id })
+        @nested_ends.push(NestedEnd { at: @bounds.end, header: id })
         @add_offset(id, start + 4, root)
       }
       :vector(element, _) if layout.types[element].kind is not :inline(_) => {

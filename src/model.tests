@@ -58,7 +58,7 @@ fn merge_overlaps(edit pieces: List<Piece>) -> List<Int> {
     if group.size > 1 {
       members = group.sorted()
         .map(id => pieces[id])
-        .sorted_by(piece => (-piece.position, piece.edge is not none))
+        .sorted_by(piece => (-piece.position, piece.message_end is not none))
       first = members[0]
       size = members.map(piece => first.position - piece.position + piece.size()).max() else 0
       payload = size - first.table - first.padding
@@ -69,7 +69,7 @@ fn merge_overlaps(edit pieces: List<Piece>) -> List<Int> {
         is_slot: false,
         payload,
         targets: [],
-        edge: none,
+        message_end: none,
       })
     }
 
@@ -149,7 +149,7 @@ fn Graph.is_shared(self, id: Int) -> Bool {
 // Where each message starts and ends, with each one before those that are in it.
 fn extents(pieces: [Piece], size: Int) -> List<(Int, Int)> {
   nested = reach(pieces, _ => false)
-    .filter_map(id => (size - pieces[id].position, size - try pieces[id].edge))
+    .filter_map(id => (size - pieces[id].position, size - try pieces[id].message_end))
   [(0, size)] + nested.sorted()
 }
 
@@ -189,7 +189,7 @@ data Neighbor { id: Int, alignment: Int }
 
 // Returns what has the byte at `header` if there is one, and else the byte at `beside`.
 fn neighbor(pieces: [Piece], owned: [Int?], header: Int?, beside: Int) -> Neighbor {
-  id = owned[header else beside] else panic("a gap has a piece or an edge on each side")
+  id = owned[header else beside] else panic("a gap has a piece or a message's end on each side")
   Neighbor { id, alignment: if header is none { pieces[id].alignment } else { 8 } }
 }
 

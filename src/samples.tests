@@ -14,8 +14,8 @@ pub data Piece {
   alignment: Int = 4,
   gap: Int = 0,  // The zeros after it, which align it.
   targets: List<Int> = [],
-  position: Int = 0,  // Where it starts, counted from the end.
-  edge: Int? = none,  // For a nested message's header, the position where its vector ends.
+  position: Int = 0,         // Where it starts, counted from the end.
+  message_end: Int? = none,  // For a nested message's header, the position where its vector ends.
 }
 
 pub fn Piece.size(self) -> Int { @payload + @table + @padding }
@@ -54,7 +54,7 @@ type Writer {
 }
 
 // The message that's being written, which may only use its own pieces and vtables.
-data Scope { edge: Int = 0, first_piece: Int = 0, vtables: Map<List<u8>, Int> = Map() }
+data Scope { message_end: Int = 0, first_piece: Int = 0, vtables: Map<List<u8>, Int> = Map() }
 
 fn Writer.is_untidy(edit self, odds: Int) -> Bool { not @is_tidy and @rng.below(odds) == 0 }
 
@@ -117,11 +117,11 @@ fn Writer.value(edit self, type_name: Str, depth: Int) -> Int {
 // written last.
 fn Writer.overlapping_bytes(edit self) -> Int? {
   if @rng.below(2) == 0 {
-    count = min(@rng.below(40), @bytes.size - @scope.edge)
+    count = min(@rng.below(40), @bytes.size - @scope.message_end)
     return @put(Piece { name: "[ubyte]", payload: count, table: 4 }, counted(count, 0))
   }
 
-  id = try @written(piece => piece.name == "string" or piece.edge is not none).last()
+  id = try @written(piece => piece.name == "string" or piece.message_end is not none).last()
   position = @pieces[id].position
   if @pieces.any(piece => piece.name == "[ubyte]" and piece.position == position) { return none }
   payload = Int(@bytes.load_le32(@bytes.size - position))
@@ -133,8 +133,8 @@ fn Writer.overlapping_bytes(edit self) -> Int? {
 fn Writer.nested(edit self, root_name: Str, depth: Int) -> Int {
   outer_gap = if @is_untidy(2) { @rng.below(10) } else { (-@bytes.size).floor_mod(8) }
   @bytes = List.filled(outer_gap, u8(0)) + @bytes
-  edge = @bytes.size
-  var outer = replace(edit @scope, Scope { edge, first_piece: @pieces.size })
+  message_end = @bytes.size
+  var outer = replace(edit @scope, Scope { message_end, first_piece: @pieces.size })
   if @is_untidy(2) { @bytes = List.filled(@rng.below(10), u8(0)) + @bytes }
 
   root = @new_value(root_name, depth)
@@ -144,12 +144,12 @@ fn Writer.nested(edit self, root_name: Str, depth: Int) -> Int {
     table: 8 + identifier.size,
     alignment: 8,
     targets: [root],
-    edge,
+    message_end,
   }
 
   id = @put(header, [0, 0, 0, 0], after: identifier)
   @pieces[id].gap += outer_gap
-  @bytes.store_le32(0, u32(@bytes.size - 4 - edge))
+  @bytes.store_le32(0, u32(@bytes.size - 4 - message_end))
 
   if @is_untidy(3) {
     for bytes, vtable in @scope.vtables { outer.vtables[bytes] = vtable }
