@@ -3,7 +3,7 @@ part proofs/gaps
 
 import ./message { NestedEnd, Message, Part, are_sound, fits }
 import ./overlaps {
-  are_apart, holds, is_used, only_adds_overlaps, separate, stands_for, uses_no_more,
+  are_apart, encloses, is_used, only_adds_overlaps, separate, stands_for, uses_no_more,
 }
 import ./routes { PartId }
 
@@ -69,7 +69,7 @@ pub fn Bill.new(edit message: Message, bytes: [u8]) -> Bill {
   // No byte is in two parts that are charged.
   claim are_apart(message.parts, result.charges.map(charge => charge.part))
 
-  // Each part is charged, or else leads to a part that holds its bytes and is.
+  // Each part is charged, or else leads to a part that encloses it and is.
   claim every id in 0..(old message).parts.size {
     any charge in result.charges { stands_for(message, charge.part, id) }
   }
@@ -85,7 +85,7 @@ pub fn Bill.new(edit message: Message, bytes: [u8]) -> Bill {
 // Finds the innermost nested message that each gap is in, which is the one that starts last. The
 // gaps are in order, and none crosses a message's start or end.
 fn place_dead_gaps(edit gaps: [DeadGap], parts: [Part], nested_ends: [NestedEnd], order: [PartId]) {
-  proved require holds_all(parts, order)
+  proved require encloses_all(parts, order)
   claim gaps.sum(gap => gap.size) == (old gaps).sum(gap => gap.size)
 
   if gaps.is_empty() { return }
@@ -99,7 +99,7 @@ fn place_dead_gaps(edit gaps: [DeadGap], parts: [Part], nested_ends: [NestedEnd]
 
     while entered.last() is some(nested_end) and nested_end.at <= gap.start { entered.pop() }
     if entered.last() is some(nested_end) {
-      gap.freed_with = order[holder_of(parts, order, nested_end.header)]
+      gap.freed_with = order[enclosing_charge(parts, order, nested_end.header)]
     }
   }
 }
@@ -124,26 +124,26 @@ pub spec fn is_fair(parts: [Part], nested_ends: [NestedEnd], charge: Charge, ext
     and 0 <= gaps <= on_both_sides + nested_end_gaps(parts, nested_ends, charge.part) + extra
 }
 
-// A part that holds a nested message's header may also get a gap on each side of that one's end.
+// A part that encloses a nested message's header may also get a gap on each side of that one's end.
 pub spec fn nested_end_gaps(parts: [Part], nested_ends: [NestedEnd], part: Int) -> Int {
-  nested_ends.sum(nested_end => if holds(parts, part, nested_end.header) {
+  nested_ends.sum(nested_end => if encloses(parts, part, nested_end.header) {
     2 * Int(parts[nested_end.header].alignment)
   } else {
     0
   })
 }
 
-// Whether the parts in this order are apart, and hold all the parts.
-spec fn holds_all(parts: [Part], order: [PartId]) -> Bool {
+// Whether the parts in this order are apart, and enclose all the parts.
+spec fn encloses_all(parts: [Part], order: [PartId]) -> Bool {
   are_apart(parts, order)
     and (every part in parts { part.start <= part.end })
     and every id in 0..parts.size {
-      any outer in order { holds(parts, outer, id) }
+      any outer in order { encloses(parts, outer, id) }
     }
 }
 
 spec fn covers(parts: [Part], order: [PartId], size: Int) -> Bool {
-  holds_all(parts, order) and every part in parts { fits(part, size) }
+  encloses_all(parts, order) and every part in parts { fits(part, size) }
 }
 
 fn charge_in_order(parts: [Part], nested_ends: [NestedEnd], order: [PartId], bytes: [u8]) -> Bill {
@@ -245,7 +245,7 @@ fn Biller.pass_nested_ends(edit self, end: Size) {
   while @nested_ends.get(@ends_done) is some(nested_end) and nested_end.at <= end {
     if nested_end.at >= @done {  // Else it's inside a part that overlaps the vector.
       side = Side {
-        charge: holder_of(@parts, @order, nested_end.header),
+        charge: enclosing_charge(@parts, @order, nested_end.header),
         alignment: @parts[nested_end.header].alignment,
       }
 
@@ -260,10 +260,10 @@ fn Biller.pass_nested_ends(edit self, end: Size) {
 }
 
 // Returns the place in the order of a part, or of the overlap that's charged for it.
-fn holder_of(parts: [Part], order: [PartId], id: PartId) -> Size {
-  proved require holds_all(parts, order)
+fn enclosing_charge(parts: [Part], order: [PartId], id: PartId) -> Size {
+  proved require encloses_all(parts, order)
   require id < parts.size and parts[id].start < parts[id].end
-  claim result < order.size and holds(parts, order[result], id)
+  claim result < order.size and encloses(parts, order[result], id)
 
   order.partition_point(other => parts[other].end <= parts[id].start)
 }

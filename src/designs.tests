@@ -37,11 +37,11 @@ pub fn random_design(seed: u64) -> Design {
   leaves: List<Text> = [
     "bool", "short", "long", "Point", "string", "[ubyte]", "[Point]", "[string]",
   ]
-  holders = names + names.map(name => "[{name}]") + names.map(name => "nested {name}") + ["Extra"]
+  holding = names + names.map(name => "[{name}]") + names.map(name => "nested {name}") + ["Extra"]
   tables = names.map(name => Table {
     name,
     fields: List.filled_by(2 + rng.below(3), at => {
-      types = if rng.below(2) == 0 { leaves } else { holders }
+      types = if rng.below(2) == 0 { leaves } else { holding }
       Field { name: "f{at}", type_name: types[rng.below(types.size)] }
     }),
   })
@@ -65,7 +65,7 @@ fn Field.declaration(self) -> Text {
 }
 
 pub fn Design.field_names(self) -> List<Text> {
-  @tables.flat_map(holder => holder.fields.map(field => "{holder.name}.{field.name}"))
+  @tables.flat_map(owner => owner.fields.map(field => "{owner.name}.{field.name}"))
 }
 
 // Any number chooses some field.
@@ -78,10 +78,10 @@ pub fn Design.chosen_fields(self, choices: [u8]) -> List<Text> {
 pub fn Design.holders_of(self, table_name: Str) -> List<Text> {
   var holding: List<Text> = [table_name, "[{table_name}]", "nested {table_name}"]
   if @members.has(table_name) { holding.push("Extra") }
-  @tables.flat_map(holder => {
-    holder.fields
+  @tables.flat_map(owner => {
+    owner.fields
       .filter(field => holding.has(field.type_name))
-      .map(field => "{holder.name}.{field.name}")
+      .map(field => "{owner.name}.{field.name}")
   })
 }
 
@@ -116,8 +116,8 @@ pub fn Design.held_by(self, type_name: Str) -> Set<Text> {
     if name == "Extra" { waiting.extend(@members) }
     if element_of(name) is some(element) { waiting.push(element) }
     if root_of(name) is some(root) { waiting.push(root) }
-    if @table_named(name) is some(holder) {
-      waiting.extend(holder.fields.map(field => field.type_name))
+    if @table_named(name) is some(found_table) {
+      waiting.extend(found_table.fields.map(field => field.type_name))
     }
   }
 

@@ -124,7 +124,7 @@ const scalars: List<(Text, Text?, Int)> = [
 ]
 
 fn find_recursion_groups(types: [Type], fields: [Field]) -> List<Int> {
-  holds = graph.Graph.of(types, (edit edges, holder) => match holder.kind {
+  holds = graph.Graph.of(types, (edit edges, each_type) => match each_type.kind {
     :inline(_) | :string => {}
     :vector(held, _) | :nested(held) => edges.add(held)
     :table(slots) => for slot in slots { edges.add(fields[slot.field].type_id) }

@@ -252,10 +252,10 @@ test "a field holds the tables that it leads to with no other field between" {
 }
 
 test "only a vector of ubyte can hold a nested message" {
-  holder = each("table", "struct")
+  keyword = each("table", "struct")
   type_name = each("ubyte", "string", "T", "[byte]", "[bool]", "[uint]", "[E]", "[T]")
   others = `table T {} enum E: ubyte { X }`
-  expect mistake_in("{holder} H \{ x: {type_name} (nested_flatbuffer: 'T'); } {others}")
+  expect mistake_in("{keyword} H \{ x: {type_name} (nested_flatbuffer: 'T'); } {others}")
     == "x can't hold a nested T, as it isn't [ubyte] or [uint8]"
 }
 

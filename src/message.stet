@@ -411,11 +411,11 @@ fn Reader.read_vtables(edit self, layout: Layout) {
 
     last_used = @bytes[start + 4..start + size].find_last_where(byte => byte != 0) else continue
     for use in sharers {
-      holder = layout.types[use.type_id]
-      if holder.kind is :table(slots) and last_used / 2 >= slots.size {
+      table_type = layout.types[use.type_id]
+      if table_type.kind is :table(slots) and last_used / 2 >= slots.size {
         fail Damage {
           at: @parts[use.table].start,
-          problem: "{holder.name} has a field with id {last_used / 2}, which the layout lacks",
+          problem: "{table_type.name} has a field with id {last_used / 2}, which the layout lacks",
         }
       }
     }

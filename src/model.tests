@@ -197,8 +197,8 @@ fn neighbor(pieces: [Piece], owned: [Int?], header: Int?, beside: Int) -> Neighb
 fn table_alignments(pieces: [Piece], field: Int?) -> List<Neighbor> {
   id = field else return []
   if not pieces[id].is_slot { return [] }
-  holder = pieces.first_where(piece => piece.targets.has(id)) else panic("a field has a table")
-  holder.targets
+  owner = pieces.first_where(piece => piece.targets.has(id)) else panic("a field has a table")
+  owner.targets
     .filter(other => pieces[other].is_slot)
     .map(other => Neighbor { id, alignment: pieces[other].alignment })
 }

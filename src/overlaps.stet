@@ -119,7 +119,7 @@ pub spec fn are_apart(parts: [Part], ids: [PartId]) -> Bool {
   }
 }
 
-pub spec fn holds(parts: [Part], outer: Int, inner: Int) -> Bool {
+pub spec fn encloses(parts: [Part], outer: Int, inner: Int) -> Bool {
   0 <= outer < parts.size
     and 0 <= inner < parts.size
     and parts[outer].start <= parts[inner].start
@@ -127,19 +127,19 @@ pub spec fn holds(parts: [Part], outer: Int, inner: Int) -> Bool {
 }
 
 pub spec fn stands_for(message: Message, outer: Int, inner: Int) -> Bool {
-  holds(message.parts, outer, inner)
+  encloses(message.parts, outer, inner)
     and (outer == inner
       or any link in message.routes.links { link.from == inner and link.to == outer })
 }
 
-// Whether all that's new is overlaps, and links to them from parts that they hold.
+// Whether all that's new is overlaps, and links to them from parts that they enclose.
 pub spec fn only_adds_overlaps(before: Message, after: Message) -> Bool {
   before.parts.is_prefix_of(after.parts)
     and before.routes.links.is_prefix_of(after.routes.links)
     and (every id in before.parts.size..after.parts.size { after.parts[id].role is :overlap })
     and every at in before.routes.links.size..after.routes.links.size {
       link = after.routes.links[at]
-      link.to >= before.parts.size and holds(after.parts, link.to, link.from)
+      link.to >= before.parts.size and encloses(after.parts, link.to, link.from)
     }
 }
 

@@ -186,10 +186,10 @@ fn Writer.new_value(edit self, name: Str, depth: Int) -> Int {
 }
 
 // Some fields are left out. A slot that's yet to be written is a piece and its first bytes.
-fn Writer.table(edit self, holder: Table, depth: Int) -> Int {
+fn Writer.table(edit self, owner: Table, depth: Int) -> Int {
   var planned = List<(Piece, List<u8>)?>()
-  for field in holder.fields {
-    slot = Piece { name: "{holder.name}.{field.name}", is_slot: true }
+  for field in owner.fields {
+    slot = Piece { name: "{owner.name}.{field.name}", is_slot: true }
     inline = inline_piece(field.type_name)
     is_full = depth >= max_depth or @pieces.size >= max_piece_count
     if @rng.below(5) == 0 or (is_full and inline is none) {
@@ -216,7 +216,7 @@ fn Writer.table(edit self, holder: Table, depth: Int) -> Int {
     slots.push(if plan is some((piece, bytes)) { @slot(piece, bytes, slots) } else { none })
   }
 
-  head = @put(Piece { name: holder.name, table: 4 }, [0, 0, 0, 0])
+  head = @put(Piece { name: owner.name, table: 4 }, [0, 0, 0, 0])
   vtable = @vtable(@pieces[head].position, slots)
   @pieces[head].targets = slots.filter_map(slot => slot) + [vtable]
   head

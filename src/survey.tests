@@ -172,10 +172,10 @@ test "vectors of unions change nothing for a message that has none, and refuse a
     sample = random_sample(design, seeds[1], is_bare: framing is :bare)
     dropped = design.field_names()
     lines = expected_lines(design, [sample], dropped)
-    unions = design.tables.flat_map(holder => {
-      holder.fields
+    unions = design.tables.flat_map(owner => {
+      owner.fields
         .filter(field => field.type_name == "Extra")
-        .map(field => "{holder.name}.{field.name}")
+        .map(field => "{owner.name}.{field.name}")
     })
 
     used = unions.filter(name => lines.any(line => line.path[1..].has(name)))
