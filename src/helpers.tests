@@ -7,8 +7,8 @@ import ./survey { Survey }
 pub fn layout_of(text: Str, included: [Str] = []) -> Layout {
   var source = Schema {}
   for other in included { source.add_file("included.fbs", other) }
-  source.add_file("a.fbs", text)
-  Layout(source)
+  layout_file = source.add_file("a.fbs", text)
+  Layout(source, layout_file)
 }
 
 pub fn survey_of(

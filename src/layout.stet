@@ -54,8 +54,9 @@ NoRoot is Shown {
   fn text(self) -> Text { "the layout has no root_type" }
 }
 
-pub fn Layout.new(source: Schema) -> Layout {
-  var builder = Builder { includes: include_graph(source.files), file_count: source.files.size }
+// `layout_file` is the one that the command line calls LAYOUT, and the others are its includes.
+pub fn Layout.new(source: Schema, layout_file: FileId) -> Layout {
+  var builder = Builder { includes: include_graph(source.files), layout_file }
   for (name, alias, size) in scalars {
     id = builder.add_type(name, :inline(Inline { size, alignment: size }))
     builder.ids[name] = id
@@ -65,18 +66,21 @@ pub fn Layout.new(source: Schema) -> Layout {
   builder.ids["string"] = builder.add_type("string", :string)
   builder.define_all(source.declarations)
 
-  root_name = source.root else fail NoRoot {}
+  own = source.files[layout_file]
+  root_name = own.root else fail NoRoot {}
   root = builder.find(root_name)
   if builder.types[root].kind is not :table(_) {
     fail root_name.mistake("the root, {root_name.text}, isn't a table")
   }
 
   var nested_identifiers = Map<TypeId, List<u8>>()
-  if source.identifier is some(identifier) { nested_identifiers[root] = identifier }
-  for (name, identifier) in source.included_roots {
+  if own.identifier is some(identifier) { nested_identifiers[root] = identifier }
+  for file in source.files {
+    (some(name), some(identifier)) = (file.root, file.identifier) else continue
+
     // An included root_type that names nothing can't be any message's root.
-    included_root = builder.find(name) catch _ { continue }
-    _ = nested_identifiers.get_or_insert(included_root, identifier)
+    file_root = builder.find(name) catch _ { continue }
+    _ = nested_identifiers.get_or_insert(file_root, identifier)
   }
 
   recursion_groups = find_recursion_groups(builder.types, builder.fields)
@@ -84,7 +88,7 @@ pub fn Layout.new(source: Schema) -> Layout {
     types: builder.types,
     fields: builder.fields,
     root,
-    identifier: source.identifier,
+    identifier: own.identifier,
     nested_identifiers,
     widest_alignment: builder.widest_alignment,
     recursion_groups,
@@ -146,7 +150,7 @@ fn include_graph(files: [schema.File]) -> graph.Graph {
 
 type Builder {
   includes: graph.Graph,
-  file_count: Size,  // The last file is LAYOUT.
+  layout_file: FileId,
   types: List<Type> = [],
   fields: List<Field> = [],
   declared_in: Map<TypeId, FileId> = Map(),        // A built-in type has no file.
@@ -170,7 +174,7 @@ fn qualified(namespace: Str, name: Str) -> Text {
 fn Builder.find(self, name: Name) -> TypeId {
   fitting = @fitting_types(name)
   nearest = fitting.first() else fail name.mistake("no type is named {name.text}")
-  if fitting.size == 1 or name.file == @file_count - 1 { return nearest }
+  if fitting.size == 1 or name.file == @layout_file { return nearest }
 
   // allow(slow-guard): there's only one start to test.
   is_included = @includes.reached([name.file])

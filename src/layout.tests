@@ -157,7 +157,7 @@ test "an included schema's names are looked up first in it and in what it includ
   schemas = random_schemas(seed)
   var source = Schema {}
   for at, given in schemas { source.add_file(given.folder + given.name, given.text(at)) }
-  made = Layout(source)
+  made = Layout(source, layout_file: schemas.size - 1)
 
   meanings = List.filled_by(schemas.size, at => meaning_in(schemas, at))
   for field, Field { name, .. } in made.fields {
@@ -217,6 +217,13 @@ test "a nested message has LAYOUT's identifier, or else the first that's include
 
   unmarked = layout_of(`root_type A;`, [`table A {} root_type A; file_identifier "AAAA";`])
   expect unmarked.identifier is none and unmarked.nested_identifiers.get(unmarked.root) == "AAAA"
+}
+
+test "only LAYOUT's root and identifier count for the outermost message" {
+  included = `table A {} root_type A; file_identifier "AAAA";`
+  expect layout_of(`table B {}`, [included]) fails NoRoot {}
+  made = layout_of(`table B {} root_type B;`, [included])
+  expect made.types[made.root].name == "B" and made.identifier is none
 }
 
 test "a nested message needs a table for its root" {

@@ -10,7 +10,7 @@ import ./drops
 import ./layout { Layout, max_message_size }
 import ./message { Damage, Framing }
 import ./report
-import ./schema { Schema }
+import ./schema { FileId, Schema }
 import ./survey { Survey }
 
 // Charges every byte of a stream of FlatBuffers messages to a field.
@@ -49,14 +49,16 @@ table CannotCompare | message: Str {
   empty_input       | `the input ("now") has no messages`
 }
 
+fn read_schema(edit schema: Schema, file: cli.File) -> ignorable FileId {
+  // A comment may be in any encoding.
+  schema.add_file(file.text(), io.read(file.path()).utf8_lossy())
+}
+
 fn read_layout(options: Options) -> Layout {
   var schema = Schema {}
-  for file in options.includes + [options.layout] {
-    // A comment may be in any encoding.
-    schema.add_file(file.text(), io.read(file.path()).utf8_lossy())
-  }
-
-  Layout(schema)
+  for file in options.includes { read_schema(edit schema, file) }
+  layout_file = read_schema(edit schema, options.layout)
+  Layout(schema, layout_file)
 }
 
 // Buffers the next message, and returns its size with its prefix.

@@ -2,17 +2,15 @@
 // leaves the meaning of names to the layout module.
 import scan
 
-pub data Schema {
-  files: List<File> = [],
-  declarations: List<Declaration> = [],
+pub data Schema { files: List<File> = [], declarations: List<Declaration> = [] }
+
+// Its own name and those in its `include` lines are all without their folders.
+pub data File {
+  name: Text,
+  included: List<Text> = [],
   root: Name? = none,
   identifier: List<u8>? = none,
-  // The root and identifier of each file before the last that has both.
-  included_roots: List<(Name, List<u8>)> = [],
 }
-
-// A file's name and those in its `include` lines, all without their folders.
-pub data File { name: Text, included: List<Text> = [] }
 
 pub type FileId = Size  // An index into Schema.files.
 
@@ -41,19 +39,16 @@ Mistake is Shown {
 
 pub fn Name.mistake(self, message: Str) -> Mistake { Mistake { place: @place, message } }
 
-// Adds one file's declarations. Its root_type and file_identifier replace any earlier file's.
-pub fn Schema.add_file(edit self, file_name: Str, text: Str) {
-  if (@root.take(), @identifier.take()) is (some(root), some(identifier)) {
-    @included_roots.push((root, identifier))
-  }
-
+// Adds one file, and its declarations.
+pub fn Schema.add_file(edit self, file_name: Str, text: Str) -> ignorable FileId {
+  file = @files.size
   @files.push(File { name: without_folders(file_name) })
   comments = scan.Comments { line: "//", open: "/*", close: "*/" }
   source = text.trim_prefix("\u{feff}")
   var parser = Parser {
     scanner: scan.new(source, comments),
     lines: scan.LineIndex.new(source),
-    file: @files.size - 1,
+    file,
     file_name,
   }
 
@@ -62,6 +57,8 @@ pub fn Schema.add_file(edit self, file_name: Str, text: Str) {
       fail Mistake { place: "{file_name}:{e.line}", message: e.message }
     }
   }
+
+  file
 }
 
 // A schema that was written on Windows may have backslashes in its `include` lines.
@@ -93,7 +90,7 @@ fn Parser.statement(edit self, edit schema: Schema) {
       return
     }
     "namespace" => @namespace = @scanner.eat_word(name_bytes)
-    "root_type" => schema.root = @name("a table's name")
+    "root_type" => schema.files[@file].root = @name("a table's name")
     "file_identifier" => {
       identifier = unescape(@value())
         else fail @scanner.error("a file_identifier has an escape that isn't valid")
@@ -101,7 +98,7 @@ fn Parser.statement(edit self, edit schema: Schema) {
         fail @scanner.error("a file_identifier has to be 4 bytes long")
       }
 
-      schema.identifier = identifier
+      schema.files[@file].identifier = identifier
     }
 
     // An included file is named on the command line, so that a layout can't choose what's read.

@@ -13,8 +13,9 @@ const every_statement: Str = embed "../test/layouts/every_statement.fbs"
 
 test "every kind of statement is read" {
   schema = parse(every_statement)
-  expect schema.root == Name { text: "Monster", namespace: "My.Game", file: 0, place: "a.fbs:15" }
-  expect schema.identifier == "MONS"
+  expect schema.files[0].root
+    == Name { text: "Monster", namespace: "My.Game", file: 0, place: "a.fbs:15" }
+  expect schema.files[0].identifier == "MONS"
   expect schema.declarations.map(each_one => each_one.name.text)
     == ["Color", "Any", "Grid", "Monster"]
 
@@ -28,10 +29,11 @@ test "every kind of statement is read" {
     and (names.repeat, names.attributes.id) == (:vector, 0)
 }
 
-test "only the last file's root and identifier count" {
+test "each file has its own root and identifier" {
   var schema = parse(`table A {} root_type A; file_identifier "AAAA";`)
-  schema.add_file("b.fbs", "\u{feff}table B \{}")
-  expect schema.declarations.size == 2 and schema.root is none and schema.identifier is none
+  second = schema.add_file("b.fbs", "\u{feff}table B \{}")
+  expect schema.declarations.size == 2 and schema.files[second] == File { name: "b.fbs" }
+  expect schema.files[0].root?.text == "A" and schema.files[0].identifier == "AAAA"
 }
 
 test "an include line is kept without its folders" {
