@@ -1,6 +1,7 @@
 // What a schema means for a message's bytes: the size of each value, and what each slot of a table
 // holds.
 import graph
+import ./names { Names, full_name }
 import ./schema { Declaration, FileId, Name, Schema }
 
 // FlatBuffers' signed 32-bit offsets allow no more than this in a message.
@@ -56,19 +57,13 @@ NoRoot is Shown {
 
 // `layout_file` is the one that the command line calls LAYOUT, and the others are its includes.
 pub fn Layout.new(source: Schema, layout_file: FileId) -> Layout {
-  var builder = Builder { includes: include_graph(source.files), layout_file }
-  for (name, alias, size) in scalars {
-    id = builder.add_type(name, :inline(Inline { size, alignment: size }))
-    builder.ids[name] = id
-    if alias is some(spelling) { builder.ids[spelling] = id }
-  }
-
-  builder.ids["string"] = builder.add_type("string", :string)
+  var builder = Builder { names: Names(source.files, layout_file) }
+  builder.define_built_ins()
   builder.define_all(source.declarations)
 
   own = source.files[layout_file]
   root_name = own.root else fail NoRoot {}
-  root = builder.find(root_name)
+  root = builder.names.find(root_name)
   if builder.types[root].kind is not :table(_) {
     fail root_name.mistake("the root, {root_name.text}, isn't a table")
   }
@@ -79,7 +74,7 @@ pub fn Layout.new(source: Schema, layout_file: FileId) -> Layout {
     (some(name), some(identifier)) = (file.root, file.identifier) else continue
 
     // An included root_type that names nothing can't be any message's root.
-    file_root = builder.find(name) catch _ { continue }
+    file_root = builder.names.find(name) catch _ { continue }
     _ = nested_identifiers.get_or_insert(file_root, identifier)
   }
 
@@ -138,23 +133,11 @@ fn find_recursion_groups(types: [Type], fields: [Field]) -> List<Int> {
   holds.strongly_connected_components().labels.map(label => Int(label))
 }
 
-// The first nodes are the files, and the rest are their names. A file leads to the names that it
-// includes, and a name to each file that has it.
-fn include_graph(files: [schema.File]) -> graph.Graph {
-  var by_name = Map<Text, List<Int>>()
-  for id, file in files { by_name.get_or_insert(file.name, []).push(id) }
-  included =
-    files.map(file => file.included.filter_map(name => files.size + try by_name.position(name)))
-  graph.Graph.of_lists(included + by_name.values())
-}
-
+// Works out each type's size, or its slots.
 type Builder {
-  includes: graph.Graph,
-  layout_file: FileId,
+  names: Names,
   types: List<Type> = [],
   fields: List<Field> = [],
-  declared_in: Map<TypeId, FileId> = Map(),        // A built-in type has no file.
-  ids: Map<Text, TypeId> = Map(),                  // By full name, with its namespace.
   vector_ids: Map<(TypeId, Int), TypeId> = Map(),  // By element and alignment.
   nested_ids: Map<TypeId, TypeId> = Map(),         // By root.
   widest_alignment: Int = 8,
@@ -165,31 +148,15 @@ fn Builder.add_type(edit self, name: Str, take kind: Kind) -> TypeId {
   @types.size - 1
 }
 
-fn qualified(namespace: Str, name: Str) -> Text {
-  if namespace.is_empty() { name } else { "{namespace}.{name}" }
-}
-
-// An included schema was written without the rest of the layout. So it looks first among the
-// built-in types, its own and those that it includes.
-fn Builder.find(self, name: Name) -> TypeId {
-  fitting = @fitting_types(name)
-  nearest = fitting.first() else fail name.mistake("no type is named {name.text}")
-  if fitting.size == 1 or name.file == @layout_file { return nearest }
-
-  // allow(slow-guard): there's only one start to test.
-  is_included = @includes.reached([name.file])
-  fitting.first_where(id => @declared_in.get(id) is not some(file) or is_included[file])
-    else nearest
-}
-
-// Looks in the name's namespace, and then in each one around that.
-fn Builder.fitting_types(self, name: Name) -> List<TypeId> {
-  var found = List<TypeId>(), namespace = name.namespace[..]
-  loop {
-    if @ids.get(qualified(namespace, name.text)) is some(id) { found.push(id) }
-    if namespace.is_empty() { return found }
-    namespace = namespace[..namespace.find_last('.') else 0]
+fn Builder.define_built_ins(edit self) {
+  for (name, alias, size) in scalars {
+    id = @add_type(name, :inline(Inline { size, alignment: size }))
+    @names.add_built_in(name, id)
+    if alias is some(spelling) { @names.add_built_in(spelling, id) }
   }
+
+  string = @add_type("string", :string)
+  @names.add_built_in("string", string)
 }
 
 fn Builder.define_all(edit self, declarations: [Declaration]) {
@@ -199,12 +166,9 @@ fn Builder.define_all(edit self, declarations: [Declaration]) {
   // Every type gets its id first, as an empty table, so that any other can refer to it.
   first = @types.size
   for Declaration { name, .. } in declarations {
-    full_name = qualified(name.namespace, name.text)
-    if @ids.has(full_name) { fail name.mistake("{full_name} is already a type") }
-    shown_name = if uses.get(name.text) == 1 { name.text } else { full_name }
+    shown_name = if uses.get(name.text) == 1 { name.text } else { full_name(name) }
     id = @add_type(shown_name, :table([]))
-    @ids[full_name] = id
-    @declared_in[id] = name.file
+    @names.declare(name, id)
   }
 
   // Each pass needs the kinds that the ones before it have filled in.
@@ -226,7 +190,7 @@ fn Builder.define_all(edit self, declarations: [Declaration]) {
     match declaration.body {
       :table(fields) => @types[first + at].kind = :table(@slots(first + at, fields))
       :union(members) => for member in members {
-        if @types[@find(member.type_name)].kind is :union(_) {
+        if @types[@names.find(member.type_name)].kind is :union(_) {
           fail member.type_name.mistake("a union can't hold a union")
         }
       }
@@ -236,7 +200,7 @@ fn Builder.define_all(edit self, declarations: [Declaration]) {
 }
 
 fn Builder.inline_type(self, name: Name) -> Inline {
-  :inline(found) = @types[@find(name)].kind
+  :inline(found) = @types[@names.find(name)].kind
     else fail name.mistake("{name.text} isn't a scalar, an enum or an earlier struct")
   found
 }
@@ -286,7 +250,7 @@ fn Builder.tags(self, members: [schema.Member]) -> Map<u8, TypeId> {
       fail member.type_name.mistake("each member of a union needs its own tag, from 1 to 255")
     }
 
-    by_tag[u8(tag)] = @find(member.type_name)
+    by_tag[u8(tag)] = @names.find(member.type_name)
     previous = tag
   }
 
@@ -329,7 +293,7 @@ fn Builder.slots(edit self, table_id: TypeId, fields: [schema.Field]) -> List<Sl
 }
 
 fn Builder.field_type(edit self, field: schema.Field) -> TypeId {
-  element = @find(field.type_name)
+  element = @names.find(field.type_name)
   match field.repeat {
     :once => return element
     :array(_) => fail field.name.mistake("only a struct can hold an array")
@@ -351,10 +315,12 @@ fn Builder.field_type(edit self, field: schema.Field) -> TypeId {
 // Returns the type of the message that a field holds, if it holds one.
 fn Builder.nested_type(edit self, field: schema.Field) -> TypeId? {
   name = try field.attributes.nested_root
-  element = @find(field.type_name)
-  if field.repeat is not :vector or element != @ids.get("ubyte") { fail cannot_nest(field, name) }
+  element = @names.find(field.type_name)
+  if field.repeat is not :vector or element != @names.find_exactly("ubyte") {
+    fail cannot_nest(field, name)
+  }
 
-  root = @find(name)
+  root = @names.find(name)
   if @types[root].kind is not :table(_) {
     fail name.mistake("the root of a nested message, {name.text}, isn't a table")
   }

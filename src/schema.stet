@@ -1,5 +1,5 @@
 // Parses the text of a FlatBuffers schema (.fbs). It keeps only what affects a message's bytes, and
-// leaves the meaning of names to the layout module.
+// leaves the meaning of names to the names module.
 import scan
 
 pub data Schema { files: List<File> = [], declarations: List<Declaration> = [] }
