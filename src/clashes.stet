@@ -29,7 +29,7 @@ fn spans_of(slots: [Slot], table_start: Int, bytes: [u8]) -> List<Span> {
     entry = bytes.load_le16(vtable + 4 + 2 * index)
     if entry == 0 { continue }
     start = table_start + entry
-    spans.push(Span { slot, start, end: start + shape_of(slot.content).0.size })
+    spans.push(Span { slot, start, end: start + shape_of(slot.content).size })
   }
 
   spans

@@ -24,15 +24,17 @@ pub data Layout {
 pub data Type { name: Text, kind: Kind }
 
 pub type Kind =
-  | inline(Inline)
+  | inline(Shape)  // A scalar, an enum or a struct.
   | string
   | vector(element: TypeId, alignment: Int)
   | nested(root: TypeId)      // A vector of bytes that holds a message.
   | table(slots: List<Slot>)  // In the order of a vtable's entries.
   | union(members: Map<u8, TypeId>)
 
-// A scalar, an enum, a struct or a struct's array. Its size includes its padding.
-pub data Inline { size: Int, alignment: Int, padding: Int = 0 } where 0 <= padding <= size
+// The room that a run of bytes takes. Its size includes its overhead, which is the format's own
+// bookkeeping, and its padding. The rest is payload.
+pub data Shape { size: Int, alignment: Int, overhead: Int = 0, padding: Int = 0 }
+  where 0 <= padding <= size and 0 <= overhead <= size - padding
 
 // A field of a table. Its name is like "Hit.title".
 pub data Field { name: Text, table: TypeId, type_id: TypeId }
@@ -42,7 +44,7 @@ pub data Field { name: Text, table: TypeId, type_id: TypeId }
 pub data Slot { field: FieldId, content: Content }
 
 pub type Content =
-  | inline(Inline)
+  | inline(Shape)
   | offset(TypeId)
   | nested(TypeId, if_empty: TypeId)  // An empty vector holds no message, so it's a plain one.
   | tag
@@ -150,7 +152,7 @@ fn Builder.add_type(edit self, name: Str, take kind: Kind) -> TypeId {
 
 fn Builder.define_built_ins(edit self) {
   for (name, alias, size) in scalars {
-    id = @add_type(name, :inline(Inline { size, alignment: size }))
+    id = @add_type(name, :inline(Shape { size, alignment: size }))
     @names.add_built_in(name, id)
     if alias is some(spelling) { @names.add_built_in(spelling, id) }
   }
@@ -199,7 +201,7 @@ fn Builder.define_all(edit self, declarations: [Declaration]) {
   }
 }
 
-fn Builder.inline_type(self, name: Name) -> Inline {
+fn Builder.inline_type(self, name: Name) -> Shape {
   :inline(found) = @types[@names.find(name)].kind
     else fail name.mistake("{name.text} isn't a scalar, an enum or an earlier struct")
   found
@@ -216,7 +218,7 @@ fn Builder.alignment(edit self, name: Name, natural: Int, force_align: Int?) -> 
   max(natural, forced)
 }
 
-fn Builder.struct_type(edit self, name: Name, fields: [schema.Field], force_align: Int?) -> Inline {
+fn Builder.struct_type(edit self, name: Name, fields: [schema.Field], force_align: Int?) -> Shape {
   if fields.is_empty() { fail name.mistake("a struct needs a field") }
   var size = 0, payload = 0, alignment = @alignment(name, 1, force_align)
   for field in fields {
@@ -239,7 +241,7 @@ fn Builder.struct_type(edit self, name: Name, fields: [schema.Field], force_alig
   }
 
   size = size.round_up(alignment)
-  Inline { size, alignment, padding: size - payload }
+  Shape { size, alignment, padding: size - payload }
 }
 
 fn Builder.tags(self, members: [schema.Member]) -> Map<u8, TypeId> {

@@ -14,8 +14,8 @@ test "a struct's padding includes that of the structs in it" {
   structs =
     `struct A { x: byte; y: E; z: short; } struct B (force_align: 16) { a: [A:3]; b: byte; }`
   text = "{structs} enum E: int \{ X }"
-  expect kind_of("A", text) == :inline(Inline { size: 12, alignment: 4, padding: 5 })
-  expect kind_of("B", text) == :inline(Inline { size: 48, alignment: 16, padding: 26 })
+  expect kind_of("A", text) == :inline(Shape { size: 12, alignment: 4, padding: 5 })
+  expect kind_of("B", text) == :inline(Shape { size: 48, alignment: 16, padding: 26 })
 }
 
 // Each scalar without digits, with them, and its size.
@@ -47,7 +47,7 @@ test "a scalar's two spellings are one type, named without digits, and no other 
         ids = made.fields.map(field => field.type_id)
         expect ids.map(id => made.types[id].name) == [plain, other, "[{plain}]", "[{other}]"]
         expect (ids[0] == ids[1]) == (plain == other) and (ids[2] == ids[3]) == (plain == other)
-        expect made.types[ids[0]].kind == :inline(Inline { size, alignment: size })
+        expect made.types[ids[0]].kind == :inline(Shape { size, alignment: size })
       }
     }
   }
@@ -60,7 +60,7 @@ test "slots follow the ids, and a union takes two" {
   expect made.fields.map(field => field.name) == ["T.n", "T.u"]
   union = made.fields[1].type_id
   expect made.types[made.root].kind == :table([
-    Slot { field: 0, content: :inline(Inline { size: 8, alignment: 8 }) },
+    Slot { field: 0, content: :inline(Shape { size: 8, alignment: 8 }) },
     Slot { field: 1, content: :tag },
     Slot { field: 1, content: :member(union) },
   ])

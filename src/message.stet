@@ -10,7 +10,7 @@
 // A nested message is split in the same way, and its vector's length is its size prefix. The vector
 // isn't a part itself, so that each of its bytes is in just one.
 import ./clashes
-import ./layout { Content, Inline, Layout, Slot, TypeId, max_message_size }
+import ./layout { Content, Shape, Layout, Slot, TypeId, max_message_size }
 import ./routes { PartId, Routes }
 
 // Parts may overlap, but a small message whose vectors all overlap could take quadratic time.
@@ -36,6 +36,17 @@ pub data Part {
   padding: u32,
   alignment: u32,
   table_alignment: u32 = 0,  // For a slot, the widest alignment among the slots that its table has.
+}
+
+fn Part.new(role: Role, start: Int, shape: Shape) -> Part {
+  Part {
+    role,
+    start: u32(start),
+    end: u32(start + shape.size),
+    overhead: u32(shape.overhead),
+    padding: u32(shape.padding),
+    alignment: u32(shape.alignment),
+  }
 }
 
 pub data NestedEnd { at: u32, header: PartId }
@@ -142,10 +153,9 @@ fn Reader.add_part(
   from: PartId,
   role: Role,
   start: Int,
-  shape: Inline,
-  overhead: Int,
+  shape: Shape,
 ) -> ignorable PartId {
-  proved require overhead + shape.padding <= shape.size <= @bytes.size - start
+  proved require shape.size <= @bytes.size - start
 
   @budget -= shape.size
   if @budget < 0 {
@@ -155,15 +165,7 @@ fn Reader.add_part(
     }
   }
 
-  @parts.push(Part {
-    role,
-    start: u32(start),
-    end: u32(start + shape.size),
-    overhead: u32(overhead),
-    padding: u32(shape.padding),
-    alignment: u32(shape.alignment),
-  })
-
+  @parts.push(Part(role, start, shape))
   @routes.add_part(from)
 }
 
@@ -183,15 +185,19 @@ fn Reader.target_of(self, at: Int) -> Int {
 
 fn read_header(layout: Layout, bytes: [u8], framing: Framing) -> Part {
   bounds = Bounds { start: 0, end: u32(bytes.size) }
-  size = header_size(bytes, bounds, framing, layout.identifier)
-  Part {
-    role: :header,
-    start: 0,
-    end: u32(size),
-    overhead: u32(size),
-    padding: 0,
-    alignment: u32(layout.widest_alignment),
-  }
+  Part(:header, 0, measure_header(layout, bytes, bounds, framing, layout.identifier))
+}
+
+// A header is aligned as widely as anything that may be in its message.
+fn measure_header(
+  layout: Layout,
+  bytes: [u8],
+  bounds: Bounds,
+  framing: Framing,
+  identifier: [u8]?,
+) -> Shape {
+  size = header_size(bytes, bounds, framing, identifier)
+  Shape { size, alignment: layout.widest_alignment, overhead: size }
 }
 
 fn header_size(bytes: [u8], bounds: Bounds, framing: Framing, identifier: [u8]?) -> Int {
@@ -247,8 +253,8 @@ fn Reader.read_values(edit self, layout: Layout) {
     (start, type_id) = (first.target(), first.type_id())
     value_type = layout.types[type_id]
     if value_type.kind is :nested(_) { @enter_vector(start, value_type.name) }
-    (shape, overhead) = @measure(layout, start, value_type)
-    id = @add_part(first.from, :value(type_id), start, shape, overhead)
+    shape = @measure(layout, start, value_type)
+    id = @add_part(first.from, :value(type_id), start, shape)
     for from in sharers { @routes.add_link(from) }
 
     match value_type.kind {
@@ -272,61 +278,56 @@ fn Reader.enter_vector(edit self, start: Int, what: Str) {
   @enter(Bounds { start: u32(start), end: u32(start + size) })
 }
 
-// Returns the shape of the value that an offset leads to, and how much of it is overhead.
-fn Reader.measure(self, layout: Layout, start: Int, value_type: layout.Type) -> (Inline, Int) {
+// Returns the shape of the value that an offset leads to.
+fn Reader.measure(self, layout: Layout, start: Int, value_type: layout.Type) -> Shape {
   proved require value_type.kind is not :nested(_) or start == @bounds.start
-  claim if succeeds {
-    result.1 + result.0.padding <= result.0.size <= @bytes.size - start
-  }
+  claim if succeeds { result.size <= @bytes.size - start }
 
   if value_type.kind is :inline(shape) {
     @check_room(start, shape.size, value_type.name)
-    return (shape, 0)
+    return shape
   }
 
   @check_room(start, 4, value_type.name)
   length = Int(@bytes.load_le32(start))
   match value_type.kind {
-    :table(_) => (word, 4)
+    :table(_) => word
     :string => {
       @check_room(start, length + 5, value_type.name)
       if @bytes[start + 4 + length] != 0 {
         fail Damage { at: start, problem: "a string doesn't end with a zero" }
       }
 
-      (Inline { size: length + 5, alignment: 4 }, 5)
+      Shape { size: length + 5, alignment: 4, overhead: 5 }
     }
     :vector(element, alignment) => {
-      (item, item_overhead) = if layout.types[element].kind is :inline(shape) {
-        (shape, 0)
-      } else {
-        (word, 4)
-      }
-
+      item = if layout.types[element].kind is :inline(shape) { shape } else { word }
       if length > (@bounds.end - start - 4) / item.size {
         fail @bounds.overrun(start, value_type.name)
       }
 
       size = 4 + length * item.size
-      (Inline { size, alignment, padding: length * item.padding }, 4 + length * item_overhead)
+      Shape {
+        size,
+        alignment,
+        overhead: 4 + length * item.overhead,
+        padding: length * item.padding,
+      }
     }
-    :nested(root) => {
-      size = header_size(@bytes, @bounds, :size_prefixed, layout.nested_identifiers.get(root))
-      (Inline { size, alignment: layout.widest_alignment }, size)
-    }
+    :nested(root) =>
+      measure_header(layout, @bytes, @bounds, :size_prefixed, layout.nested_identifiers.get(root))
     :inline(_) | :union(_) => panic("an offset leads to a union's member, and not to the union")
   }
 }
 
-const word = Inline { size: 4, alignment: 4 }
-const one_byte = Inline { size: 1, alignment: 1 }
+const word = Shape { size: 4, alignment: 4, overhead: 4 }
+const one_byte = Shape { size: 1, alignment: 1, overhead: 1 }
 
-// Returns the shape of a slot, and how much of it is overhead.
-pub fn shape_of(content: Content) -> (Inline, Int) {
+pub fn shape_of(content: Content) -> Shape {
   match content {
-    :inline(value) => (value, 0)
-    :offset(_) | :nested(_, _) | :member(_) => (word, 4)
-    :tag | :union_vector => (one_byte, 1)  // A vector of unions is refused, and never read.
+    :inline(value) => value
+    :offset(_) | :nested(_, _) | :member(_) => word
+    :tag | :union_vector => one_byte  // A vector of unions is refused, and never read.
   }
 }
 
@@ -371,9 +372,9 @@ fn Reader.read_table(
     }
 
     at = start + entry
-    (shape, overhead) = shape_of(slot.content)
+    shape = shape_of(slot.content)
     if shape.size > @bounds.end - at { fail @bounds.overrun(at, layout.fields[slot.field].name) }
-    part = @add_part(id, :slot(u32(slot.field)), at, shape, overhead)
+    part = @add_part(id, :slot(u32(slot.field)), at, shape)
     match slot.content {
       :inline(_) | :union_vector => {}
       :tag => tag = @bytes[at]
@@ -406,7 +407,7 @@ fn Reader.read_vtables(edit self, layout: Layout) {
   uses.sort_by(use => use.start)
   for sharers in uses.chunks_by(use => use.start) {
     VtableUse { start, size, .. } = sharers[0]
-    @add_part(sharers[0].table, :vtable, start, Inline { size, alignment: 2 }, size)
+    @add_part(sharers[0].table, :vtable, start, Shape { size, alignment: 2, overhead: size })
     for use in sharers[1..] { @routes.add_link(use.table) }
 
     last_used = @bytes[start + 4..start + size].find_last_where(byte => byte != 0) else continue

@@ -1,6 +1,6 @@
 import random
 import ./helpers { layout_of }
-import ./layout { Field, Inline, Layout }
+import ./layout { Field, Shape, Layout }
 import ./schema { Schema }
 
 test "a name is found in the nearest namespace, and keeps its own only if it has to" {
@@ -118,5 +118,5 @@ test "no other type changes the size of an included schema's structs, enums and 
   other = each("Small", "Inner", "ubyte", "int")
   made = layout_of("namespace A; enum {other}: long \{ X } table R \{} root_type R;", [included])
   expect made.types.first_where(found => found.name == "S")?.kind
-    == :inline(Inline { size: 8, alignment: 4 })
+    == :inline(Shape { size: 8, alignment: 4 })
 }
