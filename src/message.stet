@@ -10,7 +10,7 @@
 // A nested message is split in the same way, and its vector's length is its size prefix. The vector
 // isn't a part itself, so that each of its bytes is in just one.
 import ./clashes
-import ./layout { Content, Shape, Layout, Slot, TypeId, max_message_size }
+import ./layout { Content, Shape, Layout, Slot, Type, TypeId, max_message_size }
 import ./routes { PartId, Routes }
 
 // Parts may overlap, but a small message whose vectors all overlap could take quadratic time.
@@ -250,74 +250,96 @@ fn Reader.read_values(edit self, layout: Layout) {
     }
 
     @enter(bounds)
-    (start, type_id) = (first.target(), first.type_id())
-    value_type = layout.types[type_id]
-    if value_type.kind is :nested(_) { @enter_vector(start, value_type.name) }
-    shape = @measure(layout, start, value_type)
-    id = @add_part(first.from, :value(type_id), start, shape)
-    for from in sharers { @routes.add_link(from) }
-
-    match value_type.kind {
-      :table(slots) => @read_table(layout, id, start, type_id, slots)
-      :nested(root) => {
-        @nested_ends.push(NestedEnd { at: @bounds.end, header: id })
-        @add_offset(id, start + 4, root)
-      }
-      :vector(element, _) if layout.types[element].kind is not :inline(_) => {
-        for at in start + 4..start + shape.size by 4 { @add_offset(id, at, element) }
-      }
-      else => {}
-    }
+    @read_value(layout, Target {
+      start: first.target(),
+      type_id: first.type_id(),
+      from: first.from,
+      sharers,
+    })
   }
 }
 
-fn Reader.enter_vector(edit self, start: Int, what: Str) {
-  @check_room(start, 4, what)
-  size = 4 + Int(@bytes.load_le32(start))
-  @check_room(start, size, what)
+// A value that's yet to be read. `from` has the first offset to it, and `sharers` have the others.
+data Target { start: Int, type_id: u32, from: PartId, sharers: [PartId] }
+
+inline fn Reader.read_value(edit self, layout: Layout, target: Target) {
+  Type { name, kind } = layout.types[target.type_id]
+  match kind {
+    :inline(shape) => {
+      @check_room(target.start, shape.size, name)
+      @add_value(target, shape)
+    }
+    :string => @read_string(target, name)
+    :vector(element, alignment) => @read_vector(layout, target, name, element, alignment)
+    :nested(root) => @read_nested(layout, target, name, root)
+    :table(slots) => @read_table(layout, target, name, slots)
+    :union(_) => panic("an offset leads to a union's member, and not to the union")
+  }
+}
+
+inline fn Reader.add_value(edit self, target: Target, shape: Shape) -> ignorable PartId {
+  proved require shape.size <= @bytes.size - target.start
+
+  id = @add_part(target.from, :value(target.type_id), target.start, shape)
+  for from in target.sharers { @routes.add_link(from) }
+  id
+}
+
+// A string, a vector and a nested message each start with their length.
+inline fn Reader.length_at(self, start: Int, name: Str) -> Int {
+  @check_room(start, 4, name)
+  Int(@bytes.load_le32(start))
+}
+
+fn Reader.read_string(edit self, target: Target, name: Str) {
+  start = target.start
+  size = @length_at(start, name) + 5
+  @check_room(start, size, name)
+  if @bytes[start + size - 1] != 0 {
+    fail Damage { at: start, problem: "a string doesn't end with a zero" }
+  }
+
+  @add_value(target, Shape { size, alignment: 4, overhead: 5 })
+}
+
+fn Reader.read_vector(
+  edit self,
+  layout: Layout,
+  target: Target,
+  name: Str,
+  element: TypeId,
+  alignment: Int,
+) {
+  start = target.start
+  length = @length_at(start, name)
+  element_kind = layout.types[element].kind
+  item = if element_kind is :inline(shape) { shape } else { word }
+  if length > (@bounds.end - start - 4) / item.size { fail @bounds.overrun(start, name) }
+
+  size = 4 + length * item.size
+  id = @add_value(target, Shape {
+    size,
+    alignment,
+    overhead: 4 + length * item.overhead,
+    padding: length * item.padding,
+  })
+
+  if element_kind is not :inline(_) {
+    for at in start + 4..start + size by 4 { @add_offset(id, at, element) }
+  }
+}
+
+// The value's part is just the message's header.
+fn Reader.read_nested(edit self, layout: Layout, target: Target, name: Str, root: TypeId) {
+  start = target.start
+  size = 4 + @length_at(start, name)
+  @check_room(start, size, name)
   @enter(Bounds { start: u32(start), end: u32(start + size) })
-}
 
-// Returns the shape of the value that an offset leads to.
-fn Reader.measure(self, layout: Layout, start: Int, value_type: layout.Type) -> Shape {
-  proved require value_type.kind is not :nested(_) or start == @bounds.start
-  claim if succeeds { result.size <= @bytes.size - start }
-
-  if value_type.kind is :inline(shape) {
-    @check_room(start, shape.size, value_type.name)
-    return shape
-  }
-
-  @check_room(start, 4, value_type.name)
-  length = Int(@bytes.load_le32(start))
-  match value_type.kind {
-    :table(_) => word
-    :string => {
-      @check_room(start, length + 5, value_type.name)
-      if @bytes[start + 4 + length] != 0 {
-        fail Damage { at: start, problem: "a string doesn't end with a zero" }
-      }
-
-      Shape { size: length + 5, alignment: 4, overhead: 5 }
-    }
-    :vector(element, alignment) => {
-      item = if layout.types[element].kind is :inline(shape) { shape } else { word }
-      if length > (@bounds.end - start - 4) / item.size {
-        fail @bounds.overrun(start, value_type.name)
-      }
-
-      size = 4 + length * item.size
-      Shape {
-        size,
-        alignment,
-        overhead: 4 + length * item.overhead,
-        padding: length * item.padding,
-      }
-    }
-    :nested(root) =>
-      measure_header(layout, @bytes, @bounds, :size_prefixed, layout.nested_identifiers.get(root))
-    :inline(_) | :union(_) => panic("an offset leads to a union's member, and not to the union")
-  }
+  identifier = layout.nested_identifiers.get(root)
+  header = @add_value(target, measure_header(layout, @bytes, @bounds, :size_prefixed, identifier))
+  @nested_ends.push(NestedEnd { at: @bounds.end, header })
+  @add_offset(header, start + 4, root)
 }
 
 const word = Shape { size: 4, alignment: 4, overhead: 4 }
@@ -337,14 +359,11 @@ pub fn vtable_of(table_start: Int, bytes: [u8]) -> Int {
 
 // The table's size in the vtable is ignored, as some writers share a vtable between tables whose
 // sizes differ.
-fn Reader.read_table(
-  edit self,
-  layout: Layout,
-  id: PartId,
-  start: Int,
-  type_id: TypeId,
-  slots: [Slot],
-) {
+fn Reader.read_table(edit self, layout: Layout, target: Target, name: Str, slots: [Slot]) {
+  Target { start, type_id, .. } = target
+  @check_room(start, word.size, name)
+  id = @add_value(target, word)
+
   vtable = vtable_of(start, @bytes)
   if not @bounds.start <= vtable <= Int(@bounds.end) - 2 {
     fail Damage { at: start, problem: "a table's vtable is outside {@bounds.name()}" }
@@ -378,7 +397,7 @@ fn Reader.read_table(
     match slot.content {
       :inline(_) | :union_vector => {}
       :tag => tag = @bytes[at]
-      :offset(target) => @add_offset(part, at, target)
+      :offset(held) => @add_offset(part, at, held)
       :nested(message, if_empty) =>
         @add_offset(part, at, if @bytes.le32(@target_of(at)) == 0 { if_empty } else { message })
       :member(union) => if tag != 0 {
