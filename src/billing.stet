@@ -26,11 +26,19 @@ pub fn Cost.add(edit self, other: Cost) {
 
 pub data Charge { part: PartId, cost: Cost }
 
-// A run of unreachable bytes. If it's in a nested message, it's freed with the part that's charged
+// A gap that isn't padding. If it's in a nested message, it's freed with the part that's charged
 // for that message's header.
-pub data DeadGap { start: Size, size: Size, freed_with: PartId? = none }
+pub data UnreachableGap { start: Size, size: Size, freed_with: PartId? = none }
 
-pub data Bill { charges: List<Charge>, unreachable: Int, dead_gaps: List<DeadGap> = [] }
+pub data Bill { charges: List<Charge> = [], unreachable: List<UnreachableGap> = [] }
+
+pub fn Bill.unreachable_size(self) -> Int {
+  claim result == bytes_in_gaps(@unreachable)
+
+  @unreachable.sum(gap => gap.size)
+}
+
+pub spec fn bytes_in_gaps(gaps: [UnreachableGap]) -> Int { gaps.sum(gap => gap.size) }
 
 pub spec fn has_no_negative(cost: Cost) -> Bool {
   min(cost.payload, min(cost.table, cost.padding)) >= 0
@@ -38,9 +46,7 @@ pub spec fn has_no_negative(cost: Cost) -> Bool {
 
 // Whether a bill divides up exactly `size` bytes.
 pub spec fn Bill.adds_up_to(self, size: Int) -> Bool {
-  @charges.sum(charge => bytes_in(charge.cost)) + @unreachable == size
-    and @unreachable >= 0
-    and @dead_gaps.sum(gap => gap.size) == @unreachable
+  @charges.sum(charge => bytes_in(charge.cost)) + bytes_in_gaps(@unreachable) == size
     and every charge in @charges { has_no_negative(charge.cost) }
 }
 
@@ -52,7 +58,7 @@ pub fn Bill.new(edit message: Message, bytes: [u8]) -> Bill {
 
   // No byte of a part is called unreachable, and any other byte is, unless it's a zero.
   claim stray_count((old message).parts, bytes, bytes.size)
-    <= result.unreachable
+    <= bytes_in_gaps(result.unreachable)
     <= unused_count((old message).parts, bytes.size)
 
   // A part is charged for its own bytes, and for no more zeros than could be there to align it. The
@@ -78,15 +84,20 @@ pub fn Bill.new(edit message: Message, bytes: [u8]) -> Bill {
 
   order = separate(edit message, proof_only(bytes.size))
   var bill = charge_in_order(message.parts, message.nested_ends, order, bytes)
-  place_dead_gaps(edit bill.dead_gaps, message.parts, message.nested_ends, order)
+  place_gaps(edit bill.unreachable, message.parts, message.nested_ends, order)
   bill
 }
 
 // Finds the innermost nested message that each gap is in, which is the one that starts last. The
 // gaps are in order, and none crosses a message's start or end.
-fn place_dead_gaps(edit gaps: [DeadGap], parts: [Part], nested_ends: [NestedEnd], order: [PartId]) {
+fn place_gaps(
+  edit gaps: [UnreachableGap],
+  parts: [Part],
+  nested_ends: [NestedEnd],
+  order: [PartId],
+) {
   proved require encloses_all(parts, order)
-  claim gaps.sum(gap => gap.size) == (old gaps).sum(gap => gap.size)
+  claim bytes_in_gaps(gaps) == bytes_in_gaps(old gaps)
 
   if gaps.is_empty() { return }
   by_start = nested_ends.sorted_by(nested_end => parts[nested_end.header].start)
@@ -148,8 +159,8 @@ spec fn covers(parts: [Part], order: [PartId], size: Int) -> Bool {
 
 fn charge_in_order(parts: [Part], nested_ends: [NestedEnd], order: [PartId], bytes: [u8]) -> Bill {
   proved require covers(parts, order, bytes.size)
-  claim result.charges.sum(charge => bytes_in(charge.cost)) + result.unreachable == bytes.size
-  claim result.dead_gaps.sum(gap => gap.size) == result.unreachable
+  claim result.charges.sum(charge => bytes_in(charge.cost)) + bytes_in_gaps(result.unreachable)
+    == bytes.size
   claim result.charges.size == order.size
   claim every at, charge in result.charges {
     charge.part == order[at]
@@ -158,7 +169,7 @@ fn charge_in_order(parts: [Part], nested_ends: [NestedEnd], order: [PartId], byt
   }
 
   claim stray_count(parts, bytes, bytes.size)
-    <= result.unreachable
+    <= bytes_in_gaps(result.unreachable)
     <= unused_count(parts, bytes.size)
 
   var biller = Biller { parts, nested_ends, order, bytes }
@@ -196,16 +207,18 @@ type Biller {
   nested_ends: [NestedEnd],
   order: [PartId],
   bytes: [u8],
-  bill: Bill = Bill { charges: [], unreachable: 0 },
+  bill: Bill = Bill {},
   done: Size = 0,  // How many bytes the bill has.
   ends_done: Size = 0,
   latest: Side = Side { charge: 0, alignment: 0 },  // What may get the gap that starts at `done`.
 }
   claim covers(@parts, @order, @bytes.size) and @ends_done <= @nested_ends.size
   claim is_gap(@parts, @order, @bill.charges.size, @done, @done) and @done <= @bytes.size
-  claim @bill.charges.sum(charge => bytes_in(charge.cost)) + @bill.unreachable == @done
-  claim @bill.dead_gaps.sum(gap => gap.size) == @bill.unreachable
-  claim stray_count(@parts, @bytes, @done) <= @bill.unreachable <= unused_count(@parts, @done)
+  claim @bill.charges.sum(charge => bytes_in(charge.cost)) + bytes_in_gaps(@bill.unreachable)
+    == @done
+  claim stray_count(@parts, @bytes, @done)
+    <= bytes_in_gaps(@bill.unreachable)
+    <= unused_count(@parts, @done)
   claim @latest.charge < @bill.charges.size or max(@latest.alignment, @latest.table_alignment) == 0
   claim every at, charge in @bill.charges {
     charge.part == @order[at]
@@ -282,8 +295,7 @@ inline fn Bill.add_gap(edit self, gap: [u8], start: Size, before: Side, after: S
   } else if is_padding(gap, before.table_alignment) {
     @charges[before.charge].cost.padding += gap.size
   } else {
-    @unreachable += gap.size
-    @dead_gaps.push(DeadGap { start, size: gap.size })
+    @unreachable.push(UnreachableGap { start, size: gap.size })
   }
 }
 

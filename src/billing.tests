@@ -11,7 +11,7 @@ fn billed(layout_text: Str, bytes: [u8], start: Int) -> (Cost, Int) {
     if message.parts[charge.part].start == start { cost.add(charge.cost) }
   }
 
-  (cost, bill.unreachable)
+  (cost, bill.unreachable_size())
 }
 
 test "padding goes to the part that it aligns" {
@@ -34,7 +34,7 @@ test "the zeros that a writer adds go to the piece that it was aligning" (seed: 
     }
 
     expect padding == Map.of(sample.pieces, piece => (piece.position, piece.padding + piece.gap))
-    expect bill.unreachable == 0
+    expect bill.unreachable_size() == 0
   }
 }
 
@@ -130,15 +130,15 @@ test "a nested message that's also read in another way is charged once" {
     == (Cost { table: 8, padding: 4 }, 8)
 }
 
-// Returns each dead gap's start and size, and where the part starts that it's freed with.
-fn dead_gaps(layout_text: Str, bytes: [u8]) -> List<(Int, Int, Int?)> {
+// Returns each unreachable gap's start and size, and where the part starts that it's freed with.
+fn unreachable_gaps(layout_text: Str, bytes: [u8]) -> List<(Int, Int, Int?)> {
   var message = Message.read(layout_of(layout_text), bytes, :size_prefixed)
-  Bill(edit message, bytes).dead_gaps.map(gap => {
+  Bill(edit message, bytes).unreachable.map(gap => {
     (Int(gap.start), Int(gap.size), gap.freed_with.map(id => Int(message.parts[id].start)))
   })
 }
 
-test "where nested messages cross, a dead gap goes with the one that starts last" {
+test "where nested messages cross, an unreachable gap goes with the one that starts last" {
   text = "table E \{} table T \{ x: {nested_e}; y: {nested_e}; } root_type T;"
   bytes = hex([
     "00000000 10000000 00000000 0800 0c00 0400 0800 08000000 08000000 18000000",
@@ -147,7 +147,7 @@ test "where nested messages cross, a dead gap goes with the one that starts last
     "ffffffff",
   ])
 
-  expect dead_gaps(text, bytes) == [(48, 4, 32), (68, 4, 52), (72, 4, 52), (76, 4, none)]
+  expect unreachable_gaps(text, bytes) == [(48, 4, 32), (68, 4, 52), (72, 4, 52), (76, 4, none)]
 }
 
 test "a message whose parts overlap too much is refused" {

@@ -204,7 +204,7 @@ fn table_alignments(pieces: [Piece], field: Int?) -> List<Neighbor> {
 }
 
 // For each unreachable byte in a nested message, returns what has the innermost one's header.
-fn headers_of_dead_bytes(pieces: [Piece], byte_owners: [Int?]) -> List<Int> {
+fn headers_of_unreachable_bytes(pieces: [Piece], byte_owners: [Int?]) -> List<Int> {
   nested = extents(pieces, byte_owners.size)[1..]
   var headers = List<Int>()
   for at, owner in byte_owners {
@@ -239,9 +239,9 @@ fn Totals.add(edit self, design: Design, sample: Sample, dropped: [Text]) {
 
   byte_owners = owners(sample.bytes, pieces, charged)
   @unreachable += byte_owners.count(owner => owner is none)
-  dead_bytes = headers_of_dead_bytes(pieces, byte_owners)
+  unreachable_bytes = headers_of_unreachable_bytes(pieces, byte_owners)
   for name, left in kept {
-    count = dead_bytes.count(header => not left.has(header))
+    count = unreachable_bytes.count(header => not left.has(header))
     add_to(edit @freed.get_or_insert(name, []), [count, count])
   }
 

@@ -1,7 +1,7 @@
 // Estimates what dropping some fields from the layout would save.
 part proofs/open_routes
 
-import ./billing { Bill, Charge, Cost, DeadGap, bytes_in }
+import ./billing { Bill, Charge, Cost, UnreachableGap, bytes_in }
 import ./drops { Drop, Scopes }
 import ./layout { FieldId, Layout }
 import ./message { Message }
@@ -27,12 +27,12 @@ pub fn plan(layout: Layout, names: [Text]) -> List<Removal> {
 }
 
 pub fn Removal.add(edit self, message: Message, bill: Bill) {
-  // What's freed is the charges of just those parts that are no longer reachable, and the dead gaps
-  // that go with them.
+  // What's freed is the charges of just those parts that are no longer reachable, and the
+  // unreachable gaps that go with them.
   claim bytes_in(@freed)
     == bytes_in(old @freed)
       + bytes_outside(remaining_parts(message, @scopes), bill.charges)
-      + dead_bytes_outside(remaining_parts(message, @scopes), bill.dead_gaps)
+      + gap_bytes_outside(remaining_parts(message, @scopes), bill.unreachable)
 
   // A drop never frees more than the message has.
   claim every size: Int {
@@ -44,7 +44,7 @@ pub fn Removal.add(edit self, message: Message, bill: Bill) {
     if not is_reachable[charge.part] { @freed.add(charge.cost) }
   }
 
-  for gap in bill.dead_gaps {
+  for gap in bill.unreachable {
     if gap.freed_with is some(part) and not is_reachable[part] { @freed.payload += gap.size }
   }
 }
@@ -57,7 +57,7 @@ spec fn bytes_outside(is_reachable: [Bool], charges: [Charge]) -> Int {
   })
 }
 
-spec fn dead_bytes_outside(is_reachable: [Bool], gaps: [DeadGap]) -> Int {
+spec fn gap_bytes_outside(is_reachable: [Bool], gaps: [UnreachableGap]) -> Int {
   gaps.sum(gap => if gap.freed_with is some(part) and is_reachable.get(part) != true {
     gap.size
   } else {

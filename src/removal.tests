@@ -58,7 +58,7 @@ test "the random samples have tables that two fields hold" {
   expect count >= 10
 }
 
-test "a vector that nests two kinds of message frees its dead bytes once, and only with both" {
+test "a vector that nests two kinds of message frees its unreachable bytes once, and only with both" {
   text = `table E {} table F {} root_type T; table T {`
     + `x: [ubyte] (nested_flatbuffer: "E"); y: [ubyte] (nested_flatbuffer: "F"); }`
   bytes = hex([

@@ -1,7 +1,7 @@
 // The running totals for a stream of messages, as a tree with a row for each path of fields.
 part proofs/row_limit
 
-import ./billing { Bill, Charge, Cost, bytes_in, has_no_negative }
+import ./billing { Bill, Charge, Cost, bytes_in, bytes_in_gaps, has_no_negative }
 import ./layout { Layout }
 import ./message { Message, Role }
 import ./routes { Link, latest_part }
@@ -75,7 +75,7 @@ pub fn Tree.new(take layout: Layout, is_counting: Bool) -> Tree {
 pub fn Tree.add(edit self, message: Message, bill: Bill, size: Size) {
   proved require message.parts.size == message.routes.last_part + 1 and bill.adds_up_to(size)
   claim @input_size == old @input_size + size
-    and @unreachable == old @unreachable + bill.unreachable
+    and @unreachable == old @unreachable + bytes_in_gaps(bill.unreachable)
 
   places = @place_parts(message)
   @add_bill(bill, places, size)
@@ -94,7 +94,7 @@ fn Tree.add_counts(edit self, message: Message, places: [Place]) {
 fn Tree.add_bill(edit self, bill: Bill, places: [Place], size: Size) {
   proved require bill.adds_up_to(size)
   claim @input_size == old @input_size + size
-    and @unreachable == old @unreachable + bill.unreachable
+    and @unreachable == old @unreachable + bytes_in_gaps(bill.unreachable)
 
   // Each row gets the charges of just the parts that were placed in it.
   claim @rows.size == old @rows.size and every id, row in @rows {
@@ -114,7 +114,7 @@ fn Tree.add_bill(edit self, bill: Bill, places: [Place], size: Size) {
     if place.is_shared { @rows[place.row].shared += charge.cost.total() }
   }
 
-  @unreachable += bill.unreachable
+  @unreachable += bill.unreachable_size()
   @input_size += size
   @message_count += 1
 }
