@@ -1,7 +1,8 @@
 // Finds two fields of one table that overlap and start at different bytes. No writer makes those,
 // but it's how a message looks once the layout has widened one of its fields.
 import ./layout { Layout, Slot }
-import ./message { Damage, Part, shape_of, vtable_of }
+import ./message { Damage, Part }
+import ./tables { Table }
 
 // This sorts each table's slots, which is too slow to do for every message.
 pub fn check(layout: Layout, parts: [Part], bytes: [u8]) {
@@ -10,7 +11,8 @@ pub fn check(layout: Layout, parts: [Part], bytes: [u8]) {
     if parts[id].role is :slot(_)
         and parts[id - 1].role is :value(type_id)
         and layout.types[type_id].kind is :table(slots) {
-      (first, second) = find_clash(spans_of(slots, parts[id - 1].start, bytes)) else continue
+      table = Table(parts[id - 1].start, slots, bytes)
+      (first, second) = find_clash(spans_of(table)) else continue
       fail Damage {
         at: second.start,
         problem: "{name_of(layout, first.slot)} and {name_of(layout, second.slot)} overlap",
@@ -22,14 +24,11 @@ pub fn check(layout: Layout, parts: [Part], bytes: [u8]) {
 data Span { slot: Slot, start: Int, end: Int }
 
 // This goes by the vtable, since a table that's damaged may not have all its parts.
-fn spans_of(slots: [Slot], table_start: Int, bytes: [u8]) -> List<Span> {
-  vtable = vtable_of(table_start, bytes)
+fn spans_of(table: Table) -> List<Span> {
   var spans = List<Span>()
-  for index, slot in slots.first_items(bytes.load_le16(vtable) / 2 - 2) {
-    entry = bytes.load_le16(vtable + 4 + 2 * index)
-    if entry == 0 { continue }
-    start = table_start + entry
-    spans.push(Span { slot, start, end: start + shape_of(slot.content).size })
+  for index, slot in table.slots {
+    start = table.slot_start(index) else continue
+    spans.push(Span { slot, start, end: start + slot.shape().size })
   }
 
   spans

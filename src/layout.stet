@@ -51,6 +51,19 @@ pub type Content =
   | member(union: TypeId)
   | union_vector
 
+// An offset, which may be a table's to its vtable.
+pub const offset_shape = Shape { size: 4, alignment: 4, overhead: 4 }
+
+const tag_shape = Shape { size: 1, alignment: 1, overhead: 1 }
+
+pub fn Slot.shape(self) -> Shape {
+  match @content {
+    :inline(value) => value
+    :offset(_) | :nested(_, _) | :member(_) => offset_shape
+    :tag | :union_vector => tag_shape  // A vector of unions is refused, and never read.
+  }
+}
+
 pub data NoRoot {}
 
 NoRoot is Shown {

@@ -10,8 +10,9 @@
 // A nested message is split in the same way, and its vector's length is its size prefix. The vector
 // isn't a part itself, so that each of its bytes is in just one.
 import ./clashes
-import ./layout { Content, Shape, Layout, Slot, Type, TypeId, max_message_size }
+import ./layout { Shape, Layout, Slot, Type, TypeId, max_message_size, offset_shape }
 import ./routes { PartId, Routes }
+import ./tables { Table, vtable_of }
 
 // Parts may overlap, but a small message whose vectors all overlap could take quadratic time.
 const max_overlap_factor = 8
@@ -313,7 +314,7 @@ fn Reader.read_vector(
   start = target.start
   length = @length_at(start, name)
   element_kind = layout.types[element].kind
-  item = if element_kind is :inline(shape) { shape } else { word }
+  item = if element_kind is :inline(shape) { shape } else { offset_shape }
   if length > (@bounds.end - start - 4) / item.size { fail @bounds.overrun(start, name) }
 
   size = 4 + length * item.size
@@ -342,65 +343,54 @@ fn Reader.read_nested(edit self, layout: Layout, target: Target, name: Str, root
   @add_offset(header, start + 4, root)
 }
 
-const word = Shape { size: 4, alignment: 4, overhead: 4 }
-const one_byte = Shape { size: 1, alignment: 1, overhead: 1 }
-
-pub fn shape_of(content: Content) -> Shape {
-  match content {
-    :inline(value) => value
-    :offset(_) | :nested(_, _) | :member(_) => word
-    :tag | :union_vector => one_byte  // A vector of unions is refused, and never read.
-  }
-}
-
-pub fn vtable_of(table_start: Int, bytes: [u8]) -> Int {
-  table_start - Int(i32.wrap(bytes.load_le32(table_start)))
-}
-
-// The table's size in the vtable is ignored, as some writers share a vtable between tables whose
-// sizes differ.
 fn Reader.read_table(edit self, layout: Layout, target: Target, name: Str, slots: [Slot]) {
-  Target { start, type_id, .. } = target
-  @check_room(start, word.size, name)
-  id = @add_value(target, word)
+  start = target.start
+  @check_room(start, offset_shape.size, name)
+  id = @add_value(target, offset_shape)
 
   vtable = vtable_of(start, @bytes)
+  size = @vtable_size(start, vtable)
+  @vtable_uses.push(VtableUse { start: vtable, size, table: id, type_id: target.type_id })
+  @read_slots(layout, id, Table(start, slots, @bytes))
+  set_table_alignment(edit @parts[id + 1..])
+}
+
+fn Reader.vtable_size(self, table_start: Int, vtable: Int) -> Int {
   if not @bounds.start <= vtable <= Int(@bounds.end) - 2 {
-    fail Damage { at: start, problem: "a table's vtable is outside {@bounds.name()}" }
+    fail Damage { at: table_start, problem: "a table's vtable is outside {@bounds.name()}" }
   }
 
-  vtable_size = Int(@bytes.load_le16(vtable))
-  if vtable_size < 4 or vtable_size % 2 != 0 {
-    fail Damage { at: vtable, problem: "a vtable can't be {vtable_size} bytes long" }
+  size = Int(@bytes.load_le16(vtable))
+  if size < 4 or size % 2 != 0 {
+    fail Damage { at: vtable, problem: "a vtable can't be {size} bytes long" }
   }
 
-  @check_room(vtable, vtable_size, "a vtable")
-  @vtable_uses.push(VtableUse { start: vtable, size: vtable_size, table: id, type_id })
+  @check_room(vtable, size, "a vtable")
+  size
+}
 
-  var tag: u8 = 0  // What the latest union holds, where 0 is nothing.
-  for index, slot in slots.first_items(vtable_size / 2 - 2) {
-    if slot.content is :tag { tag = 0 }
-    entry = @bytes.load_le16(vtable + 4 + 2 * index)
-    if entry == 0 { continue }
-
+inline fn Reader.read_slots(edit self, layout: Layout, id: PartId, table: Table) {
+  for index, slot in table.slots {
+    at = table.slot_start(index) else continue
     if slot.content is :union_vector {
       fail Damage {
-        at: start,
+        at: table.start,
         problem: "{layout.fields[slot.field].name} is present, but vectors of unions aren't supported",
       }
     }
 
-    at = start + entry
-    shape = shape_of(slot.content)
+    shape = slot.shape()
     if shape.size > @bounds.end - at { fail @bounds.overrun(at, layout.fields[slot.field].name) }
     part = @add_part(id, :slot(u32(slot.field)), at, shape)
     match slot.content {
-      :inline(_) | :union_vector => {}
-      :tag => tag = @bytes[at]
+      :inline(_) | :tag | :union_vector => {}
       :offset(held) => @add_offset(part, at, held)
       :nested(message, if_empty) =>
         @add_offset(part, at, if @bytes.le32(@target_of(at)) == 0 { if_empty } else { message })
-      :member(union) => if tag != 0 {
+      :member(union) => {
+        // The slot before is the tag. If that's absent or 0, the union holds nothing.
+        tag = @bytes[table.slot_start(index - 1) else continue]
+        if tag == 0 { continue }
         member = layout.member(union, tag) else fail Damage {
           at,
           problem: "{layout.fields[slot.field].name} has the tag {tag}, which the layout lacks",
@@ -410,8 +400,6 @@ fn Reader.read_table(edit self, layout: Layout, target: Target, name: Str, slots
       }
     }
   }
-
-  set_table_alignment(edit @parts[id + 1..])
 }
 
 fn set_table_alignment(edit slots: [Part]) {
