@@ -1,10 +1,11 @@
 import ./designs { random_design, shop_design }
 import ./helpers { hex, layout_of, results_layout, results_message }
+import ./reader { read_message }
 import ./samples { random_sample }
 
 // Returns what's charged to the part at `start`, and how many bytes are unreachable.
 fn billed(layout_text: Str, bytes: [u8], start: Int) -> (Cost, Int) {
-  var message = Message.read(layout_of(layout_text), bytes, :size_prefixed)
+  var message = read_message(layout_of(layout_text), bytes, :size_prefixed)
   bill = Bill(edit message, bytes)
   var cost = Cost {}
   for charge in bill.charges {
@@ -26,7 +27,7 @@ test "padding goes to the part that it aligns" {
 test "the zeros that a writer adds go to the piece that it was aligning" (seed: u16) {
   for design in [shop_design(), random_design(seed)] {
     sample = random_sample(design, seed, is_bare: false, is_tidy: true)
-    var message = Message.read(layout_of(design.schema()), sample.bytes, :size_prefixed)
+    var message = read_message(layout_of(design.schema()), sample.bytes, :size_prefixed)
     bill = Bill(edit message, sample.bytes)
     var padding = Map<Int, Int>()
     for Charge { part, cost } in bill.charges {
@@ -132,7 +133,7 @@ test "a nested message that's also read in another way is charged once" {
 
 // Returns each unreachable gap's start and size, and where the part starts that it's freed with.
 fn unreachable_gaps(layout_text: Str, bytes: [u8]) -> List<(Int, Int, Int?)> {
-  var message = Message.read(layout_of(layout_text), bytes, :size_prefixed)
+  var message = read_message(layout_of(layout_text), bytes, :size_prefixed)
   Bill(edit message, bytes).unreachable.map(gap => {
     (Int(gap.start), Int(gap.size), gap.freed_with.map(id => Int(message.parts[id].start)))
   })

@@ -1,6 +1,6 @@
 import codec
 import ./layout { Layout }
-import ./message { Framing }
+import ./reader { Framing }
 import ./schema { Schema }
 import ./survey { Survey }
 

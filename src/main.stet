@@ -8,7 +8,8 @@ import system
 import ./comparison
 import ./drops
 import ./layout { Layout, max_message_size }
-import ./message { Damage, Framing }
+import ./message { Damage }
+import ./reader { Framing }
 import ./report
 import ./schema { FileId, Schema }
 import ./survey { Survey }

@@ -2,8 +2,8 @@
 import ./billing { Bill, stray_count, unused_count }
 import ./clashes
 import ./layout { Layout }
-import ./message { Framing, Message }
 import ./overlaps { has_overlapping_slot }
+import ./reader { Framing, read_message }
 import ./removal { Removal }
 import ./tree { Tree }
 
@@ -20,20 +20,20 @@ pub fn Survey.add(edit self, bytes: [u8], framing: Framing) {
   claim @tree.input_size == old @tree.input_size + if succeeds { bytes.size } else { 0 }
 
   // No byte of a part is listed as unreachable, and any other byte is, unless it's a zero.
-  claim if Message.read(old @tree.layout, bytes, framing) returns read_message {
+  claim if read_message(old @tree.layout, bytes, framing) returns found {
     fails
-      or stray_count(read_message.parts, bytes, bytes.size)
+      or stray_count(found.parts, bytes, bytes.size)
         <= @tree.unreachable - old @tree.unreachable
-        <= unused_count(read_message.parts, bytes.size)
+        <= unused_count(found.parts, bytes.size)
   }
 
   // A message that can be read is refused only for fields that overlap.
-  claim if Message.read(old @tree.layout, bytes, framing) returns read_message
-      and clashes.check(old @tree.layout, read_message.parts, bytes) returns _ {
+  claim if read_message(old @tree.layout, bytes, framing) returns found
+      and clashes.check(old @tree.layout, found.parts, bytes) returns _ {
     succeeds
   }
 
-  var message = Message.read(@tree.layout, bytes, framing)
+  var message = read_message(@tree.layout, bytes, framing)
   part_count = message.parts.size
   bill = Bill(edit message, bytes)
 

@@ -1,6 +1,7 @@
 // Compares the printed report with a slow model, which works from the pieces that were written.
 import ./designs { Design, random_design, shop_design }
 import ./helpers { hex, layout_of, survey_of }
+import ./message { Damage }
 import ./model { Line, expected_lines, parse_report }
 import ./report
 import ./samples { random_sample }
@@ -81,9 +82,7 @@ test "a message with any bytes changed is refused, or still adds up" (
 type Outcome = damaged(at: Int) | report(List<Line>)
 
 fn outcome_of(take layout: Layout, take bytes: List<u8>, dropped: [Text]) -> Outcome {
-  survey = survey_of(layout, [bytes], dropped) catch message.Damage(damage) {
-    return :damaged(damage.at)
-  }
+  survey = survey_of(layout, [bytes], dropped) catch Damage(damage) { return :damaged(damage.at) }
 
   :report(parse_report(report.text(survey)))
 }
@@ -136,7 +135,7 @@ test "dropping a nested message frees its offset and its whole vector, whatever 
   dropped = design.field_names() + ["Outer.inner"]
   outer = layout_of(outer_layout, [design.schema()])
   bytes = outer_head() + inner + "junk".bytes
-  survey = survey_of(outer, [bytes], dropped) catch message.Damage(_) { return }
+  survey = survey_of(outer, [bytes], dropped) catch Damage(_) { return }
   for each_removal in survey.removals.last_items(2) {
     expect each_removal.freed.total() == 4 + inner.size
   }
@@ -180,7 +179,7 @@ test "vectors of unions change nothing for a message that has none, and refuse a
 
     used = unions.filter(name => lines.any(line => line.path[1..].has(name)))
     changed = layout_of(design.schema().replace(": Extra;", ": [Extra];"))
-    survey = survey_of(changed, [sample.bytes], dropped, framing) catch message.Damage(damage) {
+    survey = survey_of(changed, [sample.bytes], dropped, framing) catch Damage(damage) {
       (name, problem) = damage.problem.cut(' ')
       expect used.has(name) and problem == "is present, but vectors of unions aren't supported"
       continue

@@ -4,7 +4,7 @@ import ./helpers { hex, layout_of, patched, results_layout, results_message, sur
 // Each part is like "string 88..98 from 9".
 fn parts_of(layout_text: Str, bytes: [u8], framing: Framing) -> List<Text> {
   layout = layout_of(layout_text)
-  message = Message.read(layout, bytes, framing)
+  message = read_message(layout, bytes, framing)
   List.filled_by(message.parts.size, id => {
     part = message.parts[id]
     name: Text = match part.role {
