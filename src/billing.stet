@@ -1,10 +1,8 @@
 // Charges each byte of a message to one part, or else lists it as unreachable.
 part proofs/gaps
 
-import ./message { NestedEnd, Message, Part, are_sound, fits }
-import ./overlaps {
-  are_apart, encloses, is_used, only_adds_overlaps, separate, stands_for, uses_no_more,
-}
+import ./message { Message, NestedEnd, Part, fits }
+import ./overlaps { are_apart, encloses, is_separated, is_used, stands_for }
 import ./routes { PartId }
 
 // `table` is the format's own bookkeeping: vtables, offsets, lengths, tags and terminators.
@@ -50,16 +48,16 @@ pub spec fn Bill.adds_up_to(self, size: Int) -> Bool {
     and every charge in @charges { has_no_negative(charge.cost) }
 }
 
-// Parts that overlap get no charge of their own. A new part is added to the message for their
+// Parts that overlap get no charge of their own, since the overlap that they lead to has their
 // bytes.
-pub fn Bill.new(edit message: Message, bytes: [u8]) -> Bill {
-  proved require are_sound(message.parts, message.routes, bytes.size)
-  claim result.adds_up_to(bytes.size) and are_sound(message.parts, message.routes, bytes.size)
+pub fn Bill.new(message: Message, take order: List<PartId>, bytes: [u8]) -> Bill {
+  proved require is_separated(message, order, bytes.size)
+  claim result.adds_up_to(bytes.size)
 
   // No byte of a part is called unreachable, and any other byte is, unless it's a zero.
-  claim stray_count((old message).parts, bytes, bytes.size)
+  claim stray_count(message.parts, bytes, bytes.size)
     <= bytes_in_gaps(result.unreachable)
-    <= unused_count((old message).parts, bytes.size)
+    <= unused_count(message.parts, bytes.size)
 
   // A part is charged for its own bytes, and for no more zeros than could be there to align it. The
   // first may also get the gap at the message's end.
@@ -76,13 +74,10 @@ pub fn Bill.new(edit message: Message, bytes: [u8]) -> Bill {
   claim are_apart(message.parts, result.charges.map(charge => charge.part))
 
   // Each part is charged, or else leads to a part that encloses it and is.
-  claim every id in 0..(old message).parts.size {
+  claim every id in 0..message.parts.size {
     any charge in result.charges { stands_for(message, charge.part, id) }
   }
 
-  claim only_adds_overlaps(old message, message)
-
-  order = separate(edit message, proof_only(bytes.size))
   var bill = charge_in_order(message.parts, message.nested_ends, order, bytes)
   place_gaps(edit bill.unreachable, message.parts, message.nested_ends, order)
   bill

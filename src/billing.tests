@@ -1,12 +1,12 @@
 import ./designs { random_design, shop_design }
 import ./helpers { hex, layout_of, results_layout, results_message }
-import ./reader { read_message }
+import ./reader { Reading, read_message }
 import ./samples { random_sample }
 
 // Returns what's charged to the part at `start`, and how many bytes are unreachable.
 fn billed(layout_text: Str, bytes: [u8], start: Int) -> (Cost, Int) {
-  var message = read_message(layout_of(layout_text), bytes, :size_prefixed)
-  bill = Bill(edit message, bytes)
+  Reading { message, order } = read_message(layout_of(layout_text), bytes, :size_prefixed)
+  bill = Bill(message, order, bytes)
   var cost = Cost {}
   for charge in bill.charges {
     if message.parts[charge.part].start == start { cost.add(charge.cost) }
@@ -27,8 +27,9 @@ test "padding goes to the part that it aligns" {
 test "the zeros that a writer adds go to the piece that it was aligning" (seed: u16) {
   for design in [shop_design(), random_design(seed)] {
     sample = random_sample(design, seed, is_bare: false, is_tidy: true)
-    var message = read_message(layout_of(design.schema()), sample.bytes, :size_prefixed)
-    bill = Bill(edit message, sample.bytes)
+    Reading { message, order } =
+      read_message(layout_of(design.schema()), sample.bytes, :size_prefixed)
+    bill = Bill(message, order, sample.bytes)
     var padding = Map<Int, Int>()
     for Charge { part, cost } in bill.charges {
       padding.get_or_insert(sample.bytes.size - message.parts[part].start, 0) += cost.padding
@@ -133,8 +134,8 @@ test "a nested message that's also read in another way is charged once" {
 
 // Returns each unreachable gap's start and size, and where the part starts that it's freed with.
 fn unreachable_gaps(layout_text: Str, bytes: [u8]) -> List<(Int, Int, Int?)> {
-  var message = read_message(layout_of(layout_text), bytes, :size_prefixed)
-  Bill(edit message, bytes).unreachable.map(gap => {
+  Reading { message, order } = read_message(layout_of(layout_text), bytes, :size_prefixed)
+  Bill(message, order, bytes).unreachable.map(gap => {
     (Int(gap.start), Int(gap.size), gap.freed_with.map(id => Int(message.parts[id].start)))
   })
 }

@@ -133,7 +133,7 @@ pub spec fn stands_for(message: Message, outer: Int, inner: Int) -> Bool {
 }
 
 // Whether all that's new is overlaps, and links to them from parts that they enclose.
-pub spec fn only_adds_overlaps(before: Message, after: Message) -> Bool {
+spec fn only_adds_overlaps(before: Message, after: Message) -> Bool {
   before.parts.is_prefix_of(after.parts)
     and before.routes.links.is_prefix_of(after.routes.links)
     and (every id in before.parts.size..after.parts.size { after.parts[id].role is :overlap })
@@ -144,13 +144,29 @@ pub spec fn only_adds_overlaps(before: Message, after: Message) -> Bool {
 }
 
 // Whether the parts that were added have only bytes that were in a part before.
-pub spec fn uses_no_more(before: [Part], after: [Part]) -> Bool {
+spec fn uses_no_more(before: [Part], after: [Part]) -> Bool {
   every part in after {
     every at in part.start..part.end { is_used(before, at) }
   }
 }
 
-pub spec fn is_billed(message: Message, order: [PartId], id: Int) -> Bool {
+// Whether the parts in this order are apart, and stand for all of a message's parts.
+pub spec fn is_separated(message: Message, order: [PartId], size: Int) -> Bool {
+  are_sound(message.parts, message.routes, size)
+    and are_apart(message.parts, order)
+    and every id in 0..message.parts.size { is_billed(message, order, id) }
+}
+
+// Whether each byte of an overlap is also in a part that was read from the message.
+pub spec fn overlaps_add_no_bytes(parts: [Part]) -> Bool {
+  every part in parts {
+    every at in part.start..part.end {
+      any found in parts { found.role is not :overlap and found.start <= at < found.end }
+    }
+  }
+}
+
+spec fn is_billed(message: Message, order: [PartId], id: Int) -> Bool {
   any outer in order { stands_for(message, outer, id) }
 }
 

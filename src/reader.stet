@@ -2,6 +2,7 @@
 import ./clashes
 import ./layout { Shape, Layout, Slot, Type, TypeId, max_message_size, offset_shape }
 import ./message { Damage, Message, NestedEnd, Part, Role, are_sound, fits }
+import ./overlaps { has_overlapping_slot, is_separated, overlaps_add_no_bytes, separate }
 import ./routes { PartId, Routes }
 import ./tables { Table, vtable_of }
 
@@ -17,15 +18,31 @@ pub table Framing | prefix_size: Int {
   bare            | 0
 }
 
-pub fn read_message(layout: Layout, bytes: [u8], framing: Framing) -> Message {
+// `order` has the parts that are to be charged, by position. An overlap stands there for the parts
+// that it's made of. It's apart from the message so that its memory can be freed sooner.
+pub data Reading { message: Message, order: List<PartId> }
+
+// Every refusal of a message's bytes comes from here.
+pub fn read_message(layout: Layout, bytes: [u8], framing: Framing) -> Reading {
   require bytes.size <= max_message_size + framing.prefix_size
-  claim if succeeds { are_sound(result.parts, result.routes, bytes.size) }
+  claim if succeeds {
+    is_separated(result.message, result.order, bytes.size)
+      and overlaps_add_no_bytes(result.message.parts)
+  }
 
   var reader = Reader(bytes, read_header(layout, bytes, framing))
-  reader.add_offset(0, framing.prefix_size, layout.root)
-  reader.read_parts(layout)
-  reader.nested_ends.sort_by(end => (end.at, -Int(end.header)))
-  Message { parts: reader.parts, routes: reader.routes, nested_ends: reader.nested_ends }
+  damage = reader.read_parts(layout, framing)
+  var message = reader.into_message()
+  order = if damage is none { separate(edit message, proof_only(bytes.size)) } else { [] }
+
+  // A clash is reported in place of other damage, as a bad offset may have been read from its two
+  // fields. Looking for one is slow, and a whole message can't have one unless a slot overlaps.
+  if damage is not none or has_overlapping_slot(message) {
+    clashes.check(layout, message.parts, bytes)
+  }
+
+  if damage is some(first) { fail first }
+  Reading { message, order }
 }
 
 // Where a message lies, which may be a nested one.
@@ -67,10 +84,11 @@ type Reader {
   vtable_uses: List<VtableUse> = [],
 }
   claim are_sound(@parts, @routes, @bytes.size) and @bounds.end <= @bytes.size
+  claim every part in @parts { part.role is not :overlap }
   claim every use in @vtable_uses { use.start + use.size <= @bytes.size }
 
 fn Reader.new(bytes: [u8], header: Part) -> Reader {
-  proved require fits(header, bytes.size)
+  proved require fits(header, bytes.size) and header.role is :header
 
   var parts = List<Part>(), routes = Routes()
   parts.reserve(usual_part_count)
@@ -100,7 +118,7 @@ fn Reader.add_part(
   start: Int,
   shape: Shape,
 ) -> ignorable PartId {
-  proved require shape.size <= @bytes.size - start
+  proved require shape.size <= @bytes.size - start and role is not :overlap
 
   @budget -= shape.size
   if @budget < 0 {
@@ -169,15 +187,23 @@ fn quoted(identifier: [u8]) -> Text {
   "\"{shown.join("")}\""
 }
 
-fn Reader.read_parts(edit self, layout: Layout) {
+// Stops at the first damage, and returns it.
+fn Reader.read_parts(edit self, layout: Layout, framing: Framing) -> Damage? {
   {
+    @add_offset(0, framing.prefix_size, layout.root)
     @read_values(layout)
     @read_vtables(layout)
   } catch damage {
-    // Fields that overlap are the likelier cause, as an offset may have been read from the two.
-    clashes.check(layout, @parts, @bytes)
-    fail damage
+    return damage
   }
+
+  none
+}
+
+fn Reader.into_message(take self) -> Message {
+  var nested_ends = take @nested_ends
+  nested_ends.sort_by(end => (end.at, -Int(end.header)))
+  Message { parts: @parts, routes: @routes, nested_ends }
 }
 
 // Offsets only point forward, so taking their targets in order brings together all the offsets to

@@ -4,7 +4,7 @@ import ./helpers { hex, layout_of, patched, results_layout, results_message, sur
 // Each part is like "string 88..98 from 9".
 fn parts_of(layout_text: Str, bytes: [u8], framing: Framing) -> List<Text> {
   layout = layout_of(layout_text)
-  message = read_message(layout, bytes, framing)
+  message = read_message(layout, bytes, framing).message
   List.filled_by(message.parts.size, id => {
     part = message.parts[id]
     name: Text = match part.role {
@@ -19,10 +19,12 @@ fn parts_of(layout_text: Str, bytes: [u8], framing: Framing) -> List<Text> {
 }
 
 fn damage_in(layout_text: Str, bytes: [u8], framing: Framing) -> Text {
-  _ = survey_of(layout_of(layout_text), [copy bytes], framing: framing) catch e {
+  _ = read_message(layout_of(layout_text), bytes, framing) catch e {
     return if e is Damage(damage) { "{damage.at}: {damage.problem}" } else { "{e}" }
   }
 
+  // Whatever can be read has to get through the later steps too.
+  _ = survey_of(layout_of(layout_text), [copy bytes], framing: framing)
   "no damage"
 }
 

@@ -1,9 +1,7 @@
 // Everything that's learned from a stream of messages. Nothing but totals is kept between them.
 import ./billing { Bill, stray_count, unused_count }
-import ./clashes
 import ./layout { Layout }
-import ./overlaps { has_overlapping_slot }
-import ./reader { Framing, read_message }
+import ./reader { Framing, Reading, read_message }
 import ./removal { Removal }
 import ./tree { Tree }
 
@@ -22,26 +20,16 @@ pub fn Survey.add(edit self, bytes: [u8], framing: Framing) {
   // No byte of a part is listed as unreachable, and any other byte is, unless it's a zero.
   claim if read_message(old @tree.layout, bytes, framing) returns found {
     fails
-      or stray_count(found.parts, bytes, bytes.size)
+      or stray_count(found.message.parts, bytes, bytes.size)
         <= @tree.unreachable - old @tree.unreachable
-        <= unused_count(found.parts, bytes.size)
+        <= unused_count(found.message.parts, bytes.size)
   }
 
-  // A message that can be read is refused only for fields that overlap.
-  claim if read_message(old @tree.layout, bytes, framing) returns found
-      and clashes.check(old @tree.layout, found.parts, bytes) returns _ {
-    succeeds
-  }
+  // A message that can be read is never refused.
+  claim if read_message(old @tree.layout, bytes, framing) returns _ { succeeds }
 
-  var message = read_message(@tree.layout, bytes, framing)
-  part_count = message.parts.size
-  bill = Bill(edit message, bytes)
-
-  // The bill has found every overlap, so few messages need this slow check.
-  if message.parts.size > part_count and has_overlapping_slot(message) {
-    clashes.check(@tree.layout, message.parts[..part_count], bytes)
-  }
-
+  Reading { message, order } = read_message(@tree.layout, bytes, framing)
+  bill = Bill(message, order, bytes)
   @tree.add(message, bill, bytes.size)
   for edit each_removal in @removals { each_removal.add(message, bill) }
 }
