@@ -124,7 +124,13 @@ pub spec fn stray_count(parts: [Part], bytes: [u8], end: Int) -> Int {
 pub spec fn is_fair(parts: [Part], nested_ends: [NestedEnd], charge: Charge, extra: Int) -> Bool {
   part = parts.get(charge.part) else return false
   gaps = charge.cost.padding - part.padding
-  on_both_sides = Int(part.alignment) + max(part.alignment, part.table_alignment)
+  on_both_sides = Int(part.alignment)
+    + if part.role is :slot(_, table_alignment) {
+      max(part.alignment, table_alignment)
+    } else {
+      part.alignment
+    }
+
   charge.cost.table == part.overhead
     and bytes_in(charge.cost) == part.end - part.start + gaps
     and 0 <= gaps <= on_both_sides + nested_end_gaps(parts, nested_ends, charge.part) + extra
@@ -185,16 +191,13 @@ fn charge_in_order(parts: [Part], nested_ends: [NestedEnd], order: [PartId], byt
 
   // Some writers round the whole message up to the header's alignment.
   var bill = take biller.bill
-  bill.add_gap(bytes[biller.done..], biller.done, biller.latest, Side {
-    charge: 0,
-    alignment: parts[0].alignment,
-  })
-
+  header = Side { charge: 0, alignment: parts[0].alignment }
+  bill.add_gap(bytes[biller.done..], biller.done, biller.latest, header, biller.latest_table)
   bill
 }
 
 // What's on one side of a gap, by its index in the bill.
-data Side { charge: Size, alignment: u32, table_alignment: u32 = 0 }
+data Side { charge: Size, alignment: u32 }
 
 // Goes through a message's parts and nested ends by position.
 type Biller {
@@ -206,6 +209,7 @@ type Biller {
   done: Size = 0,  // How many bytes the bill has.
   ends_done: Size = 0,
   latest: Side = Side { charge: 0, alignment: 0 },  // What may get the gap that starts at `done`.
+  latest_table: Side? = none,  // If that's a slot, its charge again, aligned as its table is.
 }
   claim covers(@parts, @order, @bytes.size) and @ends_done <= @nested_ends.size
   claim is_gap(@parts, @order, @bill.charges.size, @done, @done) and @done <= @bytes.size
@@ -214,11 +218,17 @@ type Biller {
   claim stray_count(@parts, @bytes, @done)
     <= bytes_in_gaps(@bill.unreachable)
     <= unused_count(@parts, @done)
-  claim @latest.charge < @bill.charges.size or max(@latest.alignment, @latest.table_alignment) == 0
+  claim @latest.charge < @bill.charges.size or @latest.alignment == 0
+  claim if @latest_table is some(table) { table.charge < @bill.charges.size }
   claim every at, charge in @bill.charges {
     charge.part == @order[at]
       and has_no_negative(charge.cost)
-      and is_fair(@parts, @nested_ends[..@ends_done], charge, -share_of(@latest, at))
+      and is_fair(
+        @parts,
+        @nested_ends[..@ends_done],
+        charge,
+        -max(share_of(@latest, at), share_of(@latest_table, at)),
+      )
   }
 
 fn Biller.pass_part(edit self, id: PartId) {
@@ -231,18 +241,14 @@ fn Biller.pass_part(edit self, id: PartId) {
     padding: part.padding,
   }
 
-  side = Side {
-    charge: @bill.charges.size,
-    alignment: part.alignment,
-    table_alignment: part.table_alignment,
-  }
-
+  side = Side { charge: @bill.charges.size, alignment: part.alignment }
   proof counts_gap(@parts, @order, @bytes, side.charge, @done, part.start)
   proof counts_part(@parts, @bytes, id, part.end)
   @bill.charges.push(Charge { part: id, cost })
-  @bill.add_gap(@bytes[@done..part.start], @done, @latest, side)
+  @bill.add_gap(@bytes[@done..part.start], @done, @latest, side, @latest_table)
   @done = part.end
   @latest = side
+  @latest_table = if part.role is :slot(_, alignment) { Side { ..side, alignment } } else { none }
 }
 
 // A gap stops where a nested message ends. Its header stands for the part after the gap inside, and
@@ -258,9 +264,10 @@ fn Biller.pass_nested_ends(edit self, end: Size) {
       }
 
       proof counts_gap(@parts, @order, @bytes, @bill.charges.size, @done, nested_end.at)
-      @bill.add_gap(@bytes[@done..nested_end.at], @done, @latest, side)
+      @bill.add_gap(@bytes[@done..nested_end.at], @done, @latest, side, @latest_table)
       @done = nested_end.at
       @latest = side
+      @latest_table = none
     }
 
     @ends_done += 1
@@ -276,27 +283,29 @@ fn enclosing_charge(parts: [Part], order: [PartId], id: PartId) -> Size {
   order.partition_point(other => parts[other].end <= parts[id].start)
 }
 
-// FlatBuffers are usually written back to front, which puts the padding that aligns a part after
-// it. So a gap goes to the part before it if that could explain it, and else to the part after it.
-// Failing those, a writer may have rounded a table up to its widest field's alignment.
-inline fn Bill.add_gap(edit self, gap: [u8], start: Size, before: Side, after: Side) {
+inline fn Bill.add_gap(edit self, gap: [u8], start: Size, before: Side, after: Side, table: Side?) {
   require after.charge < @charges.size
 
   if gap.is_empty() { return }
-  if is_padding(gap, before.alignment) {
-    @charges[before.charge].cost.padding += gap.size
-  } else if is_padding(gap, after.alignment) {
-    @charges[after.charge].cost.padding += gap.size
-  } else if is_padding(gap, before.table_alignment) {
-    @charges[before.charge].cost.padding += gap.size
+  if padded_side(gap, before, after, table) is some(side) {
+    @charges[side.charge].cost.padding += gap.size
   } else {
     @unreachable.push(UnreachableGap { start, size: gap.size })
   }
 }
 
+// FlatBuffers are usually written back to front, which puts the padding that aligns a part after
+// it. So a gap goes to the part before it if that could explain it, and else to the part after it.
+// Failing those, a writer may have rounded a table up to its widest field's alignment.
+inline fn padded_side(gap: [u8], before: Side, after: Side, table: Side?) -> Side? {
+  if is_padding(gap, before.alignment) { return before }
+  if is_padding(gap, after.alignment) { return after }
+  if is_padding(gap, (try table).alignment) { table } else { none }
+}
+
 // The most that a charge can get of the gap on this side.
-spec fn share_of(side: Side, charge: Int) -> Int {
-  if side.charge == charge { max(side.alignment, side.table_alignment) } else { 0 }
+spec fn share_of(side: Side?, charge: Int) -> Int {
+  if side is some(found) and found.charge == charge { found.alignment } else { 0 }
 }
 
 // Whether a writer could have left this gap just to align a part beside it.

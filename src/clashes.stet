@@ -8,7 +8,7 @@ import ./tables { Table }
 pub fn check(layout: Layout, parts: [Part], bytes: [u8]) {
   for id in 1..parts.size {
     // A table's slots come right after it, and are only read once its vtable has been checked.
-    if parts[id].role is :slot(_)
+    if parts[id].role is :slot(_, _)
         and parts[id - 1].role is :value(type_id)
         and layout.types[type_id].kind is :table(slots) {
       table = Table(parts[id - 1].start, slots, bytes)

@@ -12,18 +12,15 @@
 import ./layout { Shape }
 import ./routes { PartId, Routes }
 
-pub type Role = header | vtable | slot(field: u32) | value(type_id: u32) | overlap
+pub type Role =
+  | header
+  | vtable
+  | slot(field: u32, table_alignment: u32)  // With the widest alignment among its table's slots.
+  | value(type_id: u32)
+  | overlap
 
 // A run of bytes. Those that are neither overhead nor padding are payload.
-pub data Part {
-  role: Role,
-  start: u32,
-  end: u32,
-  overhead: u32,
-  padding: u32,
-  alignment: u32,
-  table_alignment: u32 = 0,  // For a slot, the widest alignment among the slots that its table has.
-}
+pub data Part { role: Role, start: u32, end: u32, overhead: u32, padding: u32, alignment: u32 }
 
 pub fn Part.new(role: Role, start: Int, shape: Shape) -> Part {
   Part {
@@ -44,7 +41,7 @@ pub data Message { parts: List<Part>, routes: Routes, nested_ends: List<NestedEn
 // Whether a part is the first slot of a field. A table's slots come right after the table, so two
 // in a row for one field are a union's tag and offset.
 pub fn Message.starts_field(self, id: PartId) -> Bool {
-  @parts[id].role is :slot(_) and @parts[id].role != @parts[id - 1].role
+  @parts[id].role is :slot(_, _) and @parts[id].role != @parts[id - 1].role
 }
 
 // Whether a part lies within `size` bytes, and has room for its own overhead and padding.

@@ -40,7 +40,7 @@ pub fn separate(edit message: Message, size: ProofOnly<Size>) -> List<PartId> {
 pub fn has_overlapping_slot(message: Message) -> Bool {
   for _, link in reverse message.routes.links {
     if message.parts[link.to].role is not :overlap { break }
-    if message.parts[link.from].role is :slot(_) { return true }
+    if message.parts[link.from].role is :slot(_, _) { return true }
   }
 
   false
@@ -101,10 +101,7 @@ fn add_overlap(edit message: Message, run: [u64], end: u32) -> PartId {
   id
 }
 
-// An overlap isn't a slot, even if it starts with one, so it gets no padding for a table.
-fn overlap_from(first: Part, end: u32) -> Part {
-  Part { ..first, role: :overlap, end, table_alignment: 0 }
-}
+fn overlap_from(first: Part, end: u32) -> Part { Part { ..first, role: :overlap, end } }
 
 // The rest is for the claims.
 

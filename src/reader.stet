@@ -322,7 +322,6 @@ fn Reader.read_table(edit self, layout: Layout, target: Target, name: Str, slots
   size = @vtable_size(start, vtable)
   @vtable_uses.push(VtableUse { start: vtable, size, table: id, type_id: target.type_id })
   @read_slots(layout, id, Table(start, slots, @bytes))
-  set_table_alignment(edit @parts[id + 1..])
 }
 
 fn Reader.vtable_size(self, table_start: Int, vtable: Int) -> Int {
@@ -340,6 +339,7 @@ fn Reader.vtable_size(self, table_start: Int, vtable: Int) -> Int {
 }
 
 inline fn Reader.read_slots(edit self, layout: Layout, id: PartId, table: Table) {
+  table_alignment = u32(table.alignment())
   for index, slot in table.slots {
     at = table.slot_start(index) else continue
     if slot.content is :union_vector {
@@ -351,7 +351,7 @@ inline fn Reader.read_slots(edit self, layout: Layout, id: PartId, table: Table)
 
     shape = slot.shape()
     if shape.size > @bounds.end - at { fail @bounds.overrun(at, layout.fields[slot.field].name) }
-    part = @add_part(id, :slot(u32(slot.field)), at, shape)
+    part = @add_part(id, :slot(u32(slot.field), table_alignment), at, shape)
     match slot.content {
       :inline(_) | :tag | :union_vector => {}
       :offset(held) => @add_offset(part, at, held)
@@ -370,12 +370,6 @@ inline fn Reader.read_slots(edit self, layout: Layout, id: PartId, table: Table)
       }
     }
   }
-}
-
-fn set_table_alignment(edit slots: [Part]) {
-  var widest: u32 = 0
-  for slot in slots { widest = max(widest, slot.alignment) }
-  for edit slot in slots { slot.table_alignment = widest }
 }
 
 // A vtable may be on either side of its tables, so vtables are numbered after all of them.

@@ -8,7 +8,7 @@ fn parts_of(layout_text: Str, bytes: [u8], framing: Framing) -> List<Text> {
   List.filled_by(message.parts.size, id => {
     part = message.parts[id]
     name: Text = match part.role {
-      :slot(field) => layout.fields[field].name
+      :slot(field, _) => layout.fields[field].name
       :value(type_id) => layout.types[type_id].name
       else => "{part.role}"
     }

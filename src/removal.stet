@@ -73,7 +73,7 @@ fn remaining_parts(message: Message, scopes: Scopes) -> List<Bool> {
 
   // Going by scope would give the same answer, but takes about twice as long.
   if scopes.is_dropped is [everywhere] {
-    is_removed = message.parts.map(part => part.role is :slot(field) and everywhere[field])
+    is_removed = message.parts.map(part => part.role is :slot(field, _) and everywhere[field])
     is_reachable = message.routes.reachable(is_removed)
     proof marks_open_routes(message, scopes, [is_reachable])
     return is_reachable
@@ -107,7 +107,7 @@ fn reach_by_scope(message: Message, scopes: Scopes) -> List<List<Bool>> {
 
       if not is_reached[scope][link.from] { continue }
       match message.parts[link.to].role {
-        :slot(field) => if not is_dropped[field] {
+        :slot(field, _) => if not is_dropped[field] {
           is_reached[scopes.of_holder[field]][link.to] = true
         }
         else => is_reached[scope][link.to] = true
@@ -165,5 +165,5 @@ spec fn last_field(route: [Link], message: Message) -> FieldId? {
 }
 
 spec fn field_at(message: Message, part: Int) -> FieldId? {
-  if message.parts.get(part)?.role is some(:slot(field)) { field } else { none }
+  if message.parts.get(part)?.role is some(:slot(field, _)) { field } else { none }
 }

@@ -100,6 +100,6 @@ pub fn label(layout: Layout, step: Step) -> Text {
     :shared(:value(type_id), none) => "(shared {layout.types[type_id].name})"
     :shared(:vtable, _) => "(shared vtables)"
     :shared(:overlap, _) => "(overlapping parts)"
-    :shared(:header | :slot(_), _) => panic("a header or a slot never has two links")
+    :shared(:header | :slot(_, _), _) => panic("a header or a slot never has two links")
   }
 }

@@ -23,3 +23,13 @@ pub inline fn Table.slot_start(self, index: Size) -> Int? {
   entry = @entries.load_le16(2 * index)
   if entry == 0 { none } else { @start + entry }
 }
+
+// Returns the widest alignment among the slots that are present.
+pub fn Table.alignment(self) -> Int {
+  var widest = 1
+  for index, slot in @slots {
+    if @slot_start(index) is not none { widest = max(widest, slot.shape().alignment) }
+  }
+
+  widest
+}

@@ -167,7 +167,7 @@ fn Tree.place_parts(edit self, message: Message) -> List<Place> {
       via = if role is :value(_) { place.via } else { none }
       place.row = @child(places[dominators[id]].row, :shared(role, via))
       place.is_shared = true
-    } else if role is :slot(field) {
+    } else if role is :slot(field, _) {
       place.row = @field_row(place.row, field)
       place.via = field
     }
@@ -207,7 +207,7 @@ spec fn is_placed(
     if link.to == id {
       owner = places[link.from]
       place.is_shared == owner.is_shared
-        and if role is :slot(field) {
+        and if role is :slot(field, _) {
           leads_to(layout, paths, owner.row, :field(field), place.row)
         } else {
           place.row == owner.row
@@ -291,6 +291,6 @@ fn is_known(layout: Layout, step: Step) -> Bool {
     :shared(:value(type_id), via) => type_id < layout.recursion_groups.size
       and (via is not some(field) or field < layout.fields.size)
     :shared(:vtable | :overlap, via) => via is none
-    :shared(:header | :slot(_), _) | :message => false
+    :shared(:header | :slot(_, _), _) | :message => false
   }
 }
