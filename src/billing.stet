@@ -124,13 +124,8 @@ pub spec fn stray_count(parts: [Part], bytes: [u8], end: Int) -> Int {
 pub spec fn is_fair(parts: [Part], nested_ends: [NestedEnd], charge: Charge, extra: Int) -> Bool {
   part = parts.get(charge.part) else return false
   gaps = charge.cost.padding - part.padding
-  on_both_sides = Int(part.alignment)
-    + if part.role is :slot(_, table_alignment) {
-      max(part.alignment, table_alignment)
-    } else {
-      part.alignment
-    }
-
+  in_table = if part.role is :slot(_, table_alignment) { table_alignment } else { 0 }
+  on_both_sides = Int(part.alignment) + max(part.alignment, in_table)
   charge.cost.table == part.overhead
     and bytes_in(charge.cost) == part.end - part.start + gaps
     and 0 <= gaps <= on_both_sides + nested_end_gaps(parts, nested_ends, charge.part) + extra

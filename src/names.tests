@@ -1,6 +1,6 @@
 import random
 import ./helpers { layout_of }
-import ./layout { Field, Shape, Layout }
+import ./layout { Field, Layout, Shape }
 import ./schema { Schema }
 
 test "a name is found in the nearest namespace, and keeps its own only if it has to" {

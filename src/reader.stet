@@ -1,6 +1,6 @@
 // Splits one FlatBuffers message into its parts, and records which leads to which.
 import ./clashes
-import ./layout { Shape, Layout, Slot, Type, TypeId, max_message_size, offset_shape }
+import ./layout { Layout, Shape, Slot, Type, TypeId, max_message_size, offset_shape }
 import ./message { Damage, Message, NestedEnd, Part, Role, are_sound, fits }
 import ./overlaps { has_overlapping_slot, is_separated, overlaps_add_no_bytes, separate }
 import ./routes { PartId, Routes }
@@ -111,7 +111,7 @@ fn Reader.check_room(self, start: Int, size: Int, what: Str) {
   if size > @bounds.end - start { fail @bounds.overrun(start, what) }
 }
 
-fn Reader.add_part(
+inline fn Reader.add_part(
   edit self,
   from: PartId,
   role: Role,
@@ -152,7 +152,7 @@ fn read_header(layout: Layout, bytes: [u8], framing: Framing) -> Part {
 }
 
 // A header is aligned as widely as anything that may be in its message.
-fn measure_header(
+inline fn measure_header(
   layout: Layout,
   bytes: [u8],
   bounds: Bounds,
@@ -188,7 +188,7 @@ fn quoted(identifier: [u8]) -> Text {
 }
 
 // Stops at the first damage, and returns it.
-fn Reader.read_parts(edit self, layout: Layout, framing: Framing) -> Damage? {
+inline fn Reader.read_parts(edit self, layout: Layout, framing: Framing) -> Damage? {
   {
     @add_offset(0, framing.prefix_size, layout.root)
     @read_values(layout)
