@@ -41,7 +41,7 @@ class Builder:
         kept = [(i, v() if callable(v) else v) for i, v in kept]
         end = self.size
         slots = {i: self.put(*v) if isinstance(v, tuple) else self.put_offsets(b"", [v]) for i, v in kept}
-        start = self.size + 4
+        start = self.put(b"") + 4  # A table is aligned to 4, even after one-byte fields.
         entries = [start - slots.get(i, start) for i in range(max(slots, default=-1) + 1)]
         vtable = struct.pack(f"<{len(entries) + 2}H", 2 * len(entries) + 4, start - end, *entries)
         is_new = vtable not in self.vtables

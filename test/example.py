@@ -6,6 +6,7 @@ import sys
 
 TOP = os.path.join(os.path.dirname(os.path.abspath(__file__)), "..")
 EXAMPLES = os.path.join(TOP, "examples")
+SEARCH = os.path.join(EXAMPLES, "search.fbs")
 
 
 def samples(count, left_out=()):
@@ -13,9 +14,9 @@ def samples(count, left_out=()):
     return subprocess.check_output(command)
 
 
-def report(stream, dropped=()):
+def report(stream, dropped=(), layout=SEARCH):
     options = [f"--drop={field}" for field in dropped]
-    command = [os.environ["PROGRAM"], os.path.join(EXAMPLES, "search.fbs"), *options]
+    command = [os.environ["PROGRAM"], layout, *options]
     return subprocess.check_output(command, input=stream).decode()
 
 
@@ -35,6 +36,6 @@ def size(stream):
     return total_and_payload(report(stream).splitlines()[3])
 
 
-def freed(stream, dropped):
+def freed(stream, dropped, layout=SEARCH):
     """Returns the bytes and the payload that dropping all these fields is said to free."""
-    return total_and_payload(report(stream, dropped).splitlines()[-1])
+    return total_and_payload(report(stream, dropped, layout).splitlines()[-1])

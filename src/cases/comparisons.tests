@@ -1,6 +1,6 @@
 // Comparing a sample with a baseline.
 import server/scenarios { run_command, write_file }
-import /src/helpers { hex }
+import /src/helpers { hex, patched }
 import /src/main { printed, refusal, run_on, with_tool }
 
 const growing_layout = """
@@ -275,5 +275,26 @@ test "only one sample can come from standard input" with scenarios {
   with_samples(() => {
     expect run_command("{baseline} layout.fbs {files}", input: old_results())
       == refusal(2, "the two samples can't both come from standard input")
+  })
+}
+
+test "a string that stops being shared grows by size, while its shared line shrinks"
+    with scenarios {
+  text = `table Hit { language: string; } table Results { hits: [Hit]; } root_type Results;`
+  two_hits = hex([
+    "00000000 0c000000 0600 0800 0400 0000 08000000 04000000",  // 0: the header and Results
+    "02000000 08000000 0c000000",                               // 24: [Hit]
+    "1c000000 0c000000 24000000 00000000",                      // 36: two hits
+    "02000000 656e0000",                                        // 52: "en"
+  ])
+
+  before = patched(two_hits, [(0, "38"), (48, "04")])
+  now = patched(two_hits + two_hits[52..], [(0, "40"), (48, "0c")])
+  with_tool(() => {
+    write_file("old.bin", before)
+    lines =
+      run_on(text, now, "-b old.bin").stdout.lines().map(line => line.words().list().join(" "))
+    expect lines.has("8.0 24.0 +16.0 0.0 +16.0 2.00 2.00 Hit.language")
+    expect lines.has("8.0 0.0 -8.0 -8.0 0.0 1.00 0.00 (shared string, via Hit.language)")
   })
 }

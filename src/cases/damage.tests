@@ -130,3 +130,30 @@ test "a later message with a field that the layout lacks stops the run" with sce
       == refusal(1, "sample.bin: message 2, byte 40 of the file: {problem}")
   })
 }
+
+// Each level has the next as a nested message and as plain bytes. The innermost has just the bytes.
+fn boxes(depth: Int, innermost_size: Int) -> List<u8> {
+  var bytes = List<u8>()
+  bytes.put_le32(u32(innermost_size))
+  bytes.grow_by(innermost_size, 'x')
+  for level in 0..=depth {
+    inner_entry = if level == 0 { "0000" } else { "0400" }
+    head = hex(["00000000 0c000000 0800 0c00 {inner_entry} 0800 08000000 08000000 04000000"])
+    bytes = head + bytes
+    bytes.store_le32(0, u32(bytes.size - 4))
+  }
+
+  bytes
+}
+
+test "levels that are also read as plain bytes are refused sooner if the innermost is large"
+    with scenarios {
+  text = `table Box { inner: [ubyte] (nested_flatbuffer: "Box"); raw: [ubyte]; } root_type Box;`
+  (innermost_size, refused_depth) = each((10_000, 8), (0, 14))
+  with_tool(() => {
+    expect run_on(text, boxes(refused_depth - 1, innermost_size)).exit_code == 0
+    result = run_on(text, boxes(refused_depth, innermost_size))
+    expect result.exit_code == 1
+      and result.stderr.ends_with(": parts overlap to over 8 times the message's size\n")
+  })
+}
