@@ -80,9 +80,6 @@ These are the ones that neither SPEC.md nor README.md gives.
 - One vector counts as two that overlap if its fields differ in its type, as `[byte]` and `[ubyte]`
   do, or in `force_align`, unless both nest the same table. If one field reads a nested message as
   plain bytes, all of it is in `(overlapping parts)`.
-- A message is refused if its parts overlap so much that their sizes add up to over 8 times its own,
-  since it could take quadratic time. The parts of its nested messages count toward that, and have
-  no limit of their own.
 - A union member that the layout lacks stops the run, as a field that it lacks does, since either
   could hold an offset to any part. Alignment, UTF-8 and `required` aren't checked.
 

@@ -1,12 +1,18 @@
 # wherebytes
 
-Shows where the bytes of [FlatBuffers](https://flatbuffers.dev) messages go. It charges every byte
+wherebytes shows where the bytes of [FlatBuffers](https://flatbuffers.dev) messages go. Use it when
+your messages are too large, or keep growing, and you don't know which fields are to blame. You give
+it a schema, which this page calls the **layout**, and some sample messages. It charges every byte
 to a field, lists shared parts and unreachable bytes apart, and estimates what dropping fields would
-save. Given an earlier sample, it shows which fields grew.
+save. If you also give it an earlier sample, it shows which fields grew.
 
-Build it, and try it on some made-up search results:
+## Try it
+Build it from the top of this repository:
 
     stet build -o tmp/wherebytes
+
+Then make up 1,000 search results, and ask where their bytes go and what dropping two fields would
+save:
 
     python3 examples/samples.py 1000 > tmp/results.bin
     tmp/wherebytes examples/search.fbs tmp/results.bin --drop Hit.site --drop Results.top_site
@@ -44,14 +50,37 @@ Build it, and try it on some made-up search results:
 1,988,140  42.8  1,788,265  176,215   23,660  (all of these)
 ```
 
+The first table says that the hits are 91.4% of the bytes, and that their snippets are the largest
+share of that. The second says that dropping both fields would free 42.8%.
+
+## Options
+    wherebytes [options] LAYOUT [FILE...]
+
+LAYOUT is a `.fbs` schema. Each FILE is a stream of messages with a 32-bit little-endian size before
+each, as `FinishSizePrefixed` writes them. If you name no FILE, it reads standard input.
+
+| Option | What it does |
+|-|-|
+| `-d`, `--drop TABLE.FIELD` | Estimate what removing this field would save. Repeat it for more. |
+| `-d`, `--drop TABLE.FIELD/TABLE.FIELD` | Do the same for the second field, but only in the tables that the first holds. |
+| `-b`, `--baseline FILE` | Compare with these earlier messages, in place of the report. Repeat it for more files. `-` is standard input. |
+| `-i`, `--include SCHEMA` | Read a schema that LAYOUT includes. An `include` line alone reads no file. |
+| `--bare` | Read each FILE as one message, with no size before it. |
+
 ## Reading the report
-- Each row includes the rows under it. The first row and `(unreachable)` add up to the input.
-- **payload** is the values themselves. **table** is the format's bookkeeping: the header, vtables,
-  offsets, lengths, union tags and the zeros that end strings. **padding** is there for alignment.
-  Zeros that round a table up to its widest field's alignment go to the field before them.
-- A part that several offsets lead to is in a `(shared …)` row, under its dominator: the nearest
-  part that every route to it passes through. `via` names the field, if all the routes end in the
-  same one. The **shared** column says how many of a row's bytes are in such parts.
+A message is made of **parts**: its header, tables, fields, vtables, strings and vectors. A
+**route** is a way from the header to a part.
+
+- Each row includes the rows under it. `(unreachable)` has the bytes that nothing leads to, and it
+  and the first row add up to the input.
+- The **payload** column counts the values themselves. The **table** column counts the format's
+  bookkeeping: the header, vtables, offsets, lengths, union tags and the zeros that end strings. The
+  **padding** column counts the bytes that are there for alignment.
+- A part that several offsets lead to is in a `(shared …)` row, under its **dominator**, which is
+  the nearest part that every route to it passes through. `via` names the field, if all the routes
+  end in the same one. The **shared** column says how many of a row's bytes are in such parts.
+- Parts that share bytes, such as one string that's also read as `[ubyte]`, count as one shared
+  part, in an `(overlapping parts)` row.
 - A vector with `nested_flatbuffer: "Doc"` is read as a message of its own, to any depth, unless
   it's empty. Its header and root table are in the vector's row, which is `(shared nested Doc)` if
   it's shared, and its fields are below that. Its unreachable bytes are in `(unreachable)`. It isn't
@@ -60,8 +89,9 @@ Build it, and try it on some made-up search results:
   by side, where the first of them is met. That goes by the layout, whatever the messages hold.
   Where rows fold like this, a field's row leaves out the fields beside it that it leads to, and
   `--drop` gives the field's whole cost.
-- **freed** counts the dropped fields, and the parts that no remaining field can reach. Above, the
-  top site is always some hit's site too, so it's only freed when both fields go.
+- The **freed** column counts the dropped fields, and the parts that no remaining field can reach.
+  `(all of these)` is for all the drops together. Above, the top site is always some hit's site too,
+  so it's only freed when both fields go.
 - A drop that frees a nested message's header also frees the unreachable bytes in that message, as
   payload, so it can free more than its row has. Each goes with the innermost message that it's in,
   and the outermost message's are never freed.
@@ -82,8 +112,9 @@ down. Pairs and plain drops may be mixed, and work with `--baseline` too.
 1,770,520  38.1  1,711,370  47,320   11,830  (all of these)
 ```
 
-A shared table keeps a field while any of its holders still needs it. The top site is always some
-hit's site too, so its icon is only freed by both pairs together.
+A shared table keeps a field while any of its holders still needs it, so one pair frees nothing of a
+table that another field holds too. The top site is always some hit's site too, so its icon is only
+freed by both pairs together.
 
 ## Comparing with a baseline
 `--baseline` names an earlier sample, "before", and the usual input is "now". Both are read with the
@@ -163,9 +194,45 @@ now: 500 messages, 2,982,344 bytes
 - Figures and orders are worked out exactly, and rounded only to print, with halves away from zero.
   So the printed figures may not quite add up.
 
-## How close a saving is
-**freed** is about the messages as they are. Writing them again also moves their padding, and
-shortens, merges or splits their vtables. That isn't predicted, and it can be most of a small
+## Layouts in several files
+No file is read unless you name it, so give each schema that LAYOUT includes with `--include`.
+
+A name in such a schema is looked up first among that schema's own types and those of the schemas
+that it includes, directly or not. An `include` line stands for each given schema with that file
+name, ignoring folders on both sides. If nothing fits, the name is looked up among all the types, as
+LAYOUT's names are.
+
+## Errors
+An error stops the run, and no report is printed.
+
+| Exit code | When it's given |
+|-|-|
+| 1 | A message is damaged, has a field that the layout lacks, or has a vector of unions. |
+| 2 | An option or the layout is wrong, or a file can't be read. In a comparison, a sample has no messages, or both would read standard input. |
+| 3 | Output was lost. |
+
+A layout is refused if it has 64-bit offsets, or a union that names its tag's type. A `--drop` is
+wrong if it has more than two fields, one that the layout lacks, or a first field that can't hold
+the second's table.
+
+A message is damaged if two fields of one table overlap and start at different bytes. A union's tag
+and offset each count as a field here. That's how an old message often looks after a field's type
+has been widened, but it doesn't catch every changed type. A field that's narrower, that's the same
+size, or that only grows over padding or another part is read as its new type, and may get a report.
+
+## File identifiers
+Where the layout gives a message a file identifier, one that shows another is refused as damaged.
+But a message needn't have one, so that's only done if the four bytes after its root offset are all
+printable ASCII (32 to 126). A message of another kind that has no identifier, or one with any other
+byte, is read as if it were of this kind, and may get a report.
+
+A nested message's identifier is that of LAYOUT, or else of the first `--include`, that has its
+table as `root_type` and declares one.
+
+## Limits
+### How close a saving is
+The **freed** column is about the messages as they are. Writing them again also moves their padding,
+and shortens, merges or splits their vtables. That isn't predicted, and it can be most of a small
 field's saving. This is every field of the example, on its 1,000 messages:
 
 | Dropped | Freed | Really saved | Freed is off by |
@@ -186,45 +253,23 @@ The payload is exact for all of them. The rest is off by up to 16 bytes a messag
 direction, and other layouts and writers may be further off. So if a field's saving is mostly table
 bytes and padding, write some messages without it and measure.
 
-## Running it
-    wherebytes [options] LAYOUT [FILE...]
+Measure for a small scalar too, since its saving can be lost to padding even though it's all
+payload. Dropping one of three `bool`s in 1,000 tables frees 1,000 bytes, and really saves 8 to 16.
 
-LAYOUT is a `.fbs` schema. Each FILE, or else standard input, is a stream of messages with a 32-bit
-little-endian size before each, as `FinishSizePrefixed` writes them.
+### Figures that can mislead
+- A string that stops being shared grows **by size** in a comparison, though no string is longer.
+  You can tell because its `(shared string, …)` line shrinks.
+- Any `force_align` in the layout, even an unused one, can make more zeros at a message's end count
+  as padding, where they would have been `(unreachable)`.
+- A file identifier that the layout doesn't declare is counted as `(unreachable)`.
 
-| Option | |
-|-|-|
-| `-b`, `--baseline FILE` | Compare with these earlier messages, in place of the report. Repeat it for more files. `-` is standard input. |
-| `-d`, `--drop TABLE.FIELD` | Estimate what removing this field would save. Repeat it for more. |
-| `-d`, `--drop TABLE.FIELD/TABLE.FIELD` | The same for the second field, but only in the tables that the first holds. |
-| `-i`, `--include SCHEMA` | Read a schema that LAYOUT includes. An `include` line alone reads no file. |
-| `--bare` | Each FILE is one message, with no size before it. |
+### Parts that overlap too much
+A message is refused if its parts overlap so much that their sizes add up to over 8 times its own,
+since it could take quadratic time. The parts of its nested messages count toward that, and have no
+limit of their own. So a valid message can be refused if each of its nested levels is also read as
+plain bytes. That happens at 8 levels if the innermost has 10 KB, and at about 14 if it's empty.
 
-A name in an `--include` schema is looked up first among that schema's own types and those of the
-schemas that it includes, directly or not. An `include` line stands for each given schema with that
-file name, ignoring folders on both sides. If nothing fits, the name is looked up among all the
-types, as LAYOUT's names are. No file is read unless you name it.
-
-It exits with 1 if a message is damaged, has a field that the layout lacks or has a vector of
-unions, with 2 for a wrong option or layout or a file that can't be read, and with 3 if output was
-lost. A layout with a union that names its tag's type, or with 64-bit offsets, is refused. A
-comparison also exits with 2 if a sample has no messages, or if both would read standard input. A
-`--drop` is wrong if it has more than two fields, one that the layout lacks, or a first field that
-can't hold the second's table.
-
-A message is damaged if two fields of one table overlap and start at different bytes. A union's tag
-and offset each count as a field here. That's how an old message often looks after a field's type
-has been widened, but it doesn't catch every changed type. A field that's narrower, that's the same
-size, or that only grows over padding or another part is read as its new type, and may get a report.
-
-Where the layout gives a message a file identifier, one that shows another is refused as damaged.
-But a message needn't have one, so that's only done if the four bytes after its root offset are all
-printable ASCII (32 to 126). A message of another kind that has no identifier, or one with any other
-byte, is read as if it were of this kind, and may get a report.
-
-A nested message's identifier is that of LAYOUT, or else of the first `--include`, that has its
-table as `root_type` and declares one.
-
+### Speed and memory
 On one core it reads about 300 MB a second of messages like the example's. Memory goes by the
 largest message, and by how many values it has: one of 130 MB, with half a million hits, takes
 530 MB, but one of 96 MB that's all one-byte fields takes 7.5 GB. It also keeps a row for each path
@@ -233,11 +278,12 @@ fields hold the same kind of table. With pairs, each different first field takes
 each of a message's values and fields.
 
 ## What's proved
-A message is first split into **parts**: its header, tables, fields, vtables, strings and vectors,
-and those of its nested messages. A **route** is a way from the header to a part. Each part is
-proved to lie inside the message and to have a route. That the right parts and routes are found, and
-that a nested message's parts stay inside its vector, is only tested. The rules below start from
-what was found.
+The compiler proves the rules in this section for every input.
+
+A message is first split into its parts, and those of its nested messages. Each part is proved to
+lie inside the message and to have a route. That the right parts and routes are found, and that a
+nested message's parts stay inside its vector, is only tested. The rules below start from what was
+found.
 
 The **bytes** of the report's first row and of `(unreachable)` are proved all the way to their
 totals. For the other rows and columns, for **freed** and for a comparison, each step below is
@@ -280,14 +326,14 @@ proved by itself, and putting the steps together is only tested. So is printing 
   the samples. This doesn't cover a report's **%** columns, where a half may go either way.
 
 ## What's checked at run time
-Indexes and sums that the compiler couldn't prove safe, that a value has no more padding than bytes,
-and that a new row names only fields and types of the layout. A failure would stop the run with no
-report.
+The program checks the indexes and sums that the compiler couldn't prove safe. It also checks that a
+part has room for its table bytes and padding, and that a new row names only fields and types of the
+layout. A failure would stop the run with no report.
 
 ## What's only tested
-- The whole report, against a slow model. That uses random layouts and messages, with tables that
-  hold each other, nested messages, overlapping parts, unreachable bytes, `--bare` and several
-  `--drop`s. It's the check on what the proofs leave out:
+- The whole report is compared with a slow model's. That uses random layouts and messages, with
+  tables that hold each other, nested messages, overlapping parts, unreachable bytes, `--bare` and
+  several `--drop`s. It's the check on these things, which the proofs leave out:
   - finding a message's parts and routes, and which of a part's bytes are payload, table or padding
   - which zeros are padding and whose, that a gap stops at a nested message's end, and that only
     parts which share a byte count as overlapping
@@ -297,20 +343,36 @@ report.
     first, and their order
   - the fields and pairs that `--drop` names, that each message counts once toward each saving, and
     how a saving splits into payload, table and padding
-- The whole comparison, against the same model. It's the check on matching the rows, their order, the
-  counts and which line a row's bytes go to.
-- Which tables a field can hold, and so which pairs are refused.
-- That repeating a sample or reordering its messages changes only its heading.
-- That a message gets the same rows, or is damaged at the same byte, when it's nested.
-- Which type a name means, in random sets of schemas that include each other.
-- Reading schemas, cutting the stream into messages, and printing the numbers.
-- That a damaged message or layout is refused without a crash or a hang, and so is a message that
-  shows another identifier, has a vector of unions or has fields that overlap from different starts.
-- That the program's real memory doesn't grow with the stream, and that a 2 GiB message, a chain of
-  a million tables, one of half a million shared vectors, messages nested a million deep, tables of
-  8,000 fields and a chain of 3,000 schemas work.
-- The example's report and its table of savings, by writing its messages again without each field,
-  and that the pairs and the comparison above give what's shown.
+- The whole comparison is compared with the same model's. That checks how the two samples' rows are
+  matched, their order, the counts and which line a row's bytes go to.
+- Random layouts test which tables a field can hold, and so which pairs are refused. Random sets of
+  schemas that include each other test which type a name means.
+- Random messages test that repeating a sample or reordering its messages changes only its heading,
+  and that a message gets the same rows, or is damaged at the same byte, when it's nested.
+- Examples test reading schemas, cutting the stream into messages, and printing the numbers.
+- Damaged messages and layouts are tested to be refused without a crash or a hang. So are messages
+  that show another identifier, have a vector of unions or have fields that overlap from different
+  starts.
+- The built program is run to see that its real memory doesn't grow with the stream. It's also run
+  on a 2 GiB message, a chain of a million tables, one of half a million shared vectors, messages
+  nested a million deep, tables of 8,000 fields and a chain of 3,000 schemas.
+- Each example on this page is run as it's shown. The real savings under Limits are checked by
+  writing the messages again without each field.
 
 The tests' messages were written by hand or by this project's own writers. None came from the
 FlatBuffers libraries.
+
+## Working on it
+NOTES.md has the rules that must always hold, and the finer points that this page leaves out. To
+check a change, run `stet prove --thorough` and then `stet test --thorough --scripts`.
+
+| Step | Where it is in src/ |
+|-|-|
+| The schemas are parsed, and turned into a layout. | schema, names, layout |
+| A message is split into parts, or refused. | reader, with message, tables, overlaps and clashes |
+| Each byte is charged to a part. | billing |
+| The charges are added to the rows and the savings. | survey, with tree, routes, drops and removal |
+| The totals are printed. | report, comparison, figures |
+
+A module's tests are beside it, and those that run the whole command are in src/cases/. The slow
+model is src/model.tests, and the scripts in test/ run the built program.
