@@ -27,7 +27,8 @@
 These are the ones that neither SPEC.md nor README.md gives.
 
 ### Layouts
-- A layout's comments may be in any encoding that extends ASCII.
+- A layout's comments may be in any encoding that extends ASCII. A lone CR doesn't end a `//`
+  comment, and the rare spellings `0X0` and `namespace A . B;` are refused.
 - The two spellings of a scalar are one type. Rows and errors use the one without digits, so
   `[int32]` shows as `[int]`.
 - A type is named with its namespace only if another has the same name. `--drop` takes that name.
